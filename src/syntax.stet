@@ -74,7 +74,7 @@ fn read_balanced(edit input: Scanner, brackets: Str, belongs: fn(Str) -> Bool) -
     is_end = token.is_empty() or (bracket is some(at) and at % 2 == 1)
     if awaited.last() is some(closer) {
       if is_end {
-        if token != closer { fail input.error("expected \"{closer}\"") }
+        if token != closer { fail input.error("expected `{closer}`") }
         _ = awaited.pop()
       }
     } else if is_end or not belongs(token) {
@@ -148,4 +148,12 @@ pub fn read_list<T>(
   }
 
   items
+}
+
+// Consumes the end of a class, if it comes next.
+pub fn eat_block_end(edit input: Scanner) -> Bool {
+  if input.skip_to_token() is some(next) and next != '}' { return false }
+  input.expect_token("}")
+  _ = input.eat_token(";")
+  true
 }

@@ -34,12 +34,12 @@ test "a comma inside brackets or quotes doesn't end an expression" {
 
 test "broken input is refused where it breaks" {
   expect script_type("Array<number);") fails scan.ParseError {
-    message: `expected ">"`,
+    message: "expected `>`",
     column: 13,
     ..,
   }
 
-  expect script_type("Array<number") fails scan.ParseError { message: `expected ">"`, .. }
+  expect script_type("Array<number") fails scan.ParseError { message: "expected `>`", .. }
   expect engine_type("const &") fails scan.ParseError { message: "expected a type", .. }
   expect expression("\"open\n\"") fails scan.ParseError { message: "this string isn't closed", .. }
   expect expression("\"\u{1b}\"") fails scan.ParseError {

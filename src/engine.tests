@@ -1,0 +1,56 @@
+fn described(listing: Str) -> List<Text> {
+  parse(listing).functions.map(function => {
+    mark = if function.is_hidden { " hidden" } else { "" }
+    "{function.line}: {function.kind.name} {function.signature()} -> {function.returns}{mark}"
+  })
+}
+
+fn refusal(listing: Str) -> Text {
+  _ = parse(listing) catch e { return "{e.line}:{e.column}: {e.message}" }
+  "accepted"
+}
+
+test "each kind of function is read, and they come out sorted" {
+  listing = `
+    double Random(void);  // a comment
+    class Sprite {
+      explicit Sprite(const std::string& path = "a, b.png");
+      virtual void MoveTo(float x, float, Vec2 by = Vec2(0, 0)) const override = 0;
+      static Sprite *Load(unsigned int, std::string, const Color);
+      hidden void Dump();
+    };
+    hidden struct Pool { long long Size(); }
+    hidden void Crash();
+    `
+  expect described(listing) == [
+    "9: free Crash() -> void hidden",
+    "8: method Pool::Size() -> long long hidden",
+    "1: free Random() -> double",
+    "6: method Sprite::Dump() -> void hidden",
+    "5: static_method Sprite::Load(unsigned int, std::string, Color) -> Sprite*",
+    "4: method Sprite::MoveTo(float, float, [Vec2]) -> void",
+    "3: constructor Sprite::Sprite([std::string]) -> void",
+  ]
+}
+
+test "a class may have several bases, declared before or after it" {
+  classes =
+    parse("class D : public C, A \{}; class C : B \{}; class A \{}; class B : A \{};").classes
+  expect classes.lineage("D") == ["D", "C", "A", "B"]
+  expect classes.distance("D", "A") == 1 and classes.distance("C", "A") == 2
+  expect classes.distance("A", "A") == 0 and classes.distance("A", "B") is none
+}
+
+test "a broken listing is refused" {
+  expect refusal("void F(int a = 1, int b);")
+    == "1:1: a parameter without a default follows one with a default"
+  expect refusal("F();") == "1:1: expected a return type and a function's name"
+  expect refusal("void A::F();") == "1:1: expected a return type and a function's name"
+  expect refusal("void hidden F();") == "1:1: `hidden` and `static` go before the return type"
+  expect refusal("void F()\nvoid G();") == "2:1: expected `;`"
+  expect refusal("class A \{ void F();") == "1:20: expected `}`"
+  expect refusal("class A \{}\nclass A \{}") == "2:1: class A is declared twice"
+  expect refusal("class A : B \{}") == "1:1: the base class B isn't declared"
+  expect refusal("class C : A \{}\nclass A : B \{} class B : A \{}")
+    == "2:1: class A inherits from itself"
+}
