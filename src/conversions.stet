@@ -1,0 +1,90 @@
+// Which script types convert to and from which engine types, at what cost, and with what loss.
+import scan { Scanner }
+import ./hierarchy { Hierarchy }
+import ./syntax
+
+pub type Cost = Int where it >= 0
+
+// `example` is a value that a lossy conversion would change.
+pub data Conversion { cost: Cost, is_lossy: Bool = false, example: Text? = none }
+
+// Arguments go to the engine, and results go to the script.
+pub type Direction = to_engine | to_script
+
+// The rows are found by direction, script type and engine type.
+pub type Table { rows: Map<(Direction, Text, Text), Conversion> }
+
+// Reads lines such as `number -> int 2 lossy 0.5`.
+pub fn parse(text: Str) -> Table {
+  var parsed = Table { rows: Map() }
+  for index, line in text.lines() {
+    var input = syntax.scanner(line)
+    if input.skip_to_token() is none { continue }
+    parsed.read_row(edit input) catch e { fail scan.ParseError { ..e, line: index + 1 } }
+  }
+
+  parsed
+}
+
+fn Table.read_row(edit self, edit input: Scanner) {
+  start = input.offset()
+  script_type = syntax.read_script_type(edit input)
+  directions = read_arrow(edit input)
+  engine_type = syntax.spell(syntax.read_engine_tokens(edit input))
+  cost = read_cost(edit input)
+  is_lossy = syntax.eat_keyword(edit input, "lossy")
+  has_example = is_lossy and input.skip_to_token() is not none
+  example: Text? = if has_example { syntax.read_expression(edit input) } else { none }
+  if input.skip_to_token() is not none { fail input.error("expected the end of the line") }
+
+  for direction in directions {
+    key = (direction, script_type, engine_type)
+    if @rows.has(key) {
+      fail input.error_at(start, "this conversion is listed twice")
+    }
+
+    @rows[key] = Conversion { cost, is_lossy, example }
+  }
+}
+
+fn read_arrow(edit input: Scanner) -> List<Direction> {
+  if input.eat_token("<->") { return [:to_engine, :to_script] }
+  if input.eat_token("->") { return [:to_engine] }
+  if input.eat_token("<-") { return [:to_script] }
+  fail input.error("expected `->`, `<-` or `<->`")
+}
+
+fn read_cost(edit input: Scanner) -> Cost {
+  _ = input.skip_to_token()
+  start = input.offset()
+  if syntax.read_token(edit input).to_int() is some(cost) and cost >= 0 { return cost }
+  fail input.error_at(start, "expected a cost from 0 to {Int.max_value()}")
+}
+
+pub data Conversions {
+  listed: Table,
+  engine_classes: Hierarchy,
+  class_pairs: Map<Text, Text>,  // the engine class that each script class stands for
+}
+
+// Returns none if the conversion isn't allowed. A row of the table overrides the built-in rules.
+pub fn Conversions.find(
+  self,
+  direction: Direction,
+  script_type: Str,
+  engine_type: Str,
+) -> Conversion? {
+  if @listed.rows.get((direction, script_type, engine_type)) is some(row) { return row }
+  is_ignored_result = direction == :to_script and script_type == "void"
+  if is_ignored_result or script_type == engine_type { return Conversion { cost: 0 } }
+
+  // An object can be used as any of its bases, at a cost of 1 for each step up.
+  paired = try @class_pairs.get(script_type)
+  named = engine_type.trim_suffix("*")
+  steps = match direction {
+    :to_engine => @engine_classes.distance(paired, named)
+    :to_script => @engine_classes.distance(named, paired)
+  }
+
+  Conversion { cost: try steps }
+}

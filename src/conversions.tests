@@ -1,0 +1,64 @@
+import ./engine
+
+fn with_rows(rows: Str) -> Conversions {
+  Conversions {
+    listed: parse(rows),
+    engine_classes: engine.parse(
+      `class Object {} class Node : Object {} class UMesh : Node {}`
+    ).classes,
+    class_pairs: Map.of_pairs([("Node", "Node"), ("Mesh", "UMesh")]),
+  }
+}
+
+fn refusal(rows: Str) -> Text {
+  _ = parse(rows) catch e { return "{e.line}:{e.column}: {e.message}" }
+  "accepted"
+}
+
+test "a row allows only the direction that its arrow points in" {
+  rules = with_rows(`
+    // Numbers
+    number -> unsigned int 2 lossy -0.5  // drops the sign too
+    number <- int64_t 0 lossy
+
+    Array<string><->const std::vector<Name>& 1
+    `)
+  expect rules.find(:to_engine, "number", "unsigned int")
+    == Conversion { cost: 2, is_lossy: true, example: "-0.5" }
+  expect rules.find(:to_script, "number", "unsigned int") is none
+  expect rules.find(:to_script, "number", "int64_t") == Conversion { cost: 0, is_lossy: true }
+  expect rules.find(:to_engine, "number", "int64_t") is none
+  expect rules.find(each(Direction.all), "Array<string>", "std::vector<Name>")
+    == Conversion { cost: 1 }
+}
+
+test "conversions don't chain" {
+  expect with_rows("a -> b 1\nb -> c 1").find(:to_engine, "a", "c") is none
+}
+
+test "an object converts to its bases, and never to a subclass" {
+  rules = with_rows("")
+  expect rules.find(:to_engine, "Mesh", "UMesh*")?.cost == 0
+  expect rules.find(:to_engine, "Mesh", "Object")?.cost == 2
+  expect rules.find(:to_script, "Node", "UMesh*")?.cost == 1
+  expect rules.find(:to_engine, "Node", "UMesh*") is none
+  expect rules.find(:to_script, "Mesh", "Node*") is none
+  expect rules.find(:to_engine, "Node", "Node**") is none
+}
+
+test "the same spelling and an ignored result are free, unless a row says otherwise" {
+  rules = with_rows("float -> float 1 lossy\nvoid <- Error 0 lossy")
+  expect rules.find(:to_script, "float", "float") == Conversion { cost: 0 }
+  expect rules.find(:to_engine, "float", "float") == Conversion { cost: 1, is_lossy: true }
+  expect rules.find(:to_script, "void", "int") == Conversion { cost: 0 }
+  expect rules.find(:to_script, "void", "Error") == Conversion { cost: 0, is_lossy: true }
+  expect rules.find(:to_script, "int", "void") is none
+}
+
+test "a broken table is refused" {
+  expect refusal("a = b 1") == "1:3: expected `->`, `<-` or `<->`"
+  expect refusal("a -> b {each("", "-1", "9223372036854775808")}")
+    == "1:8: expected a cost from 0 to 9223372036854775807"
+  expect refusal("a -> b 1 losy") == "1:10: expected the end of the line"
+  expect refusal("a -> b 1\n\na <-> b 2") == "3:1: this conversion is listed twice"
+}
