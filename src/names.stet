@@ -10,17 +10,29 @@ pub fn key(name: Str) -> Text {
   name[..start] + name[start..].replace("_", "").lower_ascii()
 }
 
+// Returns what follows the first `size` bytes of a name, if a new word begins there.
+fn words_after(name: Str, size: Size) -> Str? {
+  rest = name[size..].trim_prefix("_")
+  first = try rest.get(0)
+  if first is 'A'..='Z' or name.trim_suffix(rest).ends_with("_") { rest } else { none }
+}
+
+// The key of what follows a verb such as "set". SetUp gives "up", and Setup gives none.
+pub fn key_after(verb: Str, name: Str) -> Text? {
+  if not name.lower_ascii().starts_with(verb) { return none }
+  key(try words_after(name, verb.size))
+}
+
 // An engine name is known both with its prefix and without it.
-pub fn Habits.engine_keys(self, name: Str) -> List<Text> {
-  var keys: List<Text> = [key(name)]
+pub fn Habits.spellings(self, name: Str) -> List<Text> {
+  var found: List<Text> = [name]
   for prefix in @prefixes {
-    rest = (name.strip_prefix(prefix) else continue).trim_prefix("_")
-    first = rest.get(0) else continue
-    starts_a_word = first is 'A'..='Z' or name.trim_suffix(rest).ends_with("_")
-    if starts_a_word { _ = keys.push_unique(key(rest)) }
+    if name.starts_with(prefix) and words_after(name, prefix.size) is some(rest) {
+      found.push(rest)
+    }
   }
 
-  keys
+  found
 }
 
 pub data UnclearClass { name: Text, matches: List<Text> }
@@ -34,7 +46,9 @@ pub fn Habits.pair_classes(
 ) -> Map<Text, Text> {
   var by_key = Map<Text, List<Text>>(), pairs = Map<Text, Text>()
   for class in engine_classes {
-    for class_key in @engine_keys(class) { by_key.get_or_insert(class_key, []).push(class) }
+    for spelling in @spellings(class) {
+      _ = by_key.get_or_insert(key(spelling), []).push_unique(class)
+    }
   }
 
   for name in script_classes {

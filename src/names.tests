@@ -5,12 +5,12 @@ test "case and inner underscores don't count, but leading underscores do" {
 
 test "a prefix comes off only where a new word follows" {
   habits = Habits { prefixes: ["A", "K2_", "gl"] }
-  expect habits.engine_keys("AActor") == ["aactor", "actor"]
-  expect habits.engine_keys("K2_jump") == ["k2jump", "jump"]
-  expect habits.engine_keys("gl_clear") == ["glclear", "clear"]
-  expect habits.engine_keys("Attach") == ["attach"]
-  expect habits.engine_keys("glow") == ["glow"]
-  expect habits.engine_keys("A") == ["a"]
+  expect habits.spellings("AActor").map(name => key(name)) == ["aactor", "actor"]
+  expect habits.spellings("K2_jump").map(name => key(name)) == ["k2jump", "jump"]
+  expect habits.spellings("gl_clear").map(name => key(name)) == ["glclear", "clear"]
+  expect habits.spellings("Attach").map(name => key(name)) == ["attach"]
+  expect habits.spellings("glow").map(name => key(name)) == ["glow"]
+  expect habits.spellings("A").map(name => key(name)) == ["a"]
 }
 
 test "a script class stands for one engine class at most" {

@@ -1,6 +1,6 @@
 // Works out which engine function one call from a script goes to.
 import ./conversions { Conversion, Conversions }
-import ./engine { Function }
+import ./engine { Engine, Function }
 import ./ranking { Offer }
 
 // The script types that a call passes, and the one that it expects back.
@@ -8,6 +8,17 @@ pub data Call { arguments: List<Text>, returns: Text }
 
 // What a script can call. Everywhere, a function is named by its position in `functions`.
 pub data Api { functions: List<Function>, conversions: Conversions }
+
+pub fn Api.new(
+  take listing: Engine,
+  take listed: conversions.Table,
+  take class_pairs: Map<Text, Text>,
+) -> Api {
+  Api {
+    functions: listing.functions,
+    conversions: Conversions { listed, engine_classes: listing.classes, class_pairs },
+  }
+}
 
 pub type Outcome =
   | works(Size)
