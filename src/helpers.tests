@@ -1,0 +1,26 @@
+import ./analysis { Analysis }
+import ./conversions
+import ./engine
+import ./names
+import ./script
+
+const rows = `
+  number <-> double 0
+  number -> float 1 lossy 0.1
+  number -> int 2 lossy 2.5
+  number -> Variant 5
+  number <- int64 0 lossy 9007199254740993
+  string <-> String 0
+  string -> Name 0
+  string -> char 3 lossy
+  boolean <-> bool 0
+  `
+
+pub fn analyzed(declarations: Str, listing: Str) -> Analysis {
+  analysis.analyze(
+    script.parse(declarations),
+    engine.parse(listing),
+    conversions.parse(rows),
+    names.Habits {},
+  )
+}

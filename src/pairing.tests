@@ -1,0 +1,27 @@
+import ./helpers
+
+fn targets(listing: Str) -> List<Text> {
+  found = helpers.analyzed("function f(a: string, b?: number, c?: boolean): void;", listing)
+  found.pairings[0].targets().map(function => found.api.functions[function].signature())
+}
+
+test "default arguments let one function take every count" {
+  signature = "F(String, [double], [bool], [int])"
+  expect targets("void F(String, double = 0, bool = true, int = 1);")
+    == [signature, signature, signature]
+}
+
+test "overloads may share the counts between them" {
+  expect targets("void F(String); void F(String, double, bool = true);")
+    == ["F(String)", "F(String, double, [bool])", "F(String, double, [bool])"]
+}
+
+test "nothing is bound if the first, a middle or the last count fails" {
+  expect targets("void F(String, double, bool = true);").is_empty()
+  expect targets("void F(String); void F(String, double, bool);").is_empty()
+  expect targets("void F(String, double = 0);").is_empty()
+}
+
+test "nothing is bound if one count is ambiguous" {
+  expect targets("void F(Name); void F(String, double = 0, bool = true);").is_empty()
+}
