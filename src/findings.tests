@@ -1,0 +1,62 @@
+import ./helpers
+
+// Each problem of the declaration, followed by the argument counts that have it.
+fn problems(declaration: Str, listing: Str) -> List<Text> {
+  found = helpers.analyzed("function {declaration};", listing)
+  paired = found.pairings[0]
+  shown = found.api.functions.map(function => function.signature())
+  of(found.api, paired).map((problem, calls) => {
+    what = match problem {
+      :no_match(reasons) => "no match {reasons.map(((_, reason)) => reason)}"
+      :bad_result(function) => "bad result {shown[function]}"
+      :tie(best) => "tie of {best.size}"
+      :lossy(function) => "lossy {shown[function]}"
+      :wrong_overload(picked, better, why) => "{shown[picked]} but {shown[better]} {why.name}"
+    }
+
+    "{what} {calls.map(at => paired.calls[at].call.arguments.size)}"
+  })
+}
+
+test "a loss counts only in the calls that pass that argument" {
+  expect problems(
+    "f(a?: number, b?: number, c?: number): void",
+    "void F(double = 0, int = 0, double = 0);",
+  ) == ["lossy F([double], [int], [double]) [2, 3]"]
+  expect problems("f(): void", "int64 F(int = 0);").is_empty()
+}
+
+test "a result can be lossy" {
+  expect problems("f(): number", "int64 F();") == ["lossy F() [0]"]
+}
+
+test "a lossy overload is wrong if another would lose nothing" {
+  expect problems("f(a: number): void", "void F(int); void F(Variant);")
+    == ["F(int) but F(Variant) loses_nothing [1]", "lossy F(int) [1]"]
+  expect problems("f(a: number): void", "void F(int); void F(double); void F(Variant);").is_empty()
+}
+
+test "an overload that's lossy, hidden or of no use isn't a better one" {
+  rival = each("bool F(int);", "hidden bool F(Variant);", "void F(Variant);")
+  expect problems("f(a: number): boolean", "bool F(float); {rival}") == ["lossy F(float) [1]"]
+}
+
+test "an overload is wrong if only another's result can be used" {
+  expect problems("f(a: number): boolean", "void F(double); bool F(Variant);")
+    == ["F(double) but F(Variant) usable_result [1]", "bad result F(double) [1]"]
+  expect problems("f(): boolean", "void F();") == ["bad result F() [0]"]
+}
+
+test "an overload is wrong if it takes a shorter call from the full call's function" {
+  declaration = "f(a: number, b?: boolean): void"
+  expect problems(declaration, "void F(double); void F(Variant, bool = true);")
+    == ["F(double) but F(Variant, [bool]) takes_full_call [1]"]
+  expect problems(declaration, "void F(double); void F(Variant, bool);").is_empty()
+}
+
+test "counts that fail in the same way share a finding" {
+  declaration = "f(a?: string, b?: string, c?: string): void"
+  expect problems(declaration, "") == ["no match [] [0, 1, 2, 3]"]
+  expect problems(declaration, "void F(String); void F(Name, int = 0);")
+    == ["no match [count, count] [0, 3]", "tie of 2 [1]", "no match [argument(1), count] [2]"]
+}
