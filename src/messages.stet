@@ -1,0 +1,178 @@
+// Puts a pairing's findings into words, each with an example call.
+import ./findings { Advantage, Loss, Problem }
+import ./lookup { Binding }
+import ./overloads { Api, Call, Mismatch, Resolution }
+import ./pairing { Pairing }
+import ./script { Parameter }
+
+pub table Category | label: Str {
+  missing          | "missing"
+  ambiguous        | "ambiguous"
+  wrong_overload   | "wrong overload"
+  lossy            | "lossy"
+}
+
+pub data Message {
+  category: Category,
+  line: Int,
+  subject: Text,
+  example: Text,
+  details: List<Text>,
+}
+
+pub fn of(api: Api, paired: Pairing) -> List<Message> {
+  binding = paired.binding
+  findings.of(api, paired).map((problem, calls) => {
+    // The longest call shows every loss that the shorter ones have.
+    longest = paired.calls[calls[calls.size - 1]]
+    losses: List<Loss> = if problem is :lossy(function)
+        | :wrong_overload(function, _, :loses_nothing) {
+      findings.losses(api, function, longest.call)
+    } else {
+      []
+    }
+
+    Message {
+      category: category_of(problem),
+      line: binding.declaration.line,
+      subject: script_name(binding) + argument_counts(paired, calls),
+      example: example(binding, longest.call, losses),
+      details: details(api, binding, problem, longest),
+    }
+  })
+}
+
+fn category_of(problem: Problem) -> Category {
+  match problem {
+    :no_match(_) | :bad_result(_) => :missing
+    :tie(_) => :ambiguous
+    :wrong_overload(_, _, _) => :wrong_overload
+    :lossy(_) => :lossy
+  }
+}
+
+pub fn script_name(binding: Binding) -> Text {
+  declaration = binding.declaration
+  match (declaration.kind, declaration.use) {
+    (:free, _) => declaration.name
+    (:constructor, _) => "new {binding.receiver}"
+    (_, :call) => "{binding.receiver}.{declaration.name}"
+    (_, :get | :set) => "{declaration.use.name} {binding.receiver}.{declaration.name}"
+  }
+}
+
+fn argument_counts(paired: Pairing, calls: [Size]) -> Text {
+  if calls.size == paired.calls.size { return "" }
+  counts = calls.map(at => "{paired.calls[at].call.arguments.size}").join(" or ")
+  if counts == "1" { " with 1 argument" } else { " with {counts} arguments" }
+}
+
+fn example(binding: Binding, call: Call, losses: [Loss]) -> Text {
+  declaration = binding.declaration
+  var values = declaration.parameters[..call.arguments.size].map(plain_value)
+  for loss in losses {
+    if loss.place is :argument(at) and loss.example is some(value) { values[at] = value }
+  }
+
+  class = binding.receiver
+  callee = match declaration.kind {
+    :free => "{declaration.name}"
+    :constructor => "new {class}"
+    :static_method => "{class}.{declaration.name}"
+    :method => "{class[..1].lower_ascii()}{class[1..]}.{declaration.name}"
+  }
+
+  match declaration.use {
+    :call => "{callee}({values.join(", ")})"
+    :get => callee
+    :set => "{callee} = {values[0]}"
+  }
+}
+
+fn plain_value(parameter: Parameter) -> Text {
+  match parameter.type_name {
+    "number" => "1"
+    "string" => `"text"`
+    "boolean" => "true"
+    else => parameter.name
+  }
+}
+
+fn details(api: Api, binding: Binding, problem: Problem, resolution: Resolution) -> List<Text> {
+  call = resolution.call
+  match problem {
+    :no_match(reasons) if reasons.is_empty() => [no_candidates(api, binding)]
+    :no_match(reasons) =>
+      reasons.map(((function, reason)) => mismatch_text(api, function, call, reason))
+    :bad_result(function) => [
+      "picks {offer_text(api, resolution, function)}",
+      "its result, {api.functions[function].returns}, doesn't convert to {call.returns}",
+    ]
+    :tie(best) => best.map(offer => "could be {offer_text(api, resolution, offer.function)}")
+    :wrong_overload(picked, better, advantage) => [
+      "picks {offer_text(api, resolution, picked)}",
+      "over {offer_text(api, resolution, better)}, {advantage_text(advantage)}",
+    ]
+    :lossy(function) => {
+      var lines: List<Text> = ["picks {offer_text(api, resolution, function)}"]
+      for loss in findings.losses(api, function, call) {
+        lines.push(loss_text(api, binding, function, loss))
+      }
+
+      lines
+    }
+  }
+}
+
+fn no_candidates(api: Api, binding: Binding) -> Text {
+  declaration = binding.declaration
+  if declaration.kind != :free and not api.conversions.class_pairs.has(binding.receiver) {
+    return "no engine class matches {binding.receiver}"
+  }
+
+  wanted = match (declaration.kind, declaration.use) {
+    (:free, _) => "function"
+    (:constructor, _) => "constructor"
+    (_, :call) => "method"
+    (_, :get) => "getter"
+    (_, :set) => "setter"
+  }
+
+  "the engine has no such {if declaration.kind == :static_method { "static " } else { "" }}{wanted}"
+}
+
+fn mismatch_text(api: Api, id: Size, call: Call, reason: Mismatch) -> Text {
+  function = api.functions[id]
+  why = match reason {
+    :hidden => "is hidden"
+    :count => "can't take {call.arguments.size.with_noun("argument", "arguments")}"
+    :argument(at) => "can't take {call.arguments[at]} as argument {at + 1}"
+  }
+
+  "{function.signature()} {why}"
+}
+
+fn offer_text(api: Api, resolution: Resolution, function: Size) -> Text {
+  offer = resolution.offers.first_where(made => made.function == function)
+    else panic("the function can take the call")
+  "{api.functions[function].signature()} at cost {offer.cost}"
+}
+
+table advantage_text(advantage: Advantage) -> Str {
+  :loses_nothing   => "which loses nothing"
+  :usable_result   => "whose result the script can take"
+  :takes_full_call => "which the full call goes to"
+}
+
+fn loss_text(api: Api, binding: Binding, id: Size, loss: Loss) -> Text {
+  function = api.functions[id]
+  conversion = match loss.place {
+    :argument(at) => {
+      parameter = binding.declaration.parameters[at]
+      "{parameter.name}: {parameter.type_name} -> {function.parameters[at]}"
+    }
+    :returned => "the result: {binding.declaration.returns} <- {function.returns}"
+  }
+
+  "{conversion} can't keep {loss.example else "every value"}"
+}

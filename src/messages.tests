@@ -1,0 +1,51 @@
+import ./helpers
+
+fn told(declarations: Str, listing: Str) -> List<Text> {
+  found = helpers.analyzed(declarations, listing)
+  found.pairings.flat_map(paired => of(found.api, paired)).map(message => {
+    "{message.category.label}: {message.subject} | {message.example} | {message.details.join(" | ")}"
+  })
+}
+
+test "each kind of declaration has its own kind of example" {
+  expect told(
+    `
+      function log(text: string, tint: Color): void;
+      class Box { constructor(open: boolean); static count(): number; size: number; }
+      class Ghost { fade(): void; }
+      `,
+    `class Box {}`,
+  )
+    == [
+      `missing: log | log("text", tint) | the engine has no such function`,
+      "missing: new Box | new Box(true) | the engine has no such constructor",
+      "missing: Box.count | Box.count() | the engine has no such static method",
+      "missing: get Box.size | box.size | the engine has no such getter",
+      "missing: set Box.size | box.size = 1 | the engine has no such setter",
+      "missing: Ghost.fade | ghost.fade() | no engine class matches Ghost",
+    ]
+}
+
+test "a lossy example passes the values that would be changed" {
+  expect told("function f(a: number, b: number, c: string): number;", "int64 F(double, int, char);")
+    == [
+      `lossy: f | f(1, 2.5, "text") | picks F(double, int, char) at cost 5`
+        + " | b: number -> int can't keep 2.5 | c: string -> char can't keep every value"
+        + " | the result: number <- int64 can't keep 9007199254740993",
+    ]
+}
+
+test "a missing call says why each candidate was passed over" {
+  expect told("function f(a?: string): void;", "void F(); hidden void F(String); void F(int);") == [
+    `missing: f with 1 argument | f("text") | F() can't take 1 argument | F(String) is hidden`
+      + " | F(int) can't take string as argument 1",
+  ]
+}
+
+test "an unusable result is missing, and names an overload that would do" {
+  expect told("function f(a: number): boolean;", "void F(double); bool F(Variant);") == [
+    "wrong overload: f | f(1) | picks F(double) at cost 0"
+      + " | over F(Variant) at cost 5, whose result the script can take",
+    "missing: f | f(1) | picks F(double) at cost 0 | its result, void, doesn't convert to boolean",
+  ]
+}
