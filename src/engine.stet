@@ -48,7 +48,10 @@ pub fn parse(text: Str) -> Engine {
     }
   }
 
-  functions.sort_by(function => (function.signature(), function.returns[..], Int(function.kind)))
+  functions.sort_by(function => {
+    (function.signature(), function.returns[..], Int(function.kind), function.is_hidden)
+  })
+
   Engine { classes: Hierarchy(classes, input), functions }
 }
 

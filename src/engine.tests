@@ -54,3 +54,8 @@ test "a broken listing is refused" {
   expect refusal("class C : A \{}\nclass A : B \{} class B : A \{}")
     == "2:1: class A inherits from itself"
 }
+
+test "twins that differ only in being hidden sort the same from either order" {
+  expect described(each("hidden void F(); void F();", "void F(); hidden void F();"))
+    == ["1: free F() -> void", "1: free F() -> void hidden"]
+}
