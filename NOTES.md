@@ -17,3 +17,21 @@
 4. Every engine function is listed exactly once, as bound, hidden or unreachable.
 5. No call is paired with a hidden function, or through a conversion that isn't allowed.
 6. A call that loses information is always reported.
+
+## Other rules
+- Calls are ranked by their declared types. A script that passes a subclass may reach another overload.
+- Defaults and results add no cost, and a nearer class has no advantage. So `F(int)` ties with
+  `F(int, int = 0)`, and a method ties with its `const` twin, until one is marked hidden.
+- Methods, static methods, constructors and free functions only match their own kind.
+- A script class inherits its base's constructor, but an engine class doesn't.
+- A script class that declares a name again replaces all that it would inherit by that name.
+- A hidden override still replaces the method that it overrides.
+- An override in an engine class that no script class reaches is unreachable, even if it's virtual.
+- A property's getter and setter are paired separately, so one can be bound without the other.
+- A lossy or wrongly picked function is still bound.
+- Leading underscores count in a name. A prefix, or Get, Is or Set, comes off only where a new word
+  follows, so `Setup` isn't the setter of `up`.
+- A script class that matches several engine classes takes the one that's spelled exactly like it.
+  Without one, the input is refused.
+- A repeated class, an undeclared base, an inheritance cycle and a repeated conversion are refused.
+- Findings follow the script's lines, and each list of engine functions is sorted by signature.
