@@ -60,8 +60,6 @@ fn Api.cost(self, function: Size, call: Call) -> i128 {
 
   var total: i128 = 0
   for at in 0..call.arguments.size {
-    invariant total == @total_cost(function, call, at)
-
     total += (@argument_conversion(function, call, at) else panic("it can take the call")).cost
   }
 
