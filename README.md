@@ -88,7 +88,7 @@ Given a declaration's candidate functions and each conversion's cost and loss, t
   marked so, and otherwise bound just when a paired declaration has a call that goes to it.
 - Every call that is missing, ambiguous or lossy gets a finding.
 
-The rest is only tested: reading the files, looking up conversions, finding candidates by name and
-inheritance, spotting wrong overloads, and printing the findings and lists. The tests include
-comparing the printed report with a slow model on random engines, shuffling the listing and the table,
-and an engine of 102,000 functions, which takes about a second.
+The rest is only tested: reading the files, looking up conversions, finding every declaration to
+check and its candidates, spotting wrong overloads, and printing the findings and lists. The tests
+include comparing the printed report with a slow model on random engines, shuffling the listing and
+the table, and an engine of 102,000 functions, which takes about a second.
