@@ -2,28 +2,38 @@
 import random { Rng }
 import ./analysis
 import ./conversions
-import ./engine
+import ./engine { Kind }
 import ./names
 import ./report { Report }
 import ./script
 
 pub data Class { name: Text, bases: List<Text> }
 
-// A script declaration or an engine function.
+// The words "get" and "up" as getUp, GetUp, get_up, Getup and _get_up.
+pub type Style = camel | pascal | snake | one_word | underscored
+pub data Name { words: List<Text>, style: Style, has_prefix: Bool = false }
+
+pub type Form = function | property | readonly_property
+
+// A script declaration or an engine function. A property's type is in `returns`.
 pub data Member {
+  kind: Kind,
+  form: Form = :function,
   owner: Text,
-  name: Int,
+  name: Name,
   types: List<Text>,
   required: Int,
   returns: Text,
-  is_hidden: Bool,
+  is_hidden: Bool = false,
 }
 
-// What one file declares. The members are in the order of their classes.
+// What one file declares. The free functions come first, and then each class's members.
 pub data Side { classes: List<Class>, members: List<Member> }
 
 pub data Row { is_result: Bool, script_type: Text, engine_type: Text, cost: Int, is_lossy: Bool }
-pub data World { script: Side, engine: Side, rows: List<Row> }
+
+// Engine classes may begin with U, and functions with K2_, even if the command isn't told so.
+pub data World { script: Side, engine: Side, rows: List<Row>, strips_prefixes: Bool }
 
 const script_scalars: List<Text> = ["number", "string", "boolean"]
 const engine_scalars: List<Text> = ["int", "float", "String"]
@@ -44,39 +54,100 @@ fn random_script_classes(edit rng: Rng) -> List<Class> {
   classes
 }
 
-fn random_engine_classes(edit rng: Rng) -> List<Class> {
+// A script class may have no engine class, or one with a prefix, or one with and one without.
+fn random_engine_classes(edit rng: Rng, prefix_share: F64) -> List<Class> {
   var classes: List<Class> = [Class { name: "Mixin", bases: [] }]
   for name in class_names {
-    if rng.chance(0.05) { continue }
-    var bases = classes.map(class => copy class.name).filter(_ => rng.chance(0.6))
-    rng.shuffle(edit bases)
-    classes.push(Class { name, bases })
+    for (prefix, share) in [("U", prefix_share), ("", 0.95 - prefix_share)] {
+      if not rng.chance(share) { continue }
+      var bases = classes.map(class => copy class.name).filter(_ => rng.chance(0.6))
+      rng.shuffle(edit bases)
+      classes.push(Class { name: "{prefix}{name}", bases })
+    }
   }
 
   rng.shuffle(edit classes)
   classes
 }
 
-// What one side's members are drawn from.
-data Palette { scalars: List<Text>, objects: List<Text>, object_share: F64 }
+// How often a world has each feature. With them all in every world, overloads would seldom compete.
+data Mix { kinds: List<Kind>, objects: F64, properties: F64, odd_names: F64, prefixes: F64 }
 
-fn Palette.random_type(self, edit rng: Rng) -> Text {
-  pick(edit rng, if rng.chance(@object_share) { @objects } else { @scalars })
+fn Mix.random(edit rng: Rng) -> Mix {
+  Mix {
+    kinds: match rng.below(8) {
+      0 => [pick(edit rng, Kind.all)]
+      1 | 2 => Kind.all
+      else => [:method]
+    },
+    objects: pick(edit rng, [0.0, 0.0, 0.3, 1.0]),
+    properties: pick(edit rng, [0.0, 0.0, 0.4, 0.8]),
+    odd_names: pick(edit rng, [0.0, 0.4]),
+    prefixes: pick(edit rng, [0.0, 0.0, 0.3, 0.8]),
+  }
 }
 
-fn Palette.random_side(self, edit rng: Rng, classes: [Class], most_per_class: Int) -> Side {
+// What one side's members are drawn from.
+data Palette { mix: Mix, scalars: List<Text>, objects: List<Text> }
+
+fn Palette.random_type(self, edit rng: Rng) -> Text {
+  pick(edit rng, if rng.chance(@mix.objects) { @objects } else { @scalars })
+}
+
+fn Palette.random_member(self, edit rng: Rng, kind: Kind, owner: Str, style: Style) -> Member {
+  var words = pick(edit rng, ["up", "do it"]).words().map(word => copy word)
+  if rng.chance(@mix.odd_names) { words.insert(0, pick(edit rng, ["is", "is", "get", "set"])) }
+  types = List.filled_by(rng.below(4), _ => @random_type(edit rng))
+  Member {
+    kind,
+    owner,
+    name: Name {
+      words,
+      style: if rng.chance(@mix.odd_names) { pick(edit rng, Style.all) } else { style },
+    },
+    required: rng.below(types.size + 1),
+    types,
+    returns: if kind == :constructor or rng.chance(0.2) { "void" } else { @random_type(edit rng) },
+  }
+}
+
+fn Palette.random_declaration(self, edit rng: Rng, kind: Kind, owner: Str) -> Member {
+  member = @random_member(edit rng, kind, owner, :camel)
+  if kind is :free | :constructor or not rng.chance(@mix.properties) { return member }
+  form: Form = if rng.chance(0.3) { :readonly_property } else { :property }
+  Member { ..member, form, types: [], required: 0, returns: @random_type(edit rng) }
+}
+
+fn Palette.random_function(self, edit rng: Rng, kind: Kind, owner: Str) -> Member {
+  var member = @random_member(edit rng, kind, owner, :snake)
+  member.is_hidden = rng.chance(0.15)
+  member.name.has_prefix = member.name.style != :underscored and rng.chance(@mix.prefixes)
+  if rng.chance(@mix.properties) {
+    verb = pick(edit rng, ["get", "is", "set", "set"])
+    member.name.words.insert(0, verb)
+    member.required = min(member.required, if verb == "set" { 1 } else { 0 })
+  }
+
+  member
+}
+
+fn Mix.random_side(
+  self,
+  edit rng: Rng,
+  classes: [Class],
+  most_per_class: Int,
+  random_member: fn(edit Rng, Kind, Str) -> Member,
+) -> Side {
   var members = List<Member>()
+  if @kinds.has(:free) {
+    for _ in 0..2 * most_per_class { members.push(random_member(edit rng, :free, "")) }
+  }
+
+  kinds = @kinds.filter(kind => kind != :free)
   for class in classes {
     for _ in 0..rng.below(most_per_class + 1) {
-      types = List.filled_by(rng.below(4), _ => @random_type(edit rng))
-      members.push(Member {
-        owner: class.name,
-        name: rng.below(2),
-        required: rng.below(types.size + 1),
-        types,
-        returns: if rng.chance(0.2) { "void" } else { @random_type(edit rng) },
-        is_hidden: rng.chance(0.15),
-      })
+      kind = rng.choice(kinds) else break
+      members.push(random_member(edit rng, kind, class.name))
     }
   }
 
@@ -102,26 +173,57 @@ fn random_rows(edit rng: Rng, script_types: Palette, engine_types: Palette) -> L
 
 // Vec is no class, so it only converts by being spelled the same on both sides.
 pub fn World.random(edit rng: Rng) -> World {
+  mix = Mix.random(edit rng)
   script_classes = random_script_classes(edit rng)
-  engine_classes = random_engine_classes(edit rng)
-  object_share = pick(edit rng, [0.0, 0.0, 0.3, 1.0])
-  script_types = Palette { scalars: script_scalars, objects: class_names + ["Vec"], object_share }
+  engine_classes = random_engine_classes(edit rng, mix.prefixes)
+  script_types = Palette { mix, scalars: script_scalars, objects: class_names + ["Vec"] }
   engine_types = Palette {
+    mix,
     scalars: engine_scalars,
     objects: engine_classes.flat_map(class => [class.name, "{class.name}*"]) + ["Vec"],
-    object_share,
   }
 
   World {
-    script: script_types.random_side(edit rng, script_classes, 2),
-    engine: engine_types.random_side(edit rng, engine_classes, 6),
+    script: mix.random_side(edit rng, script_classes, 2, (edit draws, kind, owner) => {
+      script_types.random_declaration(edit draws, kind, owner)
+    }),
+    engine: mix.random_side(edit rng, engine_classes, 6, (edit draws, kind, owner) => {
+      engine_types.random_function(edit draws, kind, owner)
+    }),
     rows: random_rows(edit rng, script_types, engine_types),
+    strips_prefixes: rng.chance(0.85),
   }
+}
+
+fn capitalized(word: Str) -> Text { word[..1].upper_ascii() + word[1..] }
+
+pub fn Name.spelled(self) -> Text {
+  spelled: Text = match @style {
+    :camel => @words[0] + @words[1..].map(word => capitalized(word)).join("")
+    :pascal => @words.map(word => capitalized(word)).join("")
+    :snake => @words.join("_")
+    :one_word => capitalized(@words.join(""))
+    :underscored => "_{@words.join("_")}"
+  }
+
+  if @has_prefix { "K2_{spelled}" } else { spelled }
+}
+
+pub fn Member.script_name(self) -> Text {
+  if @kind == :constructor { "constructor" } else { @name.spelled() }
+}
+
+pub fn Member.engine_name(self) -> Text {
+  if @kind == :constructor { @owner } else { @name.spelled() }
 }
 
 // Starts each member with `separator`. With a line break, member i is on line i + 2.
 fn Side.write(self, extends: Str, separator: Str, write_member: fn(Member) -> Text) -> Text {
   var text = ""
+  for member in @members {
+    if member.kind == :free { text.add(separator + write_member(member)) }
+  }
+
   for class in @classes {
     text.add("class {class.name}")
     if not class.bases.is_empty() { text.add(" {extends} {class.bases.join(", ")}") }
@@ -141,7 +243,18 @@ fn write_declaration(member: Member) -> Text {
     "p{at}{if at < member.required { "" } else { "?" }}: {member.types[at]}"
   })
 
-  "doIt{member.name}({parameters.join(", ")}): {member.returns};"
+  signature = match member.form {
+    :function => "{member.script_name()}({parameters.join(", ")})"
+    :property => member.script_name()
+    :readonly_property => "readonly {member.script_name()}"
+  }
+
+  match member.kind {
+    :free => "function {signature}: {member.returns};"
+    :method => "{signature}: {member.returns};"
+    :static_method => "static {signature}: {member.returns};"
+    :constructor => "{signature};"
+  }
 }
 
 fn write_function(member: Member) -> Text {
@@ -150,7 +263,12 @@ fn write_function(member: Member) -> Text {
   })
 
   mark = if member.is_hidden { "hidden " } else { "" }
-  "{mark}{member.returns} do_it_{member.name}({parameters.join(", ")});"
+  signature = "{member.engine_name()}({parameters.join(", ")})"
+  match member.kind {
+    :free | :method => "{mark}{member.returns} {signature};"
+    :static_method => "{mark}static {member.returns} {signature};"
+    :constructor => "{mark}{signature};"
+  }
 }
 
 fn write_row(row: Row) -> Text {
@@ -165,7 +283,7 @@ pub fn World.report(self, engine_separator: Str = "\n") -> Report {
     script.parse(@script.write("extends", "\n", write_declaration)),
     engine.parse(@engine.write(":", engine_separator, write_function)),
     conversions.parse(@rows.map(write_row).join("\n")),
-    names.Habits {},
+    names.Habits { prefixes: if @strips_prefixes { ["U", "K2_"] } else { [] } },
   )
   Report.of(found, "script", "engine")
 }
@@ -182,12 +300,26 @@ test "shuffling the listing and the table doesn't change the report" (seed: u64)
   expect world.report(" ") == before
 }
 
-test "the random worlds reach every kind of finding" {
+test "the random worlds reach every kind of finding and of declaration" {
   var rng = random.new(1), text = ""
-  for _ in 0..200 { text.add(World.random(edit rng).report().text) }
+  for _ in 0..300 { text.add(World.random(edit rng).report().text) }
   for words in [
-    "is hidden", "could be", "can't keep", "doesn't convert", "loses nothing", "whose result",
-    "full call", "no engine class", "picks Mixin::", "*) at cost",
+    "is hidden",
+    "could be",
+    "can't keep",
+    "doesn't convert",
+    "loses nothing",
+    "whose result",
+    "full call",
+    "no engine class",
+    "picks Mixin::",
+    "*) at cost",
+    "picks UNode::K2_",
+    "lossy: get ",
+    "lossy: set ",
+    "lossy: new ",
+    "lossy: doIt",
+    "no such static method",
   ] {
     expect text.contains(words)
   }
