@@ -26,7 +26,7 @@ fn conversion(world: World, is_result: Bool, script_type: Str, engine_type: Str)
     }
   }
 
-  free = Row { is_result, script_type, engine_type, cost: 0, is_lossy: false }
+  free = Row { is_result, script_type, engine_type, cost: 0 }
   if script_type == engine_type or (is_result and script_type == "void") { return free }
   ours = try engine_class(world, script_type)
   theirs = engine_type.replace("*", "")
@@ -39,28 +39,51 @@ fn conversion(world: World, is_result: Bool, script_type: Str, engine_type: Str)
   Row { ..free, cost: try steps }
 }
 
-// One function's way of taking one call.
-data Fit { function: Int, cost: Int, returns: Bool, is_lossy: Bool }
+// `at` is the argument's position, or none for the result.
+data Loss { at: Int?, row: Row }
 
-fn fit_of(world: World, id: Int, declared: Member, count: Int) -> Fit? {
-  function = world.engine.members[id]
-  if function.is_hidden or count < function.required or count > function.types.size { return none }
-  back = conversion(world, true, declared.returns, function.returns)
-  var fit = Fit {
-    function: id,
-    cost: 0,
-    returns: back is not none,
-    is_lossy: back?.is_lossy == true,
+// One function's way of taking one call.
+data Fit { id: Int, function: Member, cost: Int, returns: Bool, losses: List<Loss> }
+
+// Returns why a function can't take a call, or none if it can.
+fn objection(world: World, function: Member, declared: Member, count: Int) -> Text? {
+  if function.is_hidden { return "is hidden" }
+  if count < function.required or count > function.types.size {
+    return "can't take {count} argument{if count == 1 { "" } else { "s" }}"
   }
 
   for at in 0..count {
-    row = try conversion(world, false, declared.types[at], function.types[at])
-    fit.cost += row.cost
-    fit.is_lossy = fit.is_lossy or row.is_lossy
+    if conversion(world, false, declared.types[at], function.types[at]) is none {
+      return "can't take {declared.types[at]} as argument {at + 1}"
+    }
   }
 
+  none
+}
+
+fn fit_of(world: World, id: Int, declared: Member, count: Int) -> Fit? {
+  function = world.engine.members[id]
+  if objection(world, function, declared, count) is not none { return none }
+  back = conversion(world, true, declared.returns, function.returns)
+  var fit = Fit { id, function, cost: 0, returns: back is not none, losses: [] }
+  for at in 0..count {
+    row = try conversion(world, false, declared.types[at], function.types[at])
+    fit.cost += row.cost
+    if row.is_lossy { fit.losses.push(Loss { at, row }) }
+  }
+
+  if back is some(row) and row.is_lossy { fit.losses.push(Loss { at: none, row }) }
   fit
 }
+
+fn signature(function: Member) -> Text {
+  var types = function.types
+  for at in function.required..types.size { types[at] = "[{types[at]}]" }
+  scope = if function.kind == :free { "" } else { "{function.owner}::" }
+  "{scope}{function.engine_name()}({types.join(", ")})"
+}
+
+fn Fit.text(self) -> Text { "{signature(@function)} at cost {@cost}" }
 
 // One way to use a declaration, on one script class. A setter's `declared` takes the value.
 data Usage { line: Int, use: Use, receiver: Text, declared: Member }
@@ -167,78 +190,222 @@ fn usages(world: World) -> List<Usage> {
   own + own.flat_map(usage => inherited_usages(world, usage))
 }
 
-data Expected { findings: Set<Text> = Set(), bound: Set<Int> = Set() }
+fn Usage.counts(self) -> List<Int> {
+  List.filled_by(@declared.types.size - @declared.required + 1, at => @declared.required + at)
+}
 
-// A finding is written as its line, its category, its subject and one argument count.
-fn Expected.judge(edit self, world: World, usage: Usage) {
-  declared = usage.declared
-  var targets = List<Int>(), full: Int? = none
-  for count in reverse declared.required..declared.types.size + 1 {
-    fits = candidates(world, usage).filter_map(id => fit_of(world, id, declared, count))
-    best = fits.filter(fit => fits.all(other => fit.cost <= other.cost))
-    var categories = List<Str>()
-    match best {
-      [] => categories.push("missing")
-      [picked] if not picked.returns => {
-        categories.push("missing")
-        if fits.any(fit => fit.returns) { categories.push("wrong overload") }
-      }
-      [picked] => {
-        targets.push(picked.function)
-        if count == declared.types.size { full = picked.function }
-        if picked.is_lossy { categories.push("lossy") }
-        is_needless_loss = picked.is_lossy and fits.any(fit => fit.returns and not fit.is_lossy)
-        is_stolen = picked.function != full and fits.any(fit => fit.function == full)
-        if is_needless_loss or is_stolen { categories.push("wrong overload") }
-      }
-      else => categories.push("ambiguous")
-    }
+// In the order of their signatures, as the report has them.
+fn fits(world: World, usage: Usage, count: Int) -> List<Fit> {
+  candidates(world, usage)
+    .filter_map(id => fit_of(world, id, usage.declared, count))
+    .sorted_by(fit => signature(fit.function))
+}
 
-    for category in categories {
-      @findings.add("{usage.line} {category} {usage.subject()} {count}")
-    }
+fn cheapest(all: [Fit]) -> List<Fit> { all.filter(fit => all.all(other => fit.cost <= other.cost)) }
+
+// The function that a call goes to, if the call works.
+fn target(world: World, usage: Usage, count: Int) -> Int? {
+  if cheapest(fits(world, usage, count)) is [only] and only.returns { only.id } else { none }
+}
+
+// What's wrong with one call. `losses` are those that its example has to show.
+data Problem { category: Text, details: List<Text>, losses: List<Loss> = [] }
+
+fn problems(world: World, usage: Usage, count: Int) -> List<Problem> {
+  all = fits(world, usage, count)
+  match cheapest(all) {
+    [] => [Problem { category: "missing", details: why_missing(world, usage, count) }]
+    [picked] => [wrong_overload(world, usage, picked, all), fault(usage, picked)].filter_map(
+      problem => copy problem
+    )
+    best => [Problem { category: "ambiguous", details: best.map(fit => "could be {fit.text()}") }]
+  }
+}
+
+fn why_missing(world: World, usage: Usage, count: Int) -> List<Text> {
+  functions = candidates(world, usage).map(id => copy world.engine.members[id])
+  if not functions.is_empty() {
+    return functions.map(function => {
+      "{signature(function)} {objection(world, function, usage.declared, count) else "can take it"}"
+    })
   }
 
-  if targets.size == declared.types.size - declared.required + 1 { @bound.extend(targets) }
-}
-
-fn Expected.of(world: World) -> Expected {
-  var expected = Expected {}
-  for usage in usages(world) { expected.judge(world, usage) }
-  expected
-}
-
-// Reads a heading such as "script:2: lossy: Mesh.doIt with 1 or 2 arguments".
-fn read_finding(world: World, heading: Str) -> List<Text> {
-  [_, line, category, rest] = heading.split(':').list() else panic("a heading has four parts")
-  declared = world.script.members[(line.to_int() else panic("a line is a number")) - 2]
-  var counts = rest.words().filter_map(word => word.to_int())
-  if rest.starts_with(" set ") { counts.push(1) }
-  if counts.is_empty() {
-    for count in declared.required..=declared.types.size { counts.push(count) }
+  member: Str = match usage.use {
+    :call => "method"
+    :get => "getter"
+    :set => "setter"
   }
 
-  counts.map(count => "{line}{category}{rest.cut_text(" with ").0} {count}")
+  match usage.declared.kind {
+    :free => ["the engine has no such function"]
+    _ if engine_class(world, usage.receiver) is none => ["no engine class matches {usage.receiver}"]
+    :constructor => ["the engine has no such constructor"]
+    :method => ["the engine has no such {member}"]
+    :static_method => ["the engine has no such static {member}"]
+  }
 }
 
-test "the findings and the three lists match the model" (seed: u64) {
+fn fault(usage: Usage, picked: Fit) -> Problem? {
+  var details: List<Text> = ["picks {picked.text()}"]
+  if not picked.returns {
+    details.push(
+      "its result, {picked.function.returns}, doesn't convert to {usage.declared.returns}"
+    )
+    return Problem { category: "missing", details }
+  }
+
+  if picked.losses.is_empty() { return none }
+  for loss in picked.losses {
+    row = loss.row
+    what: Text = match loss.at {
+      none => "the result: {row.script_type} <-"
+      some(_) if usage.use == :set => "value: {row.script_type} ->"
+      some(at) => "p{at}: {row.script_type} ->"
+    }
+
+    details.push("{what} {row.engine_type} can't keep {row.example else "every value"}")
+  }
+
+  Problem { category: "lossy", details, losses: picked.losses }
+}
+
+fn wrong_overload(world: World, usage: Usage, picked: Fit, all: [Fit]) -> Problem? {
+  if not picked.returns {
+    better = cheapest(all.filter(fit => fit.returns))
+    return passed_over(picked, try better.first(), "whose result the script can take")
+  }
+
+  lossless = cheapest(all.filter(fit => fit.returns and fit.losses.is_empty()))
+  if not picked.losses.is_empty() and lossless.first() is some(better) {
+    return Problem { ..passed_over(picked, better, "which loses nothing"), losses: picked.losses }
+  }
+
+  full = try target(world, usage, usage.declared.types.size)
+  robbed = try all.first_where(fit => fit.id == full and fit.id != picked.id)
+  passed_over(picked, robbed, "which the full call goes to")
+}
+
+fn passed_over(picked: Fit, better: Fit, why: Str) -> Problem {
+  Problem {
+    category: "wrong overload",
+    details: ["picks {picked.text()}", "over {better.text()}, {why}"],
+  }
+}
+
+fn bound_functions(world: World) -> Set<Int> {
+  var bound = Set<Int>()
+  for usage in usages(world) {
+    targets = usage.counts().filter_map(count => target(world, usage, count))
+    if targets.size == usage.counts().size { bound.extend(targets) }
+  }
+
+  bound
+}
+
+// A finding as it's printed.
+data Finding { usage: Usage, category: Text, counts: List<Int>, example: Text, details: List<Text> }
+
+// Reads the paragraphs with a heading such as "script:2: lossy: Mesh.doIt with 1 or 2 arguments".
+fn read_findings(world: World, report: Str) -> List<Finding> {
+  known = usages(world)
+  report.split_text("\n\n").filter(paragraph => paragraph.starts_with("script:")).map(paragraph => {
+    lines = paragraph.lines().map(line => copy line.trim())
+    [_, line, category, rest] = lines[0].split(':').list() else panic("a heading has four parts")
+    (subject, counts) = rest.trim().cut_text(" with ")
+    usage = known.first_where(usage => usage.line == line.to_int() and usage.subject() == subject)
+      else panic("nothing is to be checked as {lines[0]}")
+    Finding {
+      usage,
+      category: category.trim(),
+      counts: counts.map(words => words.words().filter_map(word => word.to_int()))
+        else usage.counts(),
+      example: lines[1].strip_prefix("example: ") else panic("the example comes first"),
+      details: lines[2..],
+    }
+  })
+}
+
+// The values that an example passes. It has to be a call of the right name, in the right form.
+fn read_example(usage: Usage, example: Str) -> List<Text>? {
+  name = usage.declared.script_name()
+  callee: Text = match usage.declared.kind {
+    :free => name
+    :constructor => "new {usage.receiver}"
+    :static_method => "{usage.receiver}.{name}"
+    :method => "{usage.receiver.lower_ascii()}.{name}"
+  }
+
+  rest = try example.strip_prefix(callee)
+  values = match usage.use {
+    :call => try (try rest.strip_prefix("(")).strip_suffix(")")
+    :get => rest
+    :set => try rest.strip_prefix(" = ")
+  }
+
+  values.words().map(value => copy value.trim_suffix(","))
+}
+
+// A value of the parameter's type. If the problem is a loss, it's one that would be lost.
+fn telling_value(usage: Usage, problem: Problem, at: Int) -> Text {
+  if problem.losses.first_where(loss => loss.at == at)?.row.example is some(value) { return value }
+  match usage.declared.types[at] {
+    "number" => "1"
+    "string" => `"text"`
+    "boolean" => "true"
+    else => if usage.use == :set { "value" } else { "p{at}" }
+  }
+}
+
+fn Usage.label(self, category: Str, count: Int) -> Text {
+  "{@line}: {category}: {@subject()} with {count}"
+}
+
+test "each problem of each call is reported once, and nothing else is" (seed: u64) {
   var rng = random.new(seed)
   world = World.random(edit rng)
-  var findings = Set<Text>(), listed = List<Text>(), section = ""
+  findings = read_findings(world, world.report().text)
+  reported = findings.flat_map(finding => {
+    finding.counts.map(count => finding.usage.label(finding.category, count))
+  })
+
+  expected = usages(world).flat_map(usage => usage.counts().flat_map(count => {
+    problems(world, usage, count).map(problem => usage.label(problem.category, count))
+  }))
+
+  expect reported.sorted() == expected.sorted()
+  expect findings.map(finding => finding.usage.line).is_sorted()
+}
+
+test "a finding's example has its problem, with the functions and costs that it names" (seed: u64) {
+  var rng = random.new(seed)
+  world = World.random(edit rng)
+  for finding in read_findings(world, world.report().text) {
+    values = read_example(finding.usage, finding.example) else panic("bad call: {finding.example}")
+    expect finding.counts.has(values.size)
+    shown = problems(world, finding.usage, values.size)
+    problem = shown.first_where(problem => problem.category == finding.category)
+      else panic("{finding.example} isn't {finding.category}")
+    expect finding.details.sorted() == problem.details.sorted()
+    expect values == List.filled_by(values.size, at => telling_value(finding.usage, problem, at))
+  }
+}
+
+test "each function is in the list that the model puts it in" (seed: u64) {
+  var rng = random.new(seed)
+  world = World.random(edit rng)
+  var listed = List<Text>(), section = ""
   for line in world.report().text.lines() {
     first = line.words().first() else continue
-    if first.starts_with("script:") { findings.extend(read_finding(world, line)) }
     if first is "Bound" | "Hidden" | "Unreachable" { section = first }
     if first.starts_with("engine:") { listed.push("{first} {section}") }
   }
 
-  expected = Expected.of(world)
-  expect findings.keys().sorted() == expected.findings.keys().sorted()
+  bound = bound_functions(world)
   expect listed.sorted()
     == List
       .filled_by(world.engine.members.size, id => {
         unbound = if world.engine.members[id].is_hidden { "Hidden" } else { "Unreachable" }
-        "engine:{id + 2} {if expected.bound.has(id) { "Bound" } else { unbound }}"
+        "engine:{id + 2} {if bound.has(id) { "Bound" } else { unbound }}"
       })
       .sorted()
 }

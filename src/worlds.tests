@@ -30,7 +30,14 @@ pub data Member {
 // What one file declares. The free functions come first, and then each class's members.
 pub data Side { classes: List<Class>, members: List<Member> }
 
-pub data Row { is_result: Bool, script_type: Text, engine_type: Text, cost: Int, is_lossy: Bool }
+pub data Row {
+  is_result: Bool,
+  script_type: Text,
+  engine_type: Text,
+  cost: Int,
+  is_lossy: Bool = false,
+  example: Text? = none,  // no two rows have the same one
+}
 
 // Engine classes may begin with U, and functions with K2_, even if the command isn't told so.
 pub data World { script: Side, engine: Side, rows: List<Row>, strips_prefixes: Bool }
@@ -163,7 +170,9 @@ fn random_rows(edit rng: Rng, script_types: Palette, engine_types: Palette) -> L
       for is_result in [false, true] {
         if not rng.chance(if are_scalars { 0.85 } else { 0.1 }) { continue }
         cost = rng.below(3)
-        rows.push(Row { is_result, script_type, engine_type, cost, is_lossy: rng.chance(0.25) })
+        is_lossy = rng.chance(0.25)
+        example: Text? = if is_lossy and rng.chance(0.8) { "{rows.size}.5" } else { none }
+        rows.push(Row { is_result, script_type, engine_type, cost, is_lossy, example })
       }
     }
   }
@@ -273,7 +282,7 @@ fn write_function(member: Member) -> Text {
 
 fn write_row(row: Row) -> Text {
   arrow = if row.is_result { "<-" } else { "->" }
-  loss = if row.is_lossy { "lossy" } else { "" }
+  loss = if row.is_lossy { "lossy {row.example else ""}" } else { "" }
   "{row.script_type} {arrow} {row.engine_type} {row.cost} {loss}"
 }
 
