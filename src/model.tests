@@ -292,14 +292,70 @@ fn passed_over(picked: Fit, better: Fit, why: Str) -> Problem {
   }
 }
 
-fn bound_functions(world: World) -> Set<Int> {
-  var bound = Set<Int>()
-  for usage in usages(world) {
-    targets = usage.counts().filter_map(count => target(world, usage, count))
-    if targets.size == usage.counts().size { bound.extend(targets) }
-  }
+// What the lists say of a function, from the nearest to being bound to the farthest.
+table Standing | words: Str {
+  bound        | ""
+  picked       | "picked by a declaration that doesn't work: "
+  tied         | "ambiguous for "
+  outranked    | "another overload is cheaper for "
+  unfit        | "can't take the arguments of "
+}
 
-  bound
+data Mention { id: Int, standing: Standing, subject: Text }
+
+// How each of a declaration's candidates fares in each of its calls.
+fn mentions(world: World, usage: Usage) -> List<Mention> {
+  is_paired = usage.counts().all(count => target(world, usage, count) is not none)
+  usage.counts().flat_map(count => {
+    able = fits(world, usage, count)
+    best = cheapest(able)
+    candidates(world, usage).map(id => {
+      standing = standing_of(
+        able.any(fit => fit.id == id),
+        best.any(fit => fit.id == id),
+        best.size,
+        is_paired,
+      )
+      Mention { id, standing, subject: usage.subject() }
+    })
+  })
+}
+
+table standing_of(fits: Bool, is_cheapest: Bool, cheapest_count: Int, is_paired: Bool) -> Standing {
+  false | _     | _ | _     => :unfit
+  true  | false | _ | _     => :outranked
+  true  | true  | 1 | true  => :bound
+  true  | true  | 1 | false => :picked
+  true  | true  | _ | _     => :tied
+}
+
+// A function as it's listed: under which title, and with which words and script names after it.
+data Entry {
+  place: Text,
+  title: Text,
+  signature: Text,
+  words: Text = "",
+  subjects: Set<Text> = Set(),
+}
+
+fn entries(world: World) -> List<Entry> {
+  all = usages(world).flat_map(usage => mentions(world, usage))
+  List.filled_by(world.engine.members.size, id => {
+    function = world.engine.members[id]
+    entry = Entry { place: "engine:{id + 2}", title: "Unreachable", signature: signature(function) }
+    if function.is_hidden { return Entry { ..entry, title: "Hidden" } }
+    own = all.filter(mention => mention.id == id)
+    nearest = own.min_by(mention => Int(mention.standing))?.standing
+      else return Entry { ..entry, words: "no declaration leads to it" }
+    Entry {
+      ..entry,
+      title: if nearest == :bound { "Bound" } else { "Unreachable" },
+      words: nearest.words,
+      subjects: Set.of(
+        own.filter(mention => mention.standing == nearest).map(mention => copy mention.subject)
+      ),
+    }
+  })
 }
 
 // A finding as it's printed.
@@ -356,6 +412,29 @@ fn telling_value(usage: Usage, problem: Problem, at: Int) -> Text {
   }
 }
 
+fn read_entries(report: Str) -> List<Entry> {
+  var found = List<Entry>(), title = ""
+  for line in report.lines() {
+    first = line.words().first() else continue
+    if first is "Bound" | "Hidden" | "Unreachable" { title = first }
+    if not first.starts_with("engine:") { continue }
+    cells = line.split_text("  ").map(cell => copy cell.trim()).filter(cell => not cell.is_empty())
+    var entry = Entry { place: first, title, signature: cells[1] }
+    if cells.get(2) is some(note) {
+      entry.words = note
+      if note != "no declaration leads to it" {
+        entry.words =
+          Standing.all.last_where(standing => note.starts_with(standing.words))?.words else ""
+        entry.subjects = Set.of(note[entry.words.size..].split_text(", ").map(name => copy name))
+      }
+    }
+
+    found.push(entry)
+  }
+
+  found
+}
+
 fn Usage.label(self, category: Str, count: Int) -> Text {
   "{@line}: {category}: {@subject()} with {count}"
 }
@@ -390,22 +469,31 @@ test "a finding's example has its problem, with the functions and costs that it 
   }
 }
 
-test "each function is in the list that the model puts it in" (seed: u64) {
+test "each function is listed once, under the title and with the reason that the model gives" (
+  seed: u64,
+) {
   var rng = random.new(seed)
   world = World.random(edit rng)
-  var listed = List<Text>(), section = ""
-  for line in world.report().text.lines() {
-    first = line.words().first() else continue
-    if first is "Bound" | "Hidden" | "Unreachable" { section = first }
-    if first.starts_with("engine:") { listed.push("{first} {section}") }
+  listed = read_entries(world.report().text)
+  expect listed.sorted_by(entry => entry.place[..])
+    == entries(world).sorted_by(entry => entry.place[..])
+}
+
+test "the totals and the verdict agree with what's printed above them" (seed: u64) {
+  var rng = random.new(seed)
+  world = World.random(edit rng)
+  report = world.report()
+  findings = read_findings(world, report.text)
+  listed = read_entries(report.text)
+  for title in ["Bound", "Hidden", "Unreachable"] {
+    expect report.text.lines().has("{title} ({listed.count(entry => entry.title == title)})")
   }
 
-  bound = bound_functions(world)
-  expect listed.sorted()
-    == List
-      .filled_by(world.engine.members.size, id => {
-        unbound = if world.engine.members[id].is_hidden { "Hidden" } else { "Unreachable" }
-        "engine:{id + 2} {if bound.has(id) { "Bound" } else { unbound }}"
-      })
-      .sorted()
+  totals = ["missing", "ambiguous", "wrong overload", "lossy"].map(category => {
+    "{findings.count(finding => finding.category == category)} {category}"
+  })
+
+  unreachable = listed.count(entry => entry.title == "Unreachable")
+  expect report.text.ends_with("\n{totals.join(", ")}, {unreachable} unreachable\n")
+  expect report.is_clean == (findings.is_empty() and unreachable == 0)
 }
