@@ -137,6 +137,6 @@ fn read_parameter(edit input: Scanner) -> Parameter {
 fn ends_with_name(tokens: [Text]) -> Bool {
   [before, last] = tokens.last_items(2) else return false
   syntax.is_name(last)
-    and before != "::"
-    and last is not "char" | "short" | "int" | "long" | "double"
+    and before is not "::" | "enum" | "struct" | "class" | "volatile"
+    and last is not "char" | "short" | "int" | "long" | "double" | "signed" | "unsigned"
 }

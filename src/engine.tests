@@ -33,6 +33,11 @@ test "each kind of function is read, and they come out sorted" {
   ]
 }
 
+test "the last word of a type isn't taken for a parameter's name" {
+  spelled = each("long unsigned", "char signed", "enum Mode", "struct Pose", "volatile float")
+  expect parse("void F({spelled}{each("", " value")});").functions[0].parameters == [spelled]
+}
+
 test "a class may have several bases, declared before or after it" {
   classes =
     parse("class D : public C, A \{}; class C : B \{}; class A \{}; class B : A \{};").classes
