@@ -27,9 +27,8 @@ pub fn key_after(verb: Str, name: Str) -> Text? {
 pub fn Habits.spellings(self, name: Str) -> List<Text> {
   var found: List<Text> = [name]
   for prefix in @prefixes {
-    if name.starts_with(prefix) and words_after(name, prefix.size) is some(rest) {
-      found.push(rest)
-    }
+    if prefix.is_empty() or not name.starts_with(prefix) { continue }
+    if words_after(name, prefix.size) is some(rest) { found.push(rest) }
   }
 
   found

@@ -13,6 +13,10 @@ test "a prefix comes off only where a new word follows" {
   expect habits.spellings("A").map(name => key(name)) == ["a"]
 }
 
+test "an empty prefix doesn't take off a leading underscore" {
+  expect Habits { prefixes: [""] }.spellings("_update") == ["_update"]
+}
+
 test "a script class stands for one engine class at most" {
   habits = Habits { prefixes: ["A", "U"] }
   expect habits.pair_classes(["Pawn", "Mesh", "Ghost"], ["APawn", "UMesh", "Mesh"])
