@@ -74,6 +74,21 @@ pub fn Conversions.find(
   script_type: Str,
   engine_type: Str,
 ) -> Conversion? {
+  spec listed = @listed.rows.get((direction, script_type, engine_type))
+  claim if listed is not none { result == listed }
+
+  // Without a row, just the built-in rules apply. They lose nothing, and cost as little as they
+  // can.
+  claim if listed is none and result is some(found) {
+    not found.is_lossy and @is_built_in(direction, script_type, engine_type, found.cost)
+  }
+
+  claim every cost: Size {
+    if listed is none and @is_built_in(direction, script_type, engine_type, cost) {
+      result is some(found) and found.cost <= cost
+    }
+  }
+
   if @listed.rows.get((direction, script_type, engine_type)) is some(row) { return row }
   is_ignored_result = direction == :to_script and script_type == "void"
   if is_ignored_result or script_type == engine_type { return Conversion { cost: 0 } }
@@ -87,4 +102,21 @@ pub fn Conversions.find(
   }
 
   Conversion { cost: try steps }
+}
+
+spec fn Conversions.is_built_in(
+  self,
+  direction: Direction,
+  script_type: Str,
+  engine_type: Str,
+  cost: Int,
+) -> Bool {
+  if cost == 0 and script_type == engine_type { return true }
+  if cost == 0 and script_type == "void" and direction == :to_script { return true }
+  ours = @class_pairs.get(script_type) else return false
+  theirs = engine_type.strip_suffix("*") else engine_type
+  match direction {
+    :to_engine => @engine_classes.has_path(ours, theirs, cost)
+    :to_script => @engine_classes.has_path(theirs, ours, cost)
+  }
 }
