@@ -1,13 +1,15 @@
 // Pairs all the declarations with the engine's functions.
 import ./conversions
 import ./engine { Engine }
+import ./inheritance
 import ./lookup
 import ./names { Habits }
 import ./overloads { Api }
 import ./pairing { Pairing }
 import ./script { Script }
 
-pub data Analysis { api: Api, pairings: List<Pairing> }
+pub type Analysis { pub readonly api: Api, pub readonly pairings: List<Pairing> }
+  claim every paired in @pairings { pairing.is_right(@api, paired) }
 
 pub fn analyze(
   declared: Script,
@@ -15,14 +17,53 @@ pub fn analyze(
   listed: conversions.Table,
   habits: Habits,
 ) -> Analysis {
+  // The analysis is of these inputs.
   claim if succeeds {
-    every paired in result.pairings { pairing.is_right(result.api, paired) }
+    rules = result.api.conversions
+    result.api.functions == listing.functions
+      and identical(rules.listed, listed)
+      and identical(rules.engine_classes, listing.classes)
+      and rules.class_pairs
+        == habits.pair_classes(declared.classes.classes(), listing.classes.classes())
+  }
+
+  // Only what a script may use is checked, and against all the functions that it could mean.
+  claim if succeeds {
+    every paired in result.pairings {
+      lookup.is_right(declared, result.api, habits, paired.binding)
+    }
+  }
+
+  // Every declaration is checked on its own class.
+  claim if succeeds {
+    every declaration in declared.declarations {
+      any paired in result.pairings {
+        paired.binding.receiver == declaration.owner and paired.binding.declaration == declaration
+      }
+    }
+  }
+
+  // On each class that inherits it, it's checked against the functions that it could mean there.
+  claim if succeeds {
+    every class: Text {
+      every member in declared.declarations {
+        if inheritance.has_member(declared, class, member) {
+          any paired in result.pairings {
+            lookup.stands_for(result.api, habits, paired.binding, class, member)
+          }
+        }
+      }
+    }
   }
 
   class_pairs = habits.pair_classes(declared.classes.classes(), listing.classes.classes())
   api = Api(listing, listed, class_pairs)
+  bindings = lookup.bindings(declared, api, habits)
   var pairings = List<Pairing>()
-  for binding in lookup.bindings(declared, api, habits) {
+  for at, binding in bindings {
+    invariant pairings.size == at
+      and every done in 0..at { identical(pairings[done].binding, bindings[done]) }
+
     pairings.push(pairing.pair(api, binding))
   }
 

@@ -98,6 +98,13 @@ pub fn Hierarchy.classes(self) -> List<Text> {
   @steps_up.keys()
 }
 
+// A script class has no other.
+pub fn Hierarchy.first_base(self, class: Str) -> Str? {
+  claim result == @bases_of(class).first()
+
+  (try @bases.get(class)).first()
+}
+
 // The class and then its ancestors, nearest first.
 pub fn Hierarchy.lineage(self, class: Str) -> List<Text> {
   claim every ancestor: Text {

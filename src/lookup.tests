@@ -1,4 +1,5 @@
 import ./conversions
+import ./engine
 
 fn found(declarations: Str, listing: Str) -> List<Text> {
   habits = Habits { prefixes: ["U", "K2_"] }
