@@ -13,27 +13,85 @@ pub type Problem =
 // What the better overload has over the one that's picked.
 pub type Advantage = loses_nothing | usable_result | takes_full_call
 
+pub table Category | label: Str {
+  missing          | "missing"
+  ambiguous        | "ambiguous"
+  wrong_overload   | "wrong overload"
+  lossy            | "lossy"
+}
+
+pub fn Problem.category(self) -> Category {
+  match self {
+    :no_match(_) | :bad_result(_) => :missing
+    :tie(_) => :ambiguous
+    :wrong_overload(_, _, _) => :wrong_overload
+    :lossy(_) => :lossy
+  }
+}
+
 // Each problem, with the positions in `Pairing.calls` of the calls that have it, in rising order.
 pub type Findings = Map<Problem, List<Size>>
 
 pub fn of(api: Api, paired: Pairing) -> Findings {
-  // No call fails or loses information without a finding.
-  claim every at, resolution in paired.calls { is_reported(api, resolution, at, result) }
+  proved require pairing.is_right(api, paired)
+
+  // No call fails, loses information or picks the wrong overload without a finding.
+  claim every at, resolution in paired.calls {
+    every category: Category {
+      if deserves(api, paired, resolution, category) { is_reported(result, category, at) }
+    }
+  }
+
+  // Each finding lists a call, and is true of all those that it lists.
+  claim are_true(api, paired, result)
 
   var found = Findings()
   for at, resolution in paired.calls {
-    if wrong_overload(api, paired, resolution) is some(problem) {
-      found.get_or_insert(problem, []).push(at)
+    invariant are_true(api, paired, found)
+    invariant every done in 0..at {
+      every category: Category {
+        if deserves(api, paired, paired.calls[done], category) {
+          is_reported(found, category, done)
+        }
+      }
     }
 
-    if fault(api, paired, resolution) is some(problem) { found.get_or_insert(problem, []).push(at) }
+    if wrong_overload(api, paired, resolution) is some(problem) { add(edit found, problem, at) }
+    if fault(api, paired, resolution) is some(problem) { add(edit found, problem, at) }
   }
 
   found
 }
 
+fn add(edit found: Findings, problem: Problem, at: Size) {
+  claim is_reported(found, problem.category(), at)
+  claim every category: Category {
+    every other: Size {
+      if is_reported(old found, category, other) { is_reported(found, category, other) }
+    }
+  }
+
+  claim every other, calls in found { calls.size > 0 or (old found).get(other) == calls }
+  claim every other, calls in found {
+    every call in calls {
+      (other == problem and call == at)
+        or ((old found).get(other) is some(before) and before.has(call))
+    }
+  }
+
+  found.get_or_insert(problem, []).push(at)
+}
+
 // Returns none only for a call that works and loses nothing.
 fn fault(api: Api, paired: Pairing, resolution: Resolution) -> Problem? {
+  proved require api.is_right(resolution.outcome, paired.binding.candidates, resolution.call)
+  claim if result is some(problem) { is_true(api, paired, resolution, problem) }
+  claim every category: Category {
+    if category != :wrong_overload and deserves(api, paired, resolution, category) {
+      result is some(problem) and problem.category() == category
+    }
+  }
+
   call = resolution.call
   match resolution.outcome {
     :works(function) => if losses(api, function, call).is_empty() { none } else { :lossy(function) }
@@ -46,6 +104,19 @@ fn fault(api: Api, paired: Pairing, resolution: Resolution) -> Problem? {
 }
 
 fn wrong_overload(api: Api, paired: Pairing, resolution: Resolution) -> Problem? {
+  proved require api.are_offers(resolution.offers, paired.binding.candidates, resolution.call)
+  proved require if resolution.outcome is :works(picked) {
+    paired.binding.candidates.has(picked)
+      and api.can_take(picked, resolution.call)
+      and api.can_return(picked, resolution.call)
+  }
+
+  claim if result is some(problem) {
+    problem.category() == :wrong_overload and is_true(api, paired, resolution, problem)
+  }
+
+  claim if deserves(api, paired, resolution, :wrong_overload) { result is not none }
+
   call = resolution.call
   usable =
     resolution.offers.filter(offer => api.result_conversion(offer.function, call) is not none)
@@ -103,19 +174,71 @@ spec fn loses_information(api: Api, function: Size, call: Call) -> Bool {
     }
 }
 
-spec fn is_reported(api: Api, resolution: Resolution, at: Size, found: Findings) -> Bool {
-  match resolution.outcome {
-    :works(function) => if loses_information(api, function, resolution.call) {
-      lists(found, :lossy(function), at)
-    } else {
-      true
+// Whether the call has a problem in this category.
+pub spec fn deserves(
+  api: Api,
+  paired: Pairing,
+  resolution: Resolution,
+  category: Category,
+) -> Bool {
+  match category {
+    :missing => resolution.outcome is :no_match | :bad_result(_)
+    :ambiguous => resolution.outcome is :tie(_)
+    :lossy =>
+      resolution.outcome is :works(picked) and loses_information(api, picked, resolution.call)
+    :wrong_overload => any better: Size {
+      any why: Advantage { is_better(api, paired, resolution, better, why) }
     }
-    :bad_result(function) => lists(found, :bad_result(function), at)
-    :tie(best) => lists(found, :tie(best), at)
-    :no_match => any problem, calls in found { problem is :no_match(_) and calls.has(at) }
   }
 }
 
-spec fn lists(found: Findings, problem: Problem, at: Size) -> Bool {
-  found.get(problem) is some(calls) and calls.has(at)
+// Another candidate would work for the call, and has this advantage over the one that's picked.
+spec fn is_better(
+  api: Api,
+  paired: Pairing,
+  resolution: Resolution,
+  better: Size,
+  why: Advantage,
+) -> Bool {
+  call = resolution.call
+  paired.binding.candidates.has(better)
+    and api.can_take(better, call)
+    and api.can_return(better, call)
+    and match why {
+      :usable_result => resolution.outcome is :bad_result(_)
+      :loses_nothing => resolution.outcome is :works(picked)
+        and loses_information(api, picked, call)
+        and not loses_information(api, better, call)
+      :takes_full_call => resolution.outcome is :works(picked)
+        and picked != better
+        and paired.calls.last()?.outcome == :works(better)
+    }
+}
+
+// All that the problem says holds of this call.
+pub spec fn is_true(api: Api, paired: Pairing, resolution: Resolution, problem: Problem) -> Bool {
+  outcome = resolution.outcome
+  match problem {
+    :no_match(reasons) => outcome == :no_match
+      and reasons.map(reason => reason.0) == paired.binding.candidates.keys()
+      and every reason in reasons { api.is_true_reason(reason.1, reason.0, resolution.call) }
+    :bad_result(picked) => outcome == :bad_result(picked)
+    :tie(best) => outcome == :tie(best)
+    :lossy(picked) => outcome == :works(picked) and loses_information(api, picked, resolution.call)
+    :wrong_overload(picked, better, why) => (outcome == :works(picked)
+        or outcome == :bad_result(picked))
+      and is_better(api, paired, resolution, better, why)
+  }
+}
+
+pub spec fn are_true(api: Api, paired: Pairing, found: Findings) -> Bool {
+  every problem, calls in found {
+    calls.size > 0 and every at in calls {
+      at < paired.calls.size and is_true(api, paired, paired.calls[at], problem)
+    }
+  }
+}
+
+pub spec fn is_reported(found: Findings, category: Category, at: Size) -> Bool {
+  any problem, calls in found { problem.category() == category and calls.has(at) }
 }

@@ -1,16 +1,9 @@
 // Puts a pairing's findings into words, each with an example call.
-import ./findings { Advantage, Loss, Problem }
+import ./findings { Advantage, Category, Loss, Problem }
 import ./lookup { Binding }
 import ./overloads { Api, Call, Mismatch, Resolution }
 import ./pairing { Pairing }
 import ./script { Parameter }
-
-pub table Category | label: Str {
-  missing          | "missing"
-  ambiguous        | "ambiguous"
-  wrong_overload   | "wrong overload"
-  lossy            | "lossy"
-}
 
 pub data Message {
   category: Category,
@@ -21,6 +14,8 @@ pub data Message {
 }
 
 pub fn of(api: Api, paired: Pairing) -> List<Message> {
+  proved require pairing.is_right(api, paired)
+
   binding = paired.binding
   findings.of(api, paired).map((problem, calls) => {
     // The longest call shows every loss that the shorter ones have.
@@ -33,22 +28,13 @@ pub fn of(api: Api, paired: Pairing) -> List<Message> {
     }
 
     Message {
-      category: category_of(problem),
+      category: problem.category(),
       line: binding.declaration.line,
       subject: script_name(binding) + argument_counts(paired, calls),
       example: example(binding, longest.call, losses),
       details: details(api, binding, problem, longest),
     }
   })
-}
-
-fn category_of(problem: Problem) -> Category {
-  match problem {
-    :no_match(_) | :bad_result(_) => :missing
-    :tie(_) => :ambiguous
-    :wrong_overload(_, _, _) => :wrong_overload
-    :lossy(_) => :lossy
-  }
 }
 
 pub fn script_name(binding: Binding) -> Text {

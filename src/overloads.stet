@@ -42,6 +42,7 @@ pub fn Api.result_conversion(self, function: Size, call: Call) -> Conversion? {
 
 pub fn Api.mismatch(self, function: Size, call: Call) -> Mismatch? {
   claim (result is none) == @can_take(function, call)
+  claim if result is some(reason) { @is_true_reason(reason, function, call) }
 
   target = @functions[function]
   if target.is_hidden { return :hidden }
@@ -67,16 +68,7 @@ fn Api.cost(self, function: Size, call: Call) -> i128 {
 }
 
 fn Api.offers(self, candidates: Set<Size>, call: Call) -> List<Offer> {
-  claim every offer in result {
-    candidates.has(offer.function)
-      and @can_take(offer.function, call)
-      and offer.cost == @total_cost(offer.function, call, call.arguments.size)
-  }
-
-  claim every function in candidates {
-    if @can_take(function, call) { result.any(offer => offer.function == function) }
-  }
-
+  claim @are_offers(result, candidates, call)
   claim every i in 0..result.size {
     every j in 0..i { result[i].function != result[j].function }
   }
@@ -93,6 +85,7 @@ fn Api.offers(self, candidates: Set<Size>, call: Call) -> List<Offer> {
 
 pub fn Api.resolve(self, candidates: Set<Size>, call: Call) -> Resolution {
   claim result.call == call and @is_right(result.outcome, candidates, call)
+  claim @are_offers(result.offers, candidates, call)
 
   offers = @offers(candidates, call)
   best = ranking.cheapest(offers)
@@ -113,13 +106,40 @@ pub spec fn Api.is_right(self, outcome: Outcome, candidates: Set<Size>, call: Ca
     :bad_result(winner) => @wins_alone(winner, candidates, call) and not @can_return(winner, call)
     :tie(best) => best.size >= 2
       and best[0].function != best[1].function
-      and (every offer in best { @is_unbeaten(offer.function, candidates, call) })
+      and (every offer in best {
+        @is_unbeaten(offer.function, candidates, call) and @is_priced(offer, call)
+      })
       and every function in candidates {
         if @is_unbeaten(function, candidates, call) {
           best.any(offer => offer.function == function)
         }
       }
     :no_match => every function in candidates { not @can_take(function, call) }
+  }
+}
+
+// There's an offer from just those candidates that can take the call, each at its true cost.
+pub spec fn Api.are_offers(self, offers: [Offer], candidates: Set<Size>, call: Call) -> Bool {
+  (every offer in offers {
+    candidates.has(offer.function) and @can_take(offer.function, call) and @is_priced(offer, call)
+  })
+    and every function in candidates {
+      if @can_take(function, call) { offers.any(offer => offer.function == function) }
+    }
+}
+
+spec fn Api.is_priced(self, offer: Offer, call: Call) -> Bool {
+  offer.cost == @total_cost(offer.function, call, call.arguments.size)
+}
+
+pub spec fn Api.is_true_reason(self, reason: Mismatch, function: Size, call: Call) -> Bool {
+  target = @functions.get(function) else return false
+  match reason {
+    :hidden => target.is_hidden
+    :count => call.arguments.size < target.required or call.arguments.size > target.parameters.size
+    :argument(at) => at < call.arguments.size
+      and at < target.parameters.size
+      and @conversions.find(:to_engine, call.arguments[at], target.parameters[at]) is none
   }
 }
 

@@ -58,6 +58,7 @@ pub spec fn is_right(api: Api, pairing: Pairing) -> Bool {
     and every at, resolution in pairing.calls {
       is_call_of(resolution.call, declaration, declaration.required + at)
         and api.is_right(resolution.outcome, pairing.binding.candidates, resolution.call)
+        and api.are_offers(resolution.offers, pairing.binding.candidates, resolution.call)
     }
 }
 

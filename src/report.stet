@@ -1,8 +1,9 @@
 // The report: the findings, then every engine function, then the totals.
 import unicode
 import ./analysis { Analysis }
+import ./findings { Category }
 import ./inventory { Inventory }
-import ./messages { Category }
+import ./messages
 import ./overloads { Resolution }
 
 // `is_clean` means that there's no finding and no unreachable function.
