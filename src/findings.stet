@@ -44,6 +44,10 @@ pub fn of(api: Api, paired: Pairing) -> Findings {
 
   // Each finding lists a call, and is true of all those that it lists.
   claim are_true(api, paired, result)
+  claim every category: Category {
+    has_problem(api, paired, category)
+      == any problem, _ in result { problem.category() == category }
+  }
 
   var found = Findings()
   for at, resolution in paired.calls {
@@ -58,6 +62,13 @@ pub fn of(api: Api, paired: Pairing) -> Findings {
 
     if wrong_overload(api, paired, resolution) is some(problem) { add(edit found, problem, at) }
     if fault(api, paired, resolution) is some(problem) { add(edit found, problem, at) }
+  }
+
+  prove every problem, calls in found {
+    deserves(api, paired, paired.calls[calls[0]], problem.category())
+  } by {
+    prove calls.has(calls[0])
+    prove is_true(api, paired, paired.calls[calls[0]], problem)
   }
 
   found
@@ -172,6 +183,12 @@ spec fn loses_information(api: Api, function: Size, call: Call) -> Bool {
       at < target.parameters.size
         and api.conversions.find(:to_engine, argument, target.parameters[at])?.is_lossy == true
     }
+}
+
+// Whether any call that the declaration allows has a problem in this category.
+pub spec fn has_problem(api: Api, paired: Pairing, category: Category) -> Bool {
+  opaque
+  any resolution in paired.calls { deserves(api, paired, resolution, category) }
 }
 
 // Whether the call has a problem in this category.

@@ -13,6 +13,10 @@ pub fn Inventory.of(found: Analysis) -> Inventory {
       and result.bound.has(id) == (not function.is_hidden and is_bound(id, found.pairings))
   }
 
+  claim result.unreachable.is_empty() == every id, function in found.api.functions {
+    function.is_hidden or is_bound(id, found.pairings)
+  }
+
   targets = all_targets(found.pairings)
   var inventory = Inventory {}
   for id, function in found.api.functions {
@@ -40,7 +44,7 @@ fn all_targets(pairings: [Pairing]) -> Set<Size> {
   targets
 }
 
-spec fn is_bound(id: Size, pairings: [Pairing]) -> Bool {
+pub spec fn is_bound(id: Size, pairings: [Pairing]) -> Bool {
   any paired in pairings { paired.binds(id) }
 }
 

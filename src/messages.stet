@@ -15,26 +15,46 @@ pub data Message {
 
 pub fn of(api: Api, paired: Pairing) -> List<Message> {
   proved require pairing.is_right(api, paired)
+  claim every message in result { is_about(message, paired.binding) }
+  claim every category: Category {
+    result.any(message => message.category == category)
+      == findings.has_problem(api, paired, category)
+  }
+
+  found = findings.of(api, paired)
+  told = found.map((problem, calls) => message_of(api, paired, problem, calls))
+  prove every problem, _ in found { told.any(message => message.category == problem.category()) }
+  prove every message in told {
+    any problem, _ in found { message.category == problem.category() }
+  }
+
+  told
+}
+
+fn message_of(api: Api, paired: Pairing, problem: Problem, calls: [Size]) -> Message {
+  claim result.category == problem.category() and is_about(result, paired.binding)
+
+  // The longest call shows every loss that the shorter ones have.
+  longest = paired.calls[calls[calls.size - 1]]
+  losses: List<Loss> = if problem is :lossy(function)
+      | :wrong_overload(function, _, :loses_nothing) {
+    findings.losses(api, function, longest.call)
+  } else {
+    []
+  }
 
   binding = paired.binding
-  findings.of(api, paired).map((problem, calls) => {
-    // The longest call shows every loss that the shorter ones have.
-    longest = paired.calls[calls[calls.size - 1]]
-    losses: List<Loss> = if problem is :lossy(function)
-        | :wrong_overload(function, _, :loses_nothing) {
-      findings.losses(api, function, longest.call)
-    } else {
-      []
-    }
+  Message {
+    category: problem.category(),
+    line: binding.declaration.line,
+    subject: script_name(binding) + argument_counts(paired, calls),
+    example: example(binding, longest.call, losses),
+    details: details(api, binding, problem, longest),
+  }
+}
 
-    Message {
-      category: problem.category(),
-      line: binding.declaration.line,
-      subject: script_name(binding) + argument_counts(paired, calls),
-      example: example(binding, longest.call, losses),
-      details: details(api, binding, problem, longest),
-    }
-  })
+pub spec fn is_about(message: Message, binding: Binding) -> Bool {
+  message.line == binding.declaration.line
 }
 
 pub fn script_name(binding: Binding) -> Text {

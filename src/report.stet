@@ -3,44 +3,159 @@ import unicode
 import ./analysis { Analysis }
 import ./findings { Category }
 import ./inventory { Inventory }
-import ./messages
+import ./messages { Message }
 import ./overloads { Resolution }
+import ./pairing { Pairing }
 
 // `is_clean` means that there's no finding and no unreachable function.
 pub data Report { text: Text, is_clean: Bool }
 
 pub fn Report.of(found: Analysis, script_file: Str, engine_file: Str) -> Report {
-  told = found.pairings.flat_map(paired => messages.of(found.api, paired))
-  var text = ""
-  for message in told {
-    text.add("{script_file}:{message.line}: {message.category.label}: {message.subject}\n")
-    text.add("  example: {message.example}\n")
-    for detail in message.details { text.add("  {detail}\n") }
-    text.add("\n")
+  claim result.is_clean == is_all_well(found)
+
+  // Each kind of problem that a declaration has is printed, at the declaration's line.
+  claim every paired in found.pairings {
+    every category: Category {
+      if findings.has_problem(found.api, paired, category) {
+        shows(result.text, script_file, paired.binding.declaration.line, category)
+      }
+    }
   }
 
+  claim result.text.contains(lists_text(found, Inventory.of(found), engine_file))
+
+  told = all_messages(found)
   listed = Inventory.of(found)
+  first = findings_text(told, script_file)
+  lists = lists_text(found, listed, engine_file)
+  text = first + lists + totals_text(told, listed)
+  prove appears_at(text.bytes, lists.bytes, first.size)
+  Report { text, is_clean: told.is_empty() and listed.unreachable.is_empty() }
+}
+
+fn all_messages(found: Analysis) -> List<Message> {
+  claim every message in result {
+    any paired in found.pairings { is_deserved(found, paired, message) }
+  }
+
+  claim every paired in found.pairings {
+    every category: Category {
+      if findings.has_problem(found.api, paired, category) {
+        any message in result {
+          message.category == category and messages.is_about(message, paired.binding)
+        }
+      }
+    }
+  }
+
+  var told = List<Message>()
+  for at, paired in found.pairings {
+    invariant every message in told {
+      any other in found.pairings { is_deserved(found, other, message) }
+    }
+
+    invariant every done in found.pairings[..at] {
+      every category: Category {
+        if findings.has_problem(found.api, done, category) {
+          any message in told {
+            message.category == category and messages.is_about(message, done.binding)
+          }
+        }
+      }
+    }
+
+    told.append(messages.of(found.api, paired))
+  }
+
+  told
+}
+
+fn findings_text(told: [Message], script_file: Str) -> Text {
+  claim every message in told { shows(result, script_file, message.line, message.category) }
+
+  var text = ""
+  for at, message in told {
+    invariant every done in told[..at] { shows(text, script_file, done.line, done.category) }
+
+    spec before = text
+    text.add(paragraph(message, script_file))
+  }
+
+  text
+}
+
+fn paragraph(message: Message, script_file: Str) -> Text {
+  claim result.starts_with("{script_file}:{message.line}: {message.category.label}: ")
+
+  details = message.details.map(detail => "  {detail}\n").join("")
+  "{script_file}:{message.line}: {message.category.label}: {message.subject}\n  example: {message.example}\n{details}\n"
+}
+
+fn lists_text(found: Analysis, listed: Inventory, engine_file: Str) -> Text {
+  claim result
+    == "Bound ({listed.bound.size})\n{table_of(listed.bound, found, function_notes(found), engine_file)}\n"
+      + "Hidden ({listed.hidden.size})\n{table_of(listed.hidden, found, function_notes(found), engine_file)}\n"
+      + "Unreachable ({listed.unreachable.size})\n{table_of(listed.unreachable, found, function_notes(found), engine_file)}\n"
+
   notes = function_notes(found)
+  var text = ""
   for (title, ids) in [
     ("Bound", listed.bound),
     ("Hidden", listed.hidden),
     ("Unreachable", listed.unreachable),
   ] {
-    rows = ids.map(id => {
-      function = found.api.functions[id]
-      var row: List<Text> = ["  {engine_file}:{function.line}", function.signature()]
-      if not function.is_hidden { row.push(notes[id].text()) }
-      row
-    })
-
-    text.add("{title} ({ids.size})\n{unicode.format_table(rows, [])}\n")
+    text.add("{title} ({ids.size})\n{table_of(ids, found, notes, engine_file)}\n")
   }
 
+  text
+}
+
+fn table_of(ids: [Size], found: Analysis, notes: [Note], engine_file: Str) -> Text {
+  // The table has a row for each of these functions, with its place and its signature, and no
+  // other.
+  claim any unicode.format_table(rows, _) returned laid_out {
+    laid_out == result and rows.size == ids.size and every at, row in rows {
+      found.api.functions.get(ids[at]) is some(function)
+        and row.size >= 2
+        and row[0] == "  {engine_file}:{function.line}"
+        and row[1] == function.signature()
+    }
+  }
+
+  rows = ids.map(id => {
+    function = found.api.functions[id]
+    var row: List<Text> = ["  {engine_file}:{function.line}", function.signature()]
+    if not function.is_hidden { row.push(notes[id].text()) }
+    row
+  })
+
+  unicode.format_table(rows, [])
+}
+
+fn totals_text(told: [Message], listed: Inventory) -> Text {
   totals = Category.all.map(
     category => "{told.count(message => message.category == category)} {category.label}"
   )
-  text.add("{totals.join(", ")}, {listed.unreachable.size} unreachable\n")
-  Report { text, is_clean: told.is_empty() and listed.unreachable.is_empty() }
+  "{totals.join(", ")}, {listed.unreachable.size} unreachable\n"
+}
+
+// No call has a problem, and each function is hidden or bound.
+pub spec fn is_all_well(found: Analysis) -> Bool {
+  (every paired in found.pairings {
+    every category: Category { not findings.has_problem(found.api, paired, category) }
+  })
+    and every id, function in found.api.functions {
+      function.is_hidden or inventory.is_bound(id, found.pairings)
+    }
+}
+
+spec fn is_deserved(found: Analysis, paired: Pairing, message: Message) -> Bool {
+  messages.is_about(message, paired.binding)
+    and findings.has_problem(found.api, paired, message.category)
+}
+
+spec fn shows(text: [u8], script_file: Str, line: Int, category: Category) -> Bool {
+  text.contains("{script_file}:{line}: {category.label}: ")
 }
 
 // How near a function came to being bound, from the farthest to the nearest.
