@@ -38,6 +38,19 @@ fn load<T: Owned>(file: cli.File, parse: fn(Str) -> T fails scan.ParseError) -> 
 }
 
 fn check(options: Options) -> Report {
+  claim if succeeds {
+    any analysis.analyze(declared, listing, listed, habits) returned found {
+      (any script.parse(_) returned parsed { identical(parsed, declared) })
+        and (any engine.parse(_) returned parsed { identical(parsed, listing) })
+        and (any conversions.parse(_) returned parsed { identical(parsed, listed) })
+        and habits.prefixes == options.prefixes
+        and result.is_clean == report.is_all_well(found)
+        and any Report.of(source, _, _) returned made {
+          identical(source, found) and made == result
+        }
+    }
+  }
+
   declared = load(options.script_file, script.parse)
   listing = load(options.engine_file, engine.parse)
   listed = load(options.table_file, conversions.parse)
@@ -51,6 +64,19 @@ fn check(options: Options) -> Report {
 }
 
 fn main() -> u8 {
+  claim cli.read failed _ or check called
+
+  // Unless the output is lost, it's the report, and the exit code says whether that's clean.
+  claim every check(_) returned checked {
+    if io.with_stdout failed _ {
+      result == 3
+    } else {
+      io.printed() == checked.text.bytes and result == if checked.is_clean { 0 } else { 1 }
+    }
+  }
+
+  claim if check failed _ { result == 2 and io.printed() == [] }
+
   options = cli.read<Options>("bindcheck") catch e { return cli.report(e) }
   checked = check(options) catch e {
     return io.report(2, "bindcheck: {system.unquoted_line(e.message)}")
