@@ -135,6 +135,6 @@ proof fn one_step_up(declared: Script, class: Str, member: Declaration) {
   }
 }
 
-pub proof fn is_member_at(declared: Script, class: Str, member: Declaration, steps: Steps) {
+proof fn is_member_at(declared: Script, class: Str, member: Declaration, steps: Steps) {
   claim if comes_down(declared, class, member, steps.count) { has_member(declared, class, member) }
 }

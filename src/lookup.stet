@@ -180,21 +180,7 @@ proof fn nothing_is_skipped(
 
   decreases max(steps, 0)
 
-  inheritance.is_member_at(declared, class, member, Steps { count: steps })
-  prove is_covered(declared, api, habits, class, found)
-  prove every binding in found {
-    if binding.receiver == class and binding.declaration == member {
-      stands_for(api, habits, binding, class, member)
-    }
-  }
-
   if steps > 0 and declared.classes.bases_of(class).first() is some(base) {
     nothing_is_skipped(declared, api, habits, found, base, member, steps - 1)
-    prove every binding in found {
-      if means_the_same(api, habits, member, class, base)
-          and stands_for(api, habits, binding, base, member) {
-        stands_for(api, habits, binding, class, member)
-      }
-    }
   }
 }

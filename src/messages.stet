@@ -21,14 +21,7 @@ pub fn of(api: Api, paired: Pairing) -> List<Message> {
       == findings.has_problem(api, paired, category)
   }
 
-  found = findings.of(api, paired)
-  told = found.map((problem, calls) => message_of(api, paired, problem, calls))
-  prove every problem, _ in found { told.any(message => message.category == problem.category()) }
-  prove every message in told {
-    any problem, _ in found { message.category == problem.category() }
-  }
-
-  told
+  findings.of(api, paired).map((problem, calls) => message_of(api, paired, problem, calls))
 }
 
 fn message_of(api: Api, paired: Pairing, problem: Problem, calls: [Size]) -> Message {

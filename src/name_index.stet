@@ -14,11 +14,7 @@ pub fn Index.new(api: Api, habits: Habits) -> Index {
   claim identical(result.api, api) and result.habits == habits
 
   var by_name = ByName()
-  for id, function in api.functions {
-    invariant files_first(by_name, api.functions, id, habits)
-
-    file(edit by_name, id, function, keys_of(function, habits))
-  }
+  for id, function in api.functions { file(edit by_name, id, function, keys_of(function, habits)) }
 
   Index { api, habits, by_name }
 }

@@ -26,10 +26,9 @@ pub fn Report.of(found: Analysis, script_file: Str, engine_file: Str) -> Report 
 
   told = all_messages(found)
   listed = Inventory.of(found)
-  first = findings_text(told, script_file)
-  lists = lists_text(found, listed, engine_file)
-  text = first + lists + totals_text(told, listed)
-  prove appears_at(text.bytes, lists.bytes, first.size)
+  text = findings_text(told, script_file)
+    + lists_text(found, listed, engine_file)
+    + totals_text(told, listed)
   Report { text, is_clean: told.is_empty() and listed.unreachable.is_empty() }
 }
 
@@ -49,24 +48,7 @@ fn all_messages(found: Analysis) -> List<Message> {
   }
 
   var told = List<Message>()
-  for at, paired in found.pairings {
-    invariant every message in told {
-      any other in found.pairings { is_deserved(found, other, message) }
-    }
-
-    invariant every done in found.pairings[..at] {
-      every category: Category {
-        if findings.has_problem(found.api, done, category) {
-          any message in told {
-            message.category == category and messages.is_about(message, done.binding)
-          }
-        }
-      }
-    }
-
-    told.append(messages.of(found.api, paired))
-  }
-
+  for paired in found.pairings { told.append(messages.of(found.api, paired)) }
   told
 }
 
@@ -74,28 +56,28 @@ fn findings_text(told: [Message], script_file: Str) -> Text {
   claim every message in told { shows(result, script_file, message.line, message.category) }
 
   var text = ""
-  for at, message in told {
-    invariant every done in told[..at] { shows(text, script_file, done.line, done.category) }
-
-    spec before = text
-    text.add(paragraph(message, script_file))
-  }
-
+  for message in told { text.add(paragraph(message, script_file)) }
   text
 }
 
 fn paragraph(message: Message, script_file: Str) -> Text {
   claim result.starts_with("{script_file}:{message.line}: {message.category.label}: ")
 
-  details = message.details.map(detail => "  {detail}\n").join("")
-  "{script_file}:{message.line}: {message.category.label}: {message.subject}\n  example: {message.example}\n{details}\n"
+  "{script_file}:{message.line}: {message.category.label}: {message.subject}\n"
+    + "  example: {message.example}\n"
+    + message.details.map(detail => "  {detail}\n").join("")
+    + "\n"
 }
 
 fn lists_text(found: Analysis, listed: Inventory, engine_file: Str) -> Text {
+  spec reasons = function_notes(found)
+  spec bound = table_of(listed.bound, found, reasons, engine_file)
+  spec hidden = table_of(listed.hidden, found, reasons, engine_file)
+  spec unreachable = table_of(listed.unreachable, found, reasons, engine_file)
   claim result
-    == "Bound ({listed.bound.size})\n{table_of(listed.bound, found, function_notes(found), engine_file)}\n"
-      + "Hidden ({listed.hidden.size})\n{table_of(listed.hidden, found, function_notes(found), engine_file)}\n"
-      + "Unreachable ({listed.unreachable.size})\n{table_of(listed.unreachable, found, function_notes(found), engine_file)}\n"
+    == "Bound ({listed.bound.size})\n{bound}\n"
+      + "Hidden ({listed.hidden.size})\n{hidden}\n"
+      + "Unreachable ({listed.unreachable.size})\n{unreachable}\n"
 
   notes = function_notes(found)
   var text = ""
@@ -111,8 +93,7 @@ fn lists_text(found: Analysis, listed: Inventory, engine_file: Str) -> Text {
 }
 
 fn table_of(ids: [Size], found: Analysis, notes: [Note], engine_file: Str) -> Text {
-  // The table has a row for each of these functions, with its place and its signature, and no
-  // other.
+  // The table has just one row for each of these functions, with its place and its signature.
   claim any unicode.format_table(rows, _) returned laid_out {
     laid_out == result and rows.size == ids.size and every at, row in rows {
       found.api.functions.get(ids[at]) is some(function)
