@@ -15,6 +15,7 @@ pub data Message {
 
 pub fn of(api: Api, paired: Pairing) -> List<Message> {
   proved require pairing.is_right(api, paired)
+  claim result.size == findings.of(api, paired).size
   claim every message in result { is_about(message, paired.binding) }
   claim every category: Category {
     result.any(message => message.category == category)

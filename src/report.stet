@@ -22,6 +22,13 @@ pub fn Report.of(found: Analysis, script_file: Str, engine_file: Str) -> Report 
     }
   }
 
+  // So is each message, in full.
+  claim every paired in found.pairings {
+    every message in messages.of(found.api, paired) {
+      result.text.contains(paragraph(message, script_file))
+    }
+  }
+
   claim result.text.contains(lists_text(found, Inventory.of(found), engine_file))
 
   told = all_messages(found)
@@ -47,6 +54,10 @@ fn all_messages(found: Analysis) -> List<Message> {
     }
   }
 
+  claim every paired in found.pairings {
+    every message in messages.of(found.api, paired) { result.has(message) }
+  }
+
   var told = List<Message>()
   for paired in found.pairings { told.append(messages.of(found.api, paired)) }
   told
@@ -54,6 +65,7 @@ fn all_messages(found: Analysis) -> List<Message> {
 
 fn findings_text(told: [Message], script_file: Str) -> Text {
   claim every message in told { shows(result, script_file, message.line, message.category) }
+  claim every message in told { result.contains(paragraph(message, script_file)) }
 
   var text = ""
   for message in told { text.add(paragraph(message, script_file)) }
