@@ -466,6 +466,14 @@ test "a finding's example has its problem, with the functions and costs that it 
       else panic("{finding.example} isn't {finding.category}")
     expect finding.details.sorted() == problem.details.sorted()
     expect values == List.filled_by(values.size, at => telling_value(finding.usage, problem, at))
+
+    // One example stands for several calls, so it mustn't leave out a loss that another has.
+    for count in finding.counts {
+      for other in problems(world, finding.usage, count) {
+        if other.category != finding.category { continue }
+        expect other.losses.all(loss => problem.losses.has(loss))
+      }
+    }
   }
 }
 
