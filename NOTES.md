@@ -9,6 +9,8 @@
   It's also wrong if it takes a shorter call away from the function that the full call goes to.
 - **Does a subclass's method hide its base's other overloads,** as in C++? Here it doesn't. It only
   replaces the one with the same name and parameter types.
+- **Where does a word begin in a name that's all capitals?** Here any capital may begin one, so
+  `SETUP` can be the setter of `up`, and with `--prefix A` the class `AABB` also answers to `ABB`.
 
 ## Rules that must always hold
 1. A declaration is paired only if it works for every argument count that it allows.
@@ -29,9 +31,10 @@
 - An override in an engine class that no script class reaches is unreachable, even if it's virtual.
 - A property's getter and setter are paired separately, so one can be bound without the other.
 - A lossy or wrongly picked function is still bound.
-- Leading underscores count in a name. A prefix, or Get, Is or Set, comes off only where a new word
-  follows, so `Setup` isn't the setter of `up`.
+- Leading underscores count in a name. A prefix, or Get, Is or Set, comes off only where a capital or
+  an underscore starts a new word, so `Setup` isn't the setter of `up`. An empty prefix is ignored.
 - A script class that matches several engine classes takes the one that's spelled exactly like it.
   Without one, the input is refused.
 - A repeated class, an undeclared base, an inheritance cycle and a repeated conversion are refused.
+- Argument counts with the same problem share a finding. Its example and costs are the longest call's.
 - Findings follow the script's lines, and each list of engine functions is sorted by signature.

@@ -77,18 +77,49 @@ to a base class, and a `void` declaration may ignore any result.
 
 ## What's proved, and what's tested
 
-Given a declaration's candidate functions and each conversion's cost and loss, these are proved:
+The proofs start from what was read from the three files. They hold for every run that finishes:
+nothing proves that the command never panics or runs out of memory.
 
-- A paired declaration works for every argument count that it allows: the function isn't hidden, it
-  takes that many arguments, and each argument and the result convert.
-- A call goes to a function only if it's strictly cheaper than every other that can take the call.
+**Proved**
+
+- **Nothing is skipped.** Every declaration is checked on its own class. For each subclass that
+  inherits it, it's checked against just the functions that it could mean there, though perhaps under
+  a base's name. Nothing is checked that the script doesn't declare.
+- **No candidate is missed or made up.** They're just the functions of the right kind and name that
+  the engine class has or inherits, less the overridden ones, with the fallbacks for properties. A
+  script class stands for the engine class that's spelled like it, or else for the only one that matches.
+- **Only allowed conversions are used.** A row always decides. Without one, just the three built-in
+  rules apply, which lose nothing. An object converts only to its own class or a base, at the cost of
+  the shortest path.
+- **A paired declaration works for every argument count** that it allows: the function isn't hidden,
+  it takes that many arguments, and each argument and the result convert.
+- **A call goes to a function only if it's strictly cheaper** than every other that can take the call.
   If several share the lowest cost, the call is ambiguous between all of them, whatever their order.
   A call has no match only if no candidate can take it.
-- Every engine function is put in exactly one of the three lists, once. It's hidden just when it's
+- **A call gets a finding just when it's missing, ambiguous, lossy or goes to the wrong overload.** The
+  finding is of that kind, and the overload that it prefers really has the advantage that it gives.
+- **Every engine function is put in exactly one of the three lists,** once. It's hidden just when it's
   marked so, and otherwise bound just when a paired declaration has a call that goes to it.
-- Every call that is missing, ambiguous or lossy gets a finding.
+- **Every finding is printed,** with its kind and its declaration's line. So is each list, under its
+  title and count, as a table that's made from one row for each of its functions.
+- **The exit code can stop a build.** Once the report is written, it's 0 just when no call has a problem
+  and every function is bound or hidden, and otherwise 1. It's 3 if writing the report fails. A file
+  that's refused gives 2, and no report.
 
-The rest is only tested: reading the files, looking up conversions, finding every declaration to
-check and its candidates, spotting wrong overloads, and printing the findings and lists. The tests
-include comparing the printed report with a slow model on random engines, shuffling the listing and
-the table, and an engine of 102,000 functions, which takes about a second.
+**Only tested**
+
+- Reading the three files, which includes spelling types and splitting a property into its getter and
+  setter. Also that good input isn't refused, and that bad input is.
+- When two names are the same, and where a prefix or Get, Is or Set comes off. The proofs of the
+  candidates use the program's own answers to that.
+- The wording of a finding: its subject, its example call, and the functions, costs and losses in its
+  details. Also that it prefers the cheapest of several better overloads.
+- Signatures, the reason beside each listed function, the tables' layout, the totals, and that the
+  report has nothing more in it.
+- That the whole report is the same for any order of the listing and the table, but for line numbers.
+
+Besides examples, the tests compare the printed report with a slow model (src/model.tests) on random
+inputs (src/worlds.tests). Those have every kind of declaration, prefixes, several bases, and objects
+as arguments and results. Each example call is read back and tried in the model. The tests also
+shuffle the listing's classes, bases and functions and the table's rows, and run an engine of 102,000
+functions, which takes about a second.
