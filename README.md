@@ -103,8 +103,8 @@ nothing proves that the command never panics or runs out of memory.
 - **Every finding is printed,** with its kind and its declaration's line. So is each list, under its
   title and count, as a table that's made from one row for each of its functions.
 - **The exit code can stop a build.** Once the report is written, it's 0 just when no call has a problem
-  and every function is bound or hidden, and otherwise 1. It's 3 if writing the report fails. A file
-  that's refused gives 2, and no report.
+  and every function is bound or hidden, and otherwise 1. A file that's refused gives 2, and no
+  report. A write that fails gives 3, except that a closed pipe stops the command at once, with 141.
 
 **Only tested**
 
