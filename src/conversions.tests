@@ -55,6 +55,10 @@ test "the same spelling and an ignored result are free, unless a row says otherw
   expect rules.find(:to_script, "int", "void") is none
 }
 
+test "`lossy` before the cost doesn't pass as part of the type" {
+  expect refusal("float -> float lossy 1") == "1:16: expected a cost from 0 to 9223372036854775807"
+}
+
 test "a broken table is refused" {
   expect refusal("a = b 1") == "1:3: expected `->`, `<-` or `<->`"
   expect refusal("a -> b {each("", "-1", "9223372036854775808")}")

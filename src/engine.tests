@@ -38,6 +38,26 @@ test "the last word of a type isn't taken for a parameter's name" {
   expect parse("void F({spelled}{each("", " value")});").functions[0].parameters == [spelled]
 }
 
+test "a word that isn't understood doesn't pass as part of a return type" {
+  word = each("HIDDEN", "private", "friend", "typedef", "ENGINE_API", "template<class T>", "int x")
+  expect refusal("class A \{ {word} void F(); }")
+    == "1:11: expected a return type and a function's name"
+}
+
+test "a misspelled `hidden` doesn't turn a constructor into a method" {
+  expect refusal("class A \{ hiden A(); }") == "1:11: a constructor has no return type"
+}
+
+test "constexpr and extern aren't part of a type" {
+  expect described("class V \{ constexpr V(); constexpr float Size() const; } extern int F();")
+    == ["1: free F() -> int", "1: method V::Size() -> float", "1: constructor V::V() -> void"]
+}
+
+test "a sized integer or a union isn't cut short" {
+  spelled = each("unsigned __int64", "union Bits")
+  expect parse("void F({spelled});").functions[0].parameters == [spelled]
+}
+
 test "a class may have several bases, declared before or after it" {
   classes =
     parse("class D : public C, A \{}; class C : B \{}; class A \{}; class B : A \{};").classes

@@ -37,6 +37,18 @@ test "a class may extend one that's declared later" {
   expect parse(`class B extends A {} class A {}`).classes.lineage("B") == ["B", "A"]
 }
 
+test "a missing semicolon doesn't make the constructor part of a type" {
+  expect refusal("class A \{ name: string\nconstructor(x: number); }") == "2:1: expected `;`"
+}
+
+test "`this` isn't counted as an argument" {
+  expect refusal("function f(this: A): void;") == "1:12: `this` parameters aren't supported"
+}
+
+test "a union may have numbers in it" {
+  expect described("function f(side: -1|0|0.5): void;") == ["1: call free .f(-1 | 0 | 0.5) 1 void"]
+}
+
 test "broken declarations are refused" {
   expect refusal("let x: number;") == "1:1: expected `class` or `function`"
   expect refusal("function f(a?: A, b: B): void;")
