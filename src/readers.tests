@@ -1,0 +1,150 @@
+// Writes random declarations with every shape of type. Each has to be read back as it was written,
+// or refused once it's damaged. They're made of pieces, and a bracketed part is a single piece.
+import random { Rng }
+import ./conversions
+import ./engine
+import ./script
+
+// How a type is written, with a space between its pieces, and how it's spelled once it's read.
+data Sample { written: Text, spelled: Text }
+
+const engine_types: List<(Text, Text)> = [
+  ("void *", "void*"),
+  ("Color", "Color"),
+  ("const Color &", "Color"),
+  ("Color const & &", "Color"),
+  ("char const * const *", "char**"),
+  ("float * __restrict", "float*__restrict"),
+  ("unsigned", "unsigned"),
+  ("long const unsigned long int", "long unsigned long int"),
+  ("long double", "long double"),
+  ("signed __int8", "signed __int8"),
+  ("volatile float", "volatile float"),
+  ("enum Mode", "enum Mode"),
+  ("const union Bits *", "union Bits*"),
+  ("const struct ui :: Pose &", "struct ui::Pose"),
+  ("typename List <T> :: Item", "typename List<T>::Item"),
+  (":: std :: map <int,Vec<Node*>>", "::std::map<int, Vec<Node*>>"),
+  ("Callback <void(const::Hit&,int)> *", "Callback<void(::Hit, int)>*"),
+]
+
+const script_types: List<(Text, Text)> = [
+  ("void", "void"),
+  ("ui . Color", "ui.Color"),
+  ("number [] []", "number[][]"),
+  ("readonly string []", "readonly string[]"),
+  ("keyof typeof Modes", "keyof typeof Modes"),
+  ("Map <string,Array<Node>> | null", "Map<string, Array<Node>> | null"),
+  (`| "left" | 'right'`, `| "left" | 'right'`),
+  ("- 1 | 0 . 5", "-1 | 0.5"),
+  ("[number,number]", "[number, number]"),
+  (`{x:number}`, `{x: number}`),
+  ("(Node|null) []", "(Node | null)[]"),
+  ("(ok:boolean) => () => void", "(ok: boolean) => () => void"),
+  ("new () => Node", "new() => Node"),
+  ("<T> (item:T) => item is Node", "<T>(item: T) => item is Node"),
+]
+
+fn pick(edit rng: Rng, types: [(Text, Text)]) -> Sample {
+  (written, spelled) = types[rng.below(types.size)]
+  Sample { written, spelled }
+}
+
+// A declaration's text, and the types of its parameters and then of its result.
+data Drawn { text: Text, types: List<Text> }
+
+fn random_function(edit rng: Rng, named_share: F64) -> Drawn {
+  modifiers =
+    ["hidden", "static", "virtual", "inline", "constexpr", "extern"].filter(_ => rng.chance(0.2))
+  returns = pick(edit rng, engine_types)
+  types = List.filled_by(rng.below(4), _ => pick(edit rng, engine_types))
+  parameters = types.map(it => if rng.chance(named_share) { "{it.written} p" } else { it.written })
+  Drawn {
+    text: "{modifiers.join(" ")} {returns.written} F ( {parameters.join(" , ")} ) const ;",
+    types: (types + [returns]).map(it => copy it.spelled),
+  }
+}
+
+// A method, and a constructor that a forgotten semicolon could swallow.
+fn random_members(edit rng: Rng) -> Drawn {
+  returns = pick(edit rng, script_types)
+  types = List.filled_by(rng.below(4), _ => pick(edit rng, script_types))
+  parameters = types.map(it => "p : {it.written}")
+  Drawn {
+    text: "f ( {parameters.join(" , ")} ) : {returns.written} ; constructor () ;",
+    types: (types + [returns]).map(it => copy it.spelled),
+  }
+}
+
+fn read_function(text: Str) -> List<Text>? {
+  function = (engine.parse("class A \{ {text} }") catch _ { return none }).functions[0]
+  function.parameters + [function.returns]
+}
+
+fn read_members(text: Str) -> List<Text>? {
+  method = (script.parse("class A \{ {text} }") catch _ { return none }).declarations[0]
+  method.parameters.map(parameter => copy parameter.type_name) + [method.returns]
+}
+
+fn read_row(text: Str, script_type: Str, engine_type: Str) -> conversions.Conversion? {
+  rules = conversions.Conversions {
+    listed: conversions.parse(text) catch _ { return none },
+    engine_classes: (engine.parse("") catch _ { panic("an empty listing is good") }).classes,
+    class_pairs: Map(),
+  }
+
+  rules.find(:to_engine, script_type, engine_type) else conversions.Conversion { cost: 0 }
+}
+
+// The text with a word too many at each place in turn, and without each comma or semicolon.
+fn damaged(text: Str) -> List<Text> {
+  pieces = text.words().list()
+  var found = List<Text>()
+  for at, piece in pieces {
+    before = pieces[..at].join(" ")
+
+    // Before these, one word could be a type or begin one, so it takes more to be too many.
+    extra: Str = if piece is ")" | "::" | "|" | "[number,number]" {
+      "a stray word"
+    } else {
+      "stray"
+    }
+
+    found.push("{before} {extra} {pieces[at..].join(" ")}")
+    if piece is "," | ";" { found.push("{before} {pieces[at + 1..].join(" ")}") }
+  }
+
+  found
+}
+
+test "an engine function's types are read as they were written" (seed: u64) {
+  var rng = random.new(seed)
+  drawn = random_function(edit rng, 0.5)
+  expect read_function(drawn.text) == drawn.types
+}
+
+// Every parameter is named, since otherwise the extra word could be its name.
+test "a damaged engine function is refused" (seed: u64) {
+  var rng = random.new(seed)
+  drawn = random_function(edit rng, 1.0)
+  for text in damaged(drawn.text) { expect (text, read_function(text)) == (text, none) }
+}
+
+test "a script member's types are read as they were written, or it's damaged and refused" (
+  seed: u64,
+) {
+  var rng = random.new(seed)
+  drawn = random_members(edit rng)
+  expect read_members(drawn.text) == drawn.types
+  for text in damaged(drawn.text) { expect (text, read_members(text)) == (text, none) }
+}
+
+test "a row's types are read as they were written, or it's damaged and refused" (seed: u64) {
+  var rng = random.new(seed)
+  ours = pick(edit rng, script_types)
+  theirs = pick(edit rng, engine_types)
+  row = "{ours.written} -> {theirs.written} 7 lossy"
+  expect read_row(row, ours.spelled, theirs.spelled)
+    == conversions.Conversion { cost: 7, is_lossy: true }
+  for text in damaged(row) { expect (text, read_row(text, "", "")) == (text, none) }
+}
