@@ -26,7 +26,8 @@ with its line and column.
 
 **The script declarations** are a part of TypeScript's .d.ts format: functions, and classes with
 `extends`, constructors, methods and properties. Members may be `static`, properties `readonly` and
-parameters optional. Each ends with `;`. There are no interfaces, enums or rest parameters.
+parameters optional. Each ends with `;`. There are no interfaces, enums, rest parameters or
+`this` parameters.
 
     declare class Sprite {
       visible: boolean;
@@ -36,7 +37,7 @@ parameters optional. Each ends with `;`. There are no interfaces, enums or rest 
 **The engine listing** is a part of C++'s header format: functions, and classes with bases,
 constructors and methods, which may be `static` or have default arguments. `hidden` before a function
 or a class says that its functions are kept from scripts on purpose. There are no fields, operators,
-destructors, access labels, namespace blocks or macros.
+destructors, access labels, friends, templates, namespace blocks or macros.
 
     class Sprite {
       bool IsVisible() const;

@@ -30,7 +30,7 @@ fn Table.read_row(edit self, edit input: Scanner) {
   start = input.offset()
   script_type = syntax.read_script_type(edit input)
   directions = read_arrow(edit input)
-  engine_type = syntax.spell(syntax.read_engine_tokens(edit input))
+  engine_type = syntax.read_engine_type(edit input)
   cost = read_cost(edit input)
   is_lossy = syntax.eat_keyword(edit input, "lossy")
   has_example = is_lossy and input.skip_to_token() is not none

@@ -77,21 +77,24 @@ fn read_function(
 ) -> Function {
   start = input.offset()
   var modifiers = List<Text>()
-  while syntax.peek_token(edit input) is "hidden" | "static" | "virtual" | "explicit" | "inline" {
-    modifiers.push(syntax.read_token(edit input))
+  while is_modifier(syntax.peek_token(edit input)) { modifiers.push(syntax.read_token(edit input)) }
+
+  // A constructor's name is read as its type.
+  first = syntax.read_engine_type(edit input)
+  is_constructor = first == owner and syntax.peek_token(edit input) == "("
+  name: Text = if is_constructor { first } else { syntax.read_token(edit input) }
+  has_name = syntax.is_name(name) and syntax.peek_token(edit input) == "("
+  if first is "hidden" | "static" or (name is "hidden" | "static" and not has_name) {
+    fail input.error_at(start, "`hidden` and `static` go before the return type")
   }
 
-  head = syntax.read_engine_tokens(edit input)
-  name = head[head.size - 1]
-  return_type = syntax.spell(head[..head.size - 1])
-  is_constructor = name == owner and return_type.is_empty()
-  if not (is_constructor or ends_with_name(head)) or head.has("operator") {
+  if not has_name or first == "operator" or name == "operator" {
     fail input.error_at(start, "expected a return type and a function's name")
   }
 
-  // Otherwise a misplaced `hidden` would pass as part of the type, and hide nothing.
-  if head[..head.size - 1].any(token => token is "hidden" | "static") {
-    fail input.error_at(start, "`hidden` and `static` go before the return type")
+  // Otherwise a misspelled `hidden` would make a method of it, and hide nothing.
+  if name == owner and not is_constructor {
+    fail input.error_at(start, "a constructor has no return type")
   }
 
   var parameters = syntax.read_list(edit input, read_parameter)
@@ -110,10 +113,14 @@ fn read_function(
     name,
     parameters: parameters.map(parameter => parameter.type_name),
     required,
-    returns: if is_constructor { "void" } else { return_type },
+    returns: if is_constructor { "void" } else { first },
     is_hidden: starts_hidden or modifiers.has("hidden"),
     line: lines.line_at(start),
   }
+}
+
+fn is_modifier(token: Str) -> Bool {
+  token is "hidden" | "static" | "virtual" | "explicit" | "inline" | "constexpr" | "extern"
 }
 
 table kind_of(is_in_class: Bool, is_constructor: Bool, is_static: Bool) -> Kind {
@@ -126,17 +133,9 @@ table kind_of(is_in_class: Bool, is_constructor: Bool, is_static: Bool) -> Kind 
 data Parameter { type_name: Text, has_default: Bool }
 
 fn read_parameter(edit input: Scanner) -> Parameter {
-  var tokens = syntax.read_engine_tokens(edit input)
-  if ends_with_name(tokens) { _ = tokens.pop() }
+  type_name = syntax.read_engine_type(edit input)
+  if syntax.is_name(syntax.peek_token(edit input)) { _ = syntax.read_name(edit input) }
   has_default = input.eat_token("=")
   if has_default { _ = syntax.read_expression(edit input) }
-  Parameter { type_name: syntax.spell(tokens), has_default }
-}
-
-// Tells `Color tint` from a type that stands alone, such as `unsigned int` or `std::string`.
-fn ends_with_name(tokens: [Text]) -> Bool {
-  [before, last] = tokens.last_items(2) else return false
-  syntax.is_name(last)
-    and before is not "::" | "enum" | "struct" | "class" | "volatile"
-    and last is not "char" | "short" | "int" | "long" | "double" | "signed" | "unsigned"
+  Parameter { type_name, has_default }
 }

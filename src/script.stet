@@ -120,7 +120,9 @@ fn read_function(edit input: Scanner, head: Head) -> Declaration {
 }
 
 fn read_parameter(edit input: Scanner) -> Parameter {
-  if syntax.peek_token(edit input) == "." { fail input.error("rest parameters aren't supported") }
+  next = syntax.peek_token(edit input)
+  if next == "." { fail input.error("rest parameters aren't supported") }
+  if next == "this" { fail input.error("`this` parameters aren't supported") }
   name = syntax.read_name(edit input)
   is_optional = input.eat_token("?")
   Parameter { name, type_name: read_annotation(edit input), is_optional }

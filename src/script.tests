@@ -55,6 +55,6 @@ test "broken declarations are refused" {
     == "1:11: a required parameter follows an optional one"
   expect refusal("function f(...all: A[]): void;") == "1:12: rest parameters aren't supported"
   expect refusal("function f();") == "1:13: expected `:`"
-  expect refusal(`class A { f(): void g(): void; }`) == "1:24: expected `;`"
+  expect refusal(`class A { f(): void g(): void; }`) == "1:21: expected `;`"
   expect refusal(`class A extends A {}`) == "1:1: class A inherits from itself"
 }

@@ -64,59 +64,104 @@ fn skip_string(edit input: Scanner) {
   fail input.error_at(start, "this string isn't closed")
 }
 
-// Reads tokens for as long as they pass `belongs`. Anything goes between brackets, which
-// `brackets` gives in pairs, as in "()[]".
-fn read_balanced(edit input: Scanner, brackets: Str, belongs: fn(Str) -> Bool) -> List<Text> {
-  var tokens = List<Text>(), awaited = List<Text>()
+// Moves the next token to `tokens`, if it passes.
+fn shift(edit input: Scanner, edit tokens: List<Text>, passes: fn(Str) -> Bool) -> Bool {
+  token = peek_token(edit input)
+  if token.is_empty() or not passes(token) { return false }
+  tokens.push(read_token(edit input))
+  true
+}
+
+// Moves a part in brackets to `tokens`, if one of `openers` comes next. Anything goes inside it, so
+// long as the `brackets`, which are given in pairs, are balanced.
+fn shift_bracketed(
+  edit input: Scanner,
+  edit tokens: List<Text>,
+  openers: [Str],
+  brackets: Str = "<>()[]\{}",
+) -> Bool {
+  if not openers.has(peek_token(edit input)) { return false }
+  var awaited = List<Text>()
   loop {
     token = peek_token(edit input)
     bracket = if token.size == 1 { brackets.bytes.find(token[0]) } else { none }
-    is_end = token.is_empty() or (bracket is some(at) and at % 2 == 1)
-    if awaited.last() is some(closer) {
-      if is_end {
-        if token != closer { fail input.error("expected `{closer}`") }
-        _ = awaited.pop()
-      }
-    } else if is_end or not belongs(token) {
-      return tokens
+    if bracket is some(at) and at % 2 == 0 {
+      awaited.push("{Char(brackets[at + 1])}")
+    } else if token.is_empty() or bracket is not none {
+      closer = awaited.pop() else panic("the part began with an opener")
+      if token != closer { fail input.error("expected `{closer}`") }
     }
 
-    if bracket is some(at) and at % 2 == 0 { awaited.push("{Char(brackets[at + 1])}") }
     tokens.push(read_token(edit input))
+    if awaited.is_empty() { return true }
   }
 }
 
 // Reads a default value or an example, and returns it with regular spacing.
 pub fn read_expression(edit input: Scanner) -> Text {
-  tokens = read_balanced(edit input, "()[]\{}", token => token is not "," | ";")
+  var tokens = List<Text>()
+  while shift_bracketed(edit input, edit tokens, ["(", "[", "\{"], "()[]\{}")
+    or shift(edit input, edit tokens, token => token is not "," | ";" | ")" | "]" | "}") {}
   if tokens.is_empty() { fail input.error("expected a value") }
   spell(tokens)
 }
 
+// Reads just one type, and leaves any word that follows it.
 pub fn read_script_type(edit input: Scanner) -> Text {
-  tokens = read_balanced(edit input, "<>()[]\{}", token => {
-    is_name(token) or token[0] is '"' | '\'' or token is "." | "|" | "=>" | "<" | "(" | "[" | "\{"
-  })
+  var tokens = List<Text>()
+  loop {
+    while shift(edit input, edit tokens, is_type_operator) {}
+    _ = shift_bracketed(edit input, edit tokens, ["<"])  // as in <T>(item: T) => void
+    has_operand = shift_bracketed(edit input, edit tokens, ["(", "[", "\{"])
+      or shift(edit input, edit tokens, is_word_or_string)
+    if not has_operand { fail input.error("expected a type") }
+    while shift_bracketed(edit input, edit tokens, ["<", "["]) {}
+    if not shift(edit input, edit tokens, token => token is "." | "|" | "=>" | "is") {
+      return spell(tokens)
+    }
+  }
+}
 
-  if tokens.is_empty() { fail input.error("expected a type") }
+fn is_type_operator(token: Str) -> Bool {
+  token is "|" | "-" | "readonly" | "keyof" | "typeof" | "unique" | "asserts" | "new"
+}
+
+fn is_word_or_string(token: Str) -> Bool {
+  token.get(0) is some(first) and (word_bytes.has(first) or first is '"' | '\'')
+}
+
+// Reads just one type, and leaves any name that follows it. `const` and `&` are left out, since
+// they don't change what a script can pass.
+pub fn read_engine_type(edit input: Scanner) -> Text {
+  var tokens = List<Text>()
+  while shift(edit input, edit tokens, token => is_qualifier(token) or is_tag(token)) {}
+  if shift(edit input, edit tokens, is_number_word) {
+    while shift(edit input, edit tokens, token => is_number_word(token) or is_qualifier(token)) {}
+  } else {
+    _ = shift(edit input, edit tokens, token => token == "::")
+    loop {
+      if not shift(edit input, edit tokens, is_name) { fail input.error("expected a type") }
+      _ = shift_bracketed(edit input, edit tokens, ["<"])
+      if not shift(edit input, edit tokens, token => token == "::") { break }
+    }
+  }
+
+  while shift(edit input, edit tokens, token => token is "*" | "&" or is_qualifier(token)) {}
+  tokens.retain(token => token is not "const" | "&")
   spell(tokens)
 }
 
-// Reads an engine type together with any name that follows it. `const` and `&` are left out, since
-// they don't change what a script can pass.
-pub fn read_engine_tokens(edit input: Scanner) -> List<Text> {
-  claim if succeeds { result.size > 0 }
+fn is_qualifier(token: Str) -> Bool { token is "const" | "volatile" | "__restrict" }
 
-  var tokens = read_balanced(edit input, "<>()", token => {
-    is_name(token) or token is "::" | "*" | "&" | "<"
-  })
+fn is_tag(token: Str) -> Bool { token is "enum" | "struct" | "class" | "union" | "typename" }
 
-  tokens.retain(token => token is not "const" | "&")
-  if tokens.is_empty() { fail input.error("expected a type") }
-  tokens
+// Several of these can make one type, as in `unsigned long long`.
+fn is_number_word(token: Str) -> Bool {
+  token is "signed" | "unsigned" | "char" | "short" | "int" | "long" | "double"
+    or token is "__int8" | "__int16" | "__int32" | "__int64" | "__int128"
 }
 
-pub fn spell(tokens: [Text]) -> Text {
+fn spell(tokens: [Text]) -> Text {
   var text = ""
   for at, token in tokens {
     if at > 0 and needs_space(tokens[at - 1], token) { text.add(" ") }

@@ -5,7 +5,7 @@ fn script_type(text: Str) -> Text {
 
 fn engine_type(text: Str) -> Text {
   var input = scanner(text)
-  spell(read_engine_tokens(edit input))
+  read_engine_type(edit input)
 }
 
 fn expression(text: Str) -> Text {
