@@ -58,6 +58,20 @@ test "a sized integer or a union isn't cut short" {
   expect parse("void F({spelled});").functions[0].parameters == [spelled]
 }
 
+test "digit separators don't make a string that swallows a parameter" {
+  expect described("void F(int low = 1'000, int high = 2'000);")
+    == ["1: free F([int], [int]) -> void"]
+}
+
+test "a default may have a comma between angle brackets" {
+  expect described("void F(Map<int, int> counts = Map<int, int>());")
+    == ["1: free F([Map<int, int>]) -> void"]
+}
+
+test "a forgotten comma doesn't make the next parameter part of a default" {
+  expect refusal("void F(int a = 1\nint b = 2);") == "2:7: expected `)`"
+}
+
 test "a class may have several bases, declared before or after it" {
   classes =
     parse("class D : public C, A \{}; class C : B \{}; class A \{}; class B : A \{};").classes
