@@ -45,6 +45,29 @@ const script_types: List<(Text, Text)> = [
   ("<T> (item:T) => item is Node", "<T>(item: T) => item is Node"),
 ]
 
+const defaults: List<Text> = [
+  "0",
+  "-1.5e+3f",
+  "1'000",
+  "0xFF'FF'FF",
+  "u8','",
+  `'\''`,
+  `L"a, \"b = (c;"`,
+  `{}`,
+  "Vec2(0, 0)",
+  `[=](int a, int b) { return a < b; }`,
+  "(int) kSize",
+  "new Node",
+  "kLow < 3",
+  "kHigh > 3",
+  "1 << 4",
+  "256 >> 1",
+  "kMode == 1 ? kA <= kB : kA >= kB || kA != 0",
+  "engine->size",
+  "Map<int, int>()",
+  "Table<int, Vec<int>, Pair<A, B>>::kEmpty",
+]
+
 fn pick(edit rng: Rng, types: [(Text, Text)]) -> Sample {
   (written, spelled) = types[rng.below(types.size)]
   Sample { written, spelled }
@@ -128,6 +151,21 @@ test "a damaged engine function is refused" (seed: u64) {
   var rng = random.new(seed)
   drawn = random_function(edit rng, 1.0)
   for text in damaged(drawn.text) { expect (text, read_function(text)) == (text, none) }
+}
+
+test "a default ends where the next parameter begins, which takes a comma" (seed: u64) {
+  var rng = random.new(seed)
+  types = List.filled_by(2 + rng.below(3), _ => pick(edit rng, engine_types))
+  parameters = types.map(it => {
+    "{it.written}{if rng.chance(0.5) { " p" } else { "" }} = {defaults[rng.below(defaults.size)]}"
+  })
+
+  expect read_function("void F({parameters.join(", ")});")
+    == types.map(it => copy it.spelled) + ["void"]
+  for at in 1..parameters.size {
+    text = "void F({parameters[..at].join(", ")} {parameters[at..].join(", ")});"
+    expect (text, read_function(text)) == (text, none)
+  }
 }
 
 test "a script member's types are read as they were written, or it's damaged and refused" (
