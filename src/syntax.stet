@@ -4,6 +4,9 @@ import scan { Scanner }
 
 const word_bytes = ascii_set_where(c => c is 'a'..='z' | 'A'..='Z' | '0'..='9' | '_' | '$')
 
+// A number may have digit separators, as in 1'000.
+const number_bytes = ascii_set_where(c => word_bytes.has(c) or c == '\'')
+
 // Where one begins another, the longer comes first.
 const long_symbols: List<Text> = ["<->", "<-", "->", "=>", "::"]
 
@@ -36,7 +39,7 @@ pub fn read_token(edit input: Scanner) -> Text {
   first = input.skip_to_token() else return ""
   start = input.offset()
   if word_bytes.has(first) {
-    input.skip_while(word_bytes)
+    input.skip_while(if first.is_digit() { number_bytes } else { word_bytes })
   } else if first is '"' | '\'' {
     skip_string(edit input)
   } else if not long_symbols.any(symbol => input.eat(symbol)) {
@@ -97,13 +100,44 @@ fn shift_bracketed(
   }
 }
 
-// Reads a default value or an example, and returns it with regular spacing.
+// Reads a default value or an example, and returns it with regular spacing. It stops at a lone `=`,
+// which can only be the next parameter's.
 pub fn read_expression(edit input: Scanner) -> Text {
   var tokens = List<Text>()
-  while shift_bracketed(edit input, edit tokens, ["(", "[", "\{"], "()[]\{}")
-    or shift(edit input, edit tokens, token => token is not "," | ";" | ")" | "]" | "}") {}
+  while shift_expression_part(edit input, edit tokens) {}
   if tokens.is_empty() { fail input.error("expected a value") }
   spell(tokens)
+}
+
+fn shift_expression_part(edit input: Scanner, edit tokens: List<Text>) -> Bool {
+  for comparison in ["==", "!=", "<=", ">="] {
+    if input.eat_token(comparison) {
+      tokens.push(comparison)
+      return true
+    }
+  }
+
+  is_inner_comma = peek_token(edit input) == "," and is_in_angle_brackets(input)
+  shift_bracketed(edit input, edit tokens, ["(", "[", "\{"], "()[]\{}")
+    or shift(edit input, edit tokens, token => {
+      is_inner_comma or token is not "," | ";" | "=" | ")" | "]" | "}"
+    })
+}
+
+// In a value, `<` may be a bracket or an operator. So this looks ahead for a `>` that closes one,
+// as far as the next parameter's `=` or the declaration's end.
+fn is_in_angle_brackets(input: Scanner) -> Bool {
+  var ahead = copy input, depth = 0
+  while depth >= 0 {
+    match read_token(edit ahead) {
+      "<" => depth += 1
+      ">" => depth -= 1
+      "=" | ";" | "" => return false
+      else => {}
+    }
+  }
+
+  true
 }
 
 // Reads just one type, and leaves any word that follows it.
