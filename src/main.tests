@@ -49,6 +49,14 @@ test "files from Windows are read" with scenarios {
   })
 }
 
+test "a comment ends at a lone carriage return" with scenarios {
+  with_sample(() => {
+    write_file("game.d.ts", "function f(): void;")
+    write_file("engine.h", "void F(); // a comment\rvoid G();\n")
+    expect run_command(operands).stdout.contains("engine.h:2  G()")
+  })
+}
+
 test "a bad input is named, and there's no report" with scenarios {
   with_sample(() => {
     write_file("conversions.txt", "\na -> b")
