@@ -49,6 +49,20 @@ test "files from Windows are read" with scenarios {
   })
 }
 
+test "the report is the same however any file ends its lines" with scenarios {
+  (name, text) = each(
+    ("game.d.ts", sample_script),
+    ("engine.h", sample_engine),
+    ("conversions.txt", sample_table),
+  )
+  ending = each("", " // a comment") + each("\n", "\r\n", "\r")
+  with_sample(() => {
+    write_file(name, text.replace("\n", ending))
+    expect run_command(operands)
+      == CommandResult { exit_code: 1, stdout: sample_report.utf8_lossy() }
+  })
+}
+
 test "a comment ends at a lone carriage return" with scenarios {
   with_sample(() => {
     write_file("game.d.ts", "function f(): void;")
