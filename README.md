@@ -21,8 +21,8 @@ command line or input, and 3 if the report couldn't be written.
 
 ## The three inputs
 
-They're UTF-8, with ASCII names, and may have `//` comments. Anything that can't be read is refused
-with its line and column.
+They're UTF-8, with ASCII names, and may have `//` comments. Lines end with LF, CR LF or CR. Text that
+can't be read is refused with its line and column, and a file that isn't UTF-8 with just its name.
 
 **The script declarations** are a part of TypeScript's .d.ts format: functions, and classes with
 `extends`, constructors, methods and properties. Members may be `static`, properties `readonly` and

@@ -32,7 +32,7 @@ fn shown(file: cli.File) -> Text { printf.replace_control_chars(file.text()) }
 
 fn load<T: Owned>(file: cli.File, parse: fn(Str) -> T fails scan.ParseError) -> T {
   text = io.read_text(file.path()) catch e { fail BadInput { message: "{e}" } }
-  parse(text.trim_prefix("\u{feff}")) catch e {
+  parse(text.trim_prefix("\u{feff}").replace("\r\n", "\n").replace("\r", "\n")) catch e {
     fail BadInput { message: "{shown(file)}:{e.line}:{e.column}: {e.message}" }
   }
 }
