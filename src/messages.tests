@@ -49,3 +49,13 @@ test "an unusable result is missing, and names an overload that would do" {
     "missing: f | f(1) | picks F(double) at cost 0 | its result, void, doesn't convert to boolean",
   ]
 }
+
+test "counts that tie between the same functions share a finding, whatever they cost" {
+  expect told(
+    "function f(a: number, b?: number): void;",
+    "void F(int, int = 0); void F(int, int = 1);",
+  )
+    == [
+      "ambiguous: f | f(1, 1) | could be F(int, [int]) at cost 4 | could be F(int, [int]) at cost 4",
+    ]
+}
