@@ -477,6 +477,40 @@ test "a finding's example has its problem, with the functions and costs that it 
   }
 }
 
+// What a problem says, without the costs, counts and losses that grow with a call's length.
+fn gist(problem: Problem) -> List<Text> {
+  var lines: List<Text> = [problem.category]
+  for detail in problem.details {
+    if detail.contains(" can't keep ") { continue }
+    if detail.cut_text(" at cost ") is (function, some(rest)) {
+      lines.push(function + (rest.cut(',').1 else ""))
+    } else if detail.ends_with(" argument") or detail.ends_with(" arguments") {
+      lines.push(detail.cut_text(" can't take ").0)
+    } else {
+      lines.push(detail)
+    }
+  }
+
+  lines
+}
+
+test "a declaration's calls share a finding just when they have the same problem" (seed: u64) {
+  var rng = random.new(seed)
+  world = World.random(edit rng)
+  findings = read_findings(world, world.report().text)
+  for usage in usages(world) {
+    var expected = Map<List<Text>, List<Int>>()
+    for count in usage.counts() {
+      for problem in problems(world, usage, count) {
+        expected.get_or_insert(gist(problem), []).push(count)
+      }
+    }
+
+    printed = findings.filter(finding => finding.usage == usage).map(finding => copy finding.counts)
+    expect printed.sorted() == expected.values().sorted()
+  }
+}
+
 test "each function is listed once, under the title and with the reason that the model gives" (
   seed: u64,
 ) {
