@@ -3,10 +3,11 @@ import ./overloads { Api, Call, Mismatch, Resolution }
 import ./pairing { Pairing }
 import ./ranking { Offer }
 
+// A problem holds no costs, so that it's equal for all the argument counts that have it.
 pub type Problem =
   | no_match(List<(Size, Mismatch)>)  // each candidate, and why it can't take the call
   | bad_result(Size)
-  | tie(List<Offer>)
+  | tie(List<Size>)
   | lossy(Size)
   | wrong_overload(picked: Size, better: Size, Advantage)
 
@@ -107,7 +108,7 @@ fn fault(api: Api, paired: Pairing, resolution: Resolution) -> Problem? {
   match resolution.outcome {
     :works(function) => if losses(api, function, call).is_empty() { none } else { :lossy(function) }
     :bad_result(function) => :bad_result(function)
-    :tie(best) => :tie(best)
+    :tie(best) => :tie(best.map(offer => offer.function))
     :no_match => :no_match(paired.binding.candidates.map(function => {
       (function, api.mismatch(function, call) else panic("no candidate can take the call"))
     }))
@@ -240,7 +241,7 @@ pub spec fn is_true(api: Api, paired: Pairing, resolution: Resolution, problem: 
       and reasons.map(reason => reason.0) == paired.binding.candidates.keys()
       and every reason in reasons { api.is_true_reason(reason.1, reason.0, resolution.call) }
     :bad_result(picked) => outcome == :bad_result(picked)
-    :tie(best) => outcome == :tie(best)
+    :tie(tied) => outcome is :tie(best) and tied == best.map(offer => offer.function)
     :lossy(picked) => outcome == :works(picked) and loses_information(api, picked, resolution.call)
     :wrong_overload(picked, better, why) => (outcome == :works(picked)
         or outcome == :bad_result(picked))

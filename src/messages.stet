@@ -108,7 +108,7 @@ fn details(api: Api, binding: Binding, problem: Problem, resolution: Resolution)
       "picks {offer_text(api, resolution, function)}",
       "its result, {api.functions[function].returns}, doesn't convert to {call.returns}",
     ]
-    :tie(best) => best.map(offer => "could be {offer_text(api, resolution, offer.function)}")
+    :tie(tied) => tied.map(function => "could be {offer_text(api, resolution, function)}")
     :wrong_overload(picked, better, advantage) => [
       "picks {offer_text(api, resolution, picked)}",
       "over {offer_text(api, resolution, better)}, {advantage_text(advantage)}",
