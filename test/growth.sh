@@ -1,0 +1,47 @@
+#!/bin/sh
+# Grows the input in one way at a time. Each run takes about a second or less, and would take
+# minutes if its work went by the square of what grows.
+set -eu
+
+# Prints the text so many times, with the line's number in place of each #.
+repeat() {
+  awk -v count="$1" -v text="$2" 'BEGIN {
+    parts = split(text, part, "#")
+    for (n = 1; n <= count; n++) {
+      line = part[1]
+      for (p = 2; p <= parts; p++) line = line n part[p]
+      print line
+    }
+  }'
+}
+
+expect_line() {
+  code=0
+  timeout 30 "$PROGRAM" script engine table > out || code=$?
+  if [ "$code" -gt 1 ] || ! grep -qxF "$2" out; then
+    echo "many $1: expected '$2' within 30 s, and it ended with $code"
+    exit 1
+  fi
+}
+
+: > table
+repeat 20 'function f(a: T#): void;' > script
+repeat 100000 'void F(T#);' > engine
+expect_line 'engine overloads' 'Bound (20)'
+
+repeat 100000 'function f(a: T#): void;' > script
+echo 'void F(T1);' > engine
+expect_line 'script overloads' '99999 missing, 0 ambiguous, 0 wrong overload, 0 lossy, 0 unreachable'
+
+{ echo 'class A {'; repeat 100000 'f#(): void;'; echo '} class B extends A {}'; } > script
+{ echo 'class A {'; repeat 100000 'void F#(int = 1 << #, int = 0);'; echo '} class B : A {}'; } > engine
+expect_line methods 'Bound (100000)'
+
+{ echo 'class A { f(): void; }'; repeat 100000 'class C# extends A {}'; } > script
+{ echo 'class A { void F(); }'; repeat 100000 'class C# : A { void F(); }'; } > engine
+expect_line subclasses 'Bound (100001)'
+
+repeat 100000 'function f#(a: number): void;' > script
+repeat 100000 'void F#(T#);' > engine
+repeat 100000 'number -> T# 1' > table
+expect_line rows 'Bound (100000)'
