@@ -134,7 +134,33 @@ fn without_overridden(api: Api, ids: [Size]) -> Set<Size> {
     result.has(id) == (ids.has(id) and not any other in ids { is_override(api, other, id) })
   }
 
-  Set.of(ids.filter(id => not ids.any(other => overrides(api, other, id))).sorted())
+  // Comparing every pair would take too long for a name with hundreds of overloads.
+  groups = by_parameters(api, ids)
+  Set.of(ids.filter(id => not is_overridden(api, groups, id)).sorted())
+}
+
+type Groups = Map<[Text], List<Size>>
+
+fn by_parameters(api: Api, ids: [Size]) -> Groups {
+  proved require every id in ids { id < api.functions.size }
+  claim every id in ids {
+    result.get(api.functions[id].parameters) is some(group) and group.has(id)
+  }
+
+  claim every _, group in result {
+    every id in group { ids.has(id) }
+  }
+
+  ids.group_by(id => api.functions[id].parameters[..])
+}
+
+fn is_overridden(api: Api, groups: Groups, id: Size) -> Bool {
+  claim result
+    == (groups.get(api.functions[id].parameters) is some(group)
+      and any other in group { is_override(api, other, id) })
+
+  rivals = groups.get(api.functions[id].parameters) else panic("every candidate is in a group")
+  rivals.any(other => overrides(api, other, id))
 }
 
 // The engine classes whose functions of this kind a script class can reach.
