@@ -1,6 +1,13 @@
 # Notes
 
 ## Open questions
+- **Should a call that passes a subclass be checked?** Here only the declared types are. So if the
+  script says `Sprite extends Node` and the engine's Sprite isn't a Node, `follow(target: Node)` is
+  paired with no finding, though `follow(sprite)` would fail. Each subclass could be tried as an
+  argument, or an `extends` that the engine lacks could be a finding.
+- **Should `&` and `const` count?** Here they don't. So a number passed to `Size(double& out)` isn't
+  called lossy, though the script never sees what's written there, and nor is a Sprite that's cut down
+  to a Node by `F(Node)`. And a getter is ambiguous with its `const` twin, where C++ would choose.
 - **May one declaration pair with several overloads?** The spec says that a pairing has to work for
   every argument count. Here each count is resolved by itself, so `play(name, speed?)` may pair with
   both `Play(name)` and `Play(name, speed)`. If any count fails, the declaration binds nothing.
@@ -29,6 +36,8 @@
 - A script class that declares a name again replaces all that it would inherit by that name.
 - A hidden override still replaces the method that it overrides.
 - An override in an engine class that no script class reaches is unreachable, even if it's virtual.
+- Any `GetX` or `IsX` stops `x` from being read by `X()`, even one that's hidden or needs an argument.
+- A tag is part of a type's spelling, so `class Node*` needs a row, where `Node*` doesn't.
 - A property's getter and setter are paired separately, so one can be bound without the other.
 - A lossy or wrongly picked function is still bound.
 - Leading underscores count in a name. A prefix, or Get, Is or Set, comes off only where a capital or

@@ -79,7 +79,8 @@ to a base class, and a `void` declaration may ignore any result.
 ## What's proved, and what's tested
 
 The proofs start from what was read from the three files. They hold for every run that finishes:
-nothing proves that the command never panics or runs out of memory.
+nothing proves that the command never panics or runs out of memory. A call means one with just the
+declared types: passing a subclass in place of one isn't checked.
 
 **Proved**
 
@@ -105,7 +106,7 @@ nothing proves that the command never panics or runs out of memory.
   title and count, as a table that's made from one row for each of its functions.
 - **The exit code can stop a build.** Once the report is written, it's 0 just when no call has a problem
   and every function is bound or hidden, and otherwise 1. A file that's refused gives 2, and no
-  report. A write that fails gives 3, except that a closed pipe stops the command at once, with 141.
+  report. A write that fails gives 3, unless it's to a closed pipe.
 
 **Only tested**
 
@@ -114,13 +115,18 @@ nothing proves that the command never panics or runs out of memory.
 - When two names are the same, and where a prefix or Get, Is or Set comes off. The proofs of the
   candidates use the program's own answers to that.
 - The wording of a finding: its subject, its example call, and the functions, costs and losses in its
-  details. Also that it prefers the cheapest of several better overloads.
+  details. Also which argument counts share one, and that it prefers the cheapest better overload.
 - Signatures, the reason beside each listed function, the tables' layout, the totals, and that the
   report has nothing more in it.
 - That the whole report is the same for any order of the listing and the table, but for line numbers.
+- That a closed pipe stops the command at once, with 141.
 
 Besides examples, the tests compare the printed report with a slow model (src/model.tests) on random
 inputs (src/worlds.tests). Those have every kind of declaration, prefixes, several bases, and objects
 as arguments and results. Each example call is read back and tried in the model. The tests also
 shuffle the listing's classes, bases and functions and the table's rows, and run an engine of 102,000
-functions, which takes about a second.
+functions, which takes about a second. The readers get random declarations, whole and damaged
+(src/readers.tests).
+
+Each declaration is compared with each overload of its name, so 3,000 of both under one name take
+about 2 s and 700 MB.
