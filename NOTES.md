@@ -8,16 +8,8 @@
 - **Should `&` and `const` count?** Here they don't. So a number passed to `Size(double& out)` isn't
   called lossy, though the script never sees what's written there, and nor is a Sprite that's cut down
   to a Node by `F(Node)`. And a getter is ambiguous with its `const` twin, where C++ would choose.
-- **May one declaration pair with several overloads?** The spec says that a pairing has to work for
-  every argument count. Here each count is resolved by itself, so `play(name, speed?)` may pair with
-  both `Play(name)` and `Play(name, speed)`. If any count fails, the declaration binds nothing.
-- **What makes an overload the wrong one?** The spec doesn't say. Here the cheapest overload is wrong
-  if it loses information, or returns what the script can't take, while another overload wouldn't.
-  It's also wrong if it takes a shorter call away from the function that the full call goes to.
 - **Does a subclass's method hide its base's other overloads,** as in C++? Here it doesn't. It only
   replaces the one with the same name and parameter types.
-- **Where does a word begin in a name that's all capitals?** Here any capital may begin one, so
-  `SETUP` can be the setter of `up`, and with `--prefix A` the class `AABB` also answers to `ABB`.
 
 ## Rules that must always hold
 1. A declaration is paired only if it works for every argument count that it allows.
@@ -29,6 +21,9 @@
 
 ## Other rules
 - Calls are ranked by their declared types. A script that passes a subclass may reach another overload.
+- Each argument count is resolved by itself, so one declaration may pair with several overloads:
+  `play(name, speed?)` with both `Play(name)` and `Play(name, speed)`.
+- An overload is wrong only in the three ways that README.md's table of findings gives.
 - Defaults and results add no cost, and a nearer class has no advantage. So `F(int)` ties with
   `F(int, int = 0)`, and a method ties with its `const` twin, until one is marked hidden.
 - Methods, static methods, constructors and free functions only match their own kind.

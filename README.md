@@ -61,7 +61,9 @@ to a base class, and a `void` declaration may ignore any result.
 ## How declarations are paired
 
 - **Names** match whatever their case and inner underscores: `moveTo`, `MoveTo`, `move_to`. With
-  `--prefix A --prefix K2_`, `Pawn.jump` also matches `APawn::K2_Jump`.
+  `--prefix A --prefix K2_`, `Pawn.jump` also matches `APawn::K2_Jump`. Any capital may begin a word,
+  even in a name that's all capitals. So `SETUP` is taken for the setter of `up`, and with `--prefix A`
+  the class `AABB` also answers to `ABB`.
 - **A property** `x` is read by `GetX` or `IsX`, or by `X` if there's neither. Unless it's `readonly`,
   it's also written by `SetX`. `isOpen` can be written by `SetOpen`.
 - **Methods are inherited** on both sides. An inherited declaration is checked again on each script
