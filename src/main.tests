@@ -93,3 +93,51 @@ test "a reader that goes away ends the tool with 141" with scenarios {
     expect process.wait_for_exit(1m) == 141
   })
 }
+
+test "an `extends` that the engine lacks is missing" with scenarios {
+  with_sample(() => {
+    write_file(
+      "game.d.ts",
+      `
+        declare class Node {}
+        declare class Sprite extends Node {}
+        declare class Pawn extends Node {}
+        declare class Handle extends Node {}
+        declare class Ghost extends Node {}
+        declare function follow(target: Node): void;
+        `,
+    )
+    write_file(
+      "engine.h",
+      `
+        class Node {};
+        class Sprite {};
+        class Actor : public Node {};
+        class Pawn : public Actor {};
+        class Handle {};
+        void Follow(Node* target);
+        `,
+    )
+    write_file("conversions.txt", `Handle -> Node* 1`)
+    stdout = `
+      game.d.ts:2: missing: Sprite extends Node
+        example: sprite as Node
+        Sprite doesn't convert to the engine's Node
+
+      game.d.ts:5: missing: Ghost extends Node
+        example: ghost as Node
+        Ghost doesn't convert to the engine's Node
+
+      Bound (1)
+        engine.h:6  Follow(Node*)  follow
+
+      Hidden (0)
+
+      Unreachable (0)
+
+      2 missing, 0 ambiguous, 0 wrong overload, 0 lossy, 0 unreachable
+
+      `
+    expect run_command(operands) == CommandResult { exit_code: 1, stdout }
+  })
+}
