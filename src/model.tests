@@ -292,6 +292,27 @@ fn passed_over(picked: Fit, better: Fit, why: Str) -> Problem {
   }
 }
 
+// The finding for each subclass that the engine would refuse in place of its base.
+fn missing_bases(world: World) -> List<Text> {
+  var found = List<Text>(), line = 1 + world.script.members.count(member => member.kind == :free)
+  for class in world.script.classes {
+    if class.bases is [base]
+        and engine_class(world, base) is some(wanted)
+        and conversion(world, false, class.name, wanted) is none
+        and conversion(world, false, class.name, "{wanted}*") is none {
+      found.push(
+        "script:{line}: missing: {class.name} extends {base}\n"
+          + "  example: {class.name.lower_ascii()} as {base}\n"
+          + "  {class.name} doesn't convert to the engine's {wanted}"
+      )
+    }
+
+    line += world.script.members.count(member => member.owner == class.name)
+  }
+
+  found
+}
+
 // What the lists say of a function, from the nearest to being bound to the farthest.
 table Standing | words: Str {
   bound        | ""
@@ -358,13 +379,19 @@ fn entries(world: World) -> List<Entry> {
   })
 }
 
-// A finding as it's printed.
+fn paragraphs(report: Str) -> List<Text> {
+  report.split_text("\n\n").filter(text => text.starts_with("script:")).map(text => copy text)
+}
+
+fn is_about_call(paragraph: Str) -> Bool { not paragraph.contains(" extends ") }
+
+// A call's finding as it's printed.
 data Finding { usage: Usage, category: Text, counts: List<Int>, example: Text, details: List<Text> }
 
 // Reads the paragraphs with a heading such as "script:2: lossy: Mesh.doIt with 1 or 2 arguments".
 fn read_findings(world: World, report: Str) -> List<Finding> {
   known = usages(world)
-  report.split_text("\n\n").filter(paragraph => paragraph.starts_with("script:")).map(paragraph => {
+  paragraphs(report).filter(paragraph => is_about_call(paragraph)).map(paragraph => {
     lines = paragraph.lines().map(line => copy line.trim())
     [_, line, category, rest] = lines[0].split(':').list() else panic("a heading has four parts")
     (subject, counts) = rest.trim().cut_text(" with ")
@@ -455,6 +482,21 @@ test "each problem of each call is reported once, and nothing else is" (seed: u6
   expect findings.map(finding => finding.usage.line).is_sorted()
 }
 
+test "each `extends` that the engine lacks is reported once, first on its class's line" (
+  seed: u64,
+) {
+  var rng = random.new(seed)
+  world = World.random(edit rng)
+  printed = paragraphs(world.report().text)
+  expect printed.filter(paragraph => not is_about_call(paragraph)) == missing_bases(world)
+  places = printed.map(paragraph => {
+    line = paragraph.split(':').get(1)?.to_int() else panic("a heading has a line")
+    (line, is_about_call(paragraph))
+  })
+
+  expect places.is_sorted()
+}
+
 test "a finding's example has its problem, with the functions and costs that it names" (seed: u64) {
   var rng = random.new(seed)
   world = World.random(edit rng)
@@ -525,17 +567,18 @@ test "the totals and the verdict agree with what's printed above them" (seed: u6
   var rng = random.new(seed)
   world = World.random(edit rng)
   report = world.report()
-  findings = read_findings(world, report.text)
+  categories = read_findings(world, report.text).map(finding => copy finding.category)
+    + missing_bases(world).map(_ => copy "missing")
   listed = read_entries(report.text)
   for title in ["Bound", "Hidden", "Unreachable"] {
     expect report.text.lines().has("{title} ({listed.count(entry => entry.title == title)})")
   }
 
   totals = ["missing", "ambiguous", "wrong overload", "lossy"].map(category => {
-    "{findings.count(finding => finding.category == category)} {category}"
+    "{categories.count(other => other == category)} {category}"
   })
 
   unreachable = listed.count(entry => entry.title == "Unreachable")
   expect report.text.ends_with("\n{totals.join(", ")}, {unreachable} unreachable\n")
-  expect report.is_clean == (findings.is_empty() and unreachable == 0)
+  expect report.is_clean == (categories.is_empty() and unreachable == 0)
 }

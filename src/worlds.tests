@@ -329,6 +329,7 @@ test "the random worlds reach every kind of finding and of declaration" {
     "lossy: new ",
     "lossy: doIt",
     "no such static method",
+    "the engine's UNode",
   ] {
     expect text.contains(words)
   }
