@@ -1,10 +1,9 @@
 # Notes
 
 ## Open questions
-- **Should a call that passes a subclass be checked?** Here only the declared types are. So if the
-  script says `Sprite extends Node` and the engine's Sprite isn't a Node, `follow(target: Node)` is
-  paired with no finding, though `follow(sprite)` would fail. Each subclass could be tried as an
-  argument, or an `extends` that the engine lacks could be a finding.
+- **Should an `extends` be checked against the base's own bases too?** Here only the base that it names
+  is. So if a row lets `Handle extends Node` pass, `Grip extends Handle` can be clean with no row that
+  takes a Grip to a Node.
 - **Should `&` and `const` count?** Here they don't. So a number passed to `Size(double& out)` isn't
   called lossy, though the script never sees what's written there, and nor is a Sprite that's cut down
   to a Node by `F(Node)`. And a getter is ambiguous with its `const` twin, where C++ would choose.
@@ -34,6 +33,8 @@
 - Any `GetX` or `IsX` stops `x` from being read by `X()`, even one that's hidden or needs an argument.
 - A tag is part of a type's spelling, so `class Node*` needs a row, where `Node*` doesn't.
 - A property's getter and setter are paired separately, so one can be bound without the other.
+- An `extends` is met by any conversion, even a lossy one. It isn't checked if the base matches no
+  engine class.
 - A lossy or wrongly picked function is still bound.
 - Leading underscores count in a name. A prefix, or Get, Is or Set, comes off only where a capital or
   an underscore starts a new word, so `Setup` isn't the setter of `up`. An empty prefix is ignored.
@@ -41,4 +42,5 @@
   Without one, the input is refused.
 - A repeated class, an undeclared base, an inheritance cycle and a repeated conversion are refused.
 - Argument counts with the same problem share a finding. Its example and costs are the longest call's.
-- Findings follow the script's lines, and each list of engine functions is sorted by signature.
+- Findings follow the script's lines, and those about an `extends` come first on theirs. Each list of
+  engine functions is sorted by signature.

@@ -68,12 +68,14 @@ to a base class, and a `void` declaration may ignore any result.
   it's also written by `SetX`. `isOpen` can be written by `SetOpen`.
 - **Methods are inherited** on both sides. An inherited declaration is checked again on each script
   subclass where it reaches different engine functions.
+- **An `extends`** has to hold in the engine. If the base matches an engine class, the subclass must
+  convert, as an argument, to that class or a pointer to it. If it doesn't, nothing is unbound.
 - **Each argument count** that a declaration allows is one call, which goes to the overload whose
   argument conversions cost least in total. The declaration is paired only if all its calls work.
 
 | Finding | Meaning |
 |-|-|
-| missing | No function can take the call, or the script can't take the cheapest one's result. |
+| missing | No function can take the call, or the script can't take the cheapest one's result. Or the engine lacks an `extends`. |
 | ambiguous | Two or more functions share the lowest cost. |
 | lossy | An argument or the result goes through a lossy conversion. |
 | wrong overload | The cheapest function is lossy where another is lossless, or has an unusable result where another has a usable one. Or leaving out an optional argument moves the call away from a function that could still take it. |
@@ -102,13 +104,15 @@ declared types: passing a subclass in place of one isn't checked.
   A call has no match only if no candidate can take it.
 - **A call gets a finding just when it's missing, ambiguous, lossy or goes to the wrong overload.** The
   finding is of that kind, and the overload that it prefers really has the advantage that it gives.
+- **Every `extends` is checked.** It's missing just when its base matches an engine class, and the
+  subclass converts neither to that nor to a pointer to it.
 - **Every engine function is put in exactly one of the three lists,** once. It's hidden just when it's
   marked so, and otherwise bound just when a paired declaration has a call that goes to it.
-- **Every finding is printed,** with its kind and its declaration's line. So is each list, under its
-  title and count, as a table that's made from one row for each of its functions.
-- **The exit code can stop a build.** Once the report is written, it's 0 just when no call has a problem
-  and every function is bound or hidden, and otherwise 1. A file that's refused gives 2, and no
-  report. A write that fails gives 3, unless it's to a closed pipe.
+- **Every finding is printed,** with its kind and its declaration's or class's line. So is each list,
+  under its title and count, as a table that's made from one row for each of its functions.
+- **The exit code can stop a build.** Once the report is written, it's 0 just when no call has a problem,
+  no `extends` is missing and every function is bound or hidden, and otherwise 1. A file that's refused
+  gives 2, and no report. A write that fails gives 3, unless it's to a closed pipe.
 
 **Only tested**
 

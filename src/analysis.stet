@@ -6,9 +6,13 @@ import ./lookup
 import ./names { Habits }
 import ./overloads { Api }
 import ./pairing { Pairing }
-import ./script { Script }
+import ./script { Extension, Script }
 
-pub type Analysis { pub readonly api: Api, pub readonly pairings: List<Pairing> }
+pub type Analysis {
+  pub readonly api: Api,
+  pub readonly pairings: List<Pairing>,
+  pub readonly missing_bases: List<Extension>,  // each `extends` that the engine lacks
+}
   claim every paired in @pairings { pairing.is_right(@api, paired) }
 
 pub fn analyze(
@@ -56,6 +60,15 @@ pub fn analyze(
     }
   }
 
+  // Every `extends` is checked.
+  claim if succeeds {
+    every extension: Extension {
+      result.missing_bases.has(extension)
+        == (declared.extensions.has(extension)
+          and result.api.conversions.refuses_as(extension.class, extension.base))
+    }
+  }
+
   class_pairs = habits.pair_classes(declared.classes.classes(), listing.classes.classes())
   api = Api(listing, listed, class_pairs)
   bindings = lookup.bindings(declared, api, habits)
@@ -67,5 +80,9 @@ pub fn analyze(
     pairings.push(pairing.pair(api, binding))
   }
 
-  Analysis { api, pairings }
+  missing_bases = declared.extensions.filter(extension => {
+    api.conversions.refuses_as(extension.class, extension.base)
+  })
+
+  Analysis { api, pairings, missing_bases }
 }

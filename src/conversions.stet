@@ -104,6 +104,12 @@ pub fn Conversions.find(
   Conversion { cost: try steps }
 }
 
+// Whether `base` matches an engine class, and `subclass` converts neither to it nor to its pointer.
+pub fn Conversions.refuses_as(self, subclass: Str, base: Str) -> Bool {
+  wanted = @class_pairs.get(base) else return false
+  @find(:to_engine, subclass, wanted) is none and @find(:to_engine, subclass, "{wanted}*") is none
+}
+
 spec fn Conversions.is_built_in(
   self,
   direction: Direction,

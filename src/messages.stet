@@ -1,9 +1,9 @@
-// Puts a pairing's findings into words, each with an example call.
+// Puts the findings into words, each with an example.
 import ./findings { Advantage, Category, Loss, Problem }
 import ./lookup { Binding }
 import ./overloads { Api, Call, Mismatch, Resolution }
 import ./pairing { Pairing }
-import ./script { Parameter }
+import ./script { Extension, Parameter }
 
 pub data Message {
   category: Category,
@@ -47,6 +47,20 @@ fn message_of(api: Api, paired: Pairing, problem: Problem, calls: [Size]) -> Mes
   }
 }
 
+pub fn of_missing_base(api: Api, extension: Extension) -> Message {
+  claim result.category == :missing and result.line == extension.line
+
+  Extension { class, base, line } = extension
+  wanted = api.conversions.class_pairs.get(base) else panic("the base matches an engine class")
+  Message {
+    category: :missing,
+    line,
+    subject: "{class} extends {base}",
+    example: "{instance_name(class)} as {base}",
+    details: ["{class} doesn't convert to the engine's {wanted}"],
+  }
+}
+
 pub spec fn is_about(message: Message, binding: Binding) -> Bool {
   message.line == binding.declaration.line
 }
@@ -79,7 +93,7 @@ fn example(binding: Binding, call: Call, losses: [Loss]) -> Text {
     :free => "{declaration.name}"
     :constructor => "new {class}"
     :static_method => "{class}.{declaration.name}"
-    :method => "{class[..1].lower_ascii()}{class[1..]}.{declaration.name}"
+    :method => "{instance_name(class)}.{declaration.name}"
   }
 
   match declaration.use {
@@ -88,6 +102,8 @@ fn example(binding: Binding, call: Call, losses: [Loss]) -> Text {
     :set => "{callee} = {values[0]}"
   }
 }
+
+fn instance_name(class: Str) -> Text { class[..1].lower_ascii() + class[1..] }
 
 fn plain_value(parameter: Parameter) -> Text {
   match parameter.type_name {

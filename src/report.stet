@@ -6,6 +6,7 @@ import ./inventory { Inventory }
 import ./messages { Message }
 import ./overloads { Resolution }
 import ./pairing { Pairing }
+import ./script { Extension }
 
 // `is_clean` means that there's no finding and no unreachable function.
 pub data Report { text: Text, is_clean: Bool }
@@ -29,6 +30,11 @@ pub fn Report.of(found: Analysis, script_file: Str, engine_file: Str) -> Report 
     }
   }
 
+  // Each `extends` that the engine lacks is printed as missing, at its class's line.
+  claim every extension in found.missing_bases {
+    shows(result.text, script_file, extension.line, :missing)
+  }
+
   claim result.text.contains(lists_text(found, Inventory.of(found), engine_file))
 
   told = all_messages(found)
@@ -39,9 +45,15 @@ pub fn Report.of(found: Analysis, script_file: Str, engine_file: Str) -> Report 
   Report { text, is_clean: told.is_empty() and listed.unreachable.is_empty() }
 }
 
+// In the order of their lines. On one line, a class's comes before its members'.
 fn all_messages(found: Analysis) -> List<Message> {
   claim every message in result {
-    any paired in found.pairings { is_deserved(found, paired, message) }
+    (any extension in found.missing_bases { tells_of(message, extension) })
+      or any paired in found.pairings { is_deserved(found, paired, message) }
+  }
+
+  claim every extension in found.missing_bases {
+    any message in result { tells_of(message, extension) }
   }
 
   claim every paired in found.pairings {
@@ -58,8 +70,9 @@ fn all_messages(found: Analysis) -> List<Message> {
     every message in messages.of(found.api, paired) { result.has(message) }
   }
 
-  var told = List<Message>()
+  var told = found.missing_bases.map(extension => messages.of_missing_base(found.api, extension))
   for paired in found.pairings { told.append(messages.of(found.api, paired)) }
+  told.sort_by(message => message.line)
   told
 }
 
@@ -132,11 +145,12 @@ fn totals_text(told: [Message], listed: Inventory) -> Text {
   "{totals.join(", ")}, {listed.unreachable.size} unreachable\n"
 }
 
-// No call has a problem, and each function is hidden or bound.
+// No call has a problem, no `extends` is missing, and each function is hidden or bound.
 pub spec fn is_all_well(found: Analysis) -> Bool {
   (every paired in found.pairings {
     every category: Category { not findings.has_problem(found.api, paired, category) }
   })
+    and found.missing_bases.is_empty()
     and every id, function in found.api.functions {
       function.is_hidden or inventory.is_bound(id, found.pairings)
     }
@@ -145,6 +159,10 @@ pub spec fn is_all_well(found: Analysis) -> Bool {
 spec fn is_deserved(found: Analysis, paired: Pairing, message: Message) -> Bool {
   messages.is_about(message, paired.binding)
     and findings.has_problem(found.api, paired, message.category)
+}
+
+spec fn tells_of(message: Message, extension: Extension) -> Bool {
+  message.category == :missing and message.line == extension.line
 }
 
 spec fn shows(text: [u8], script_file: Str, line: Int, category: Category) -> Bool {

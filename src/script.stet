@@ -20,12 +20,16 @@ pub data Declaration {
   line: Int,
 } where required <= parameters.size
 
-pub data Script { classes: Hierarchy, declarations: List<Declaration> }
+// A class's `extends`, which lets a script pass the class wherever its base is declared.
+pub data Extension { class: Text, base: Text, line: Int }
+
+pub data Script { classes: Hierarchy, extensions: List<Extension>, declarations: List<Declaration> }
 
 pub fn parse(text: Str) -> Script {
   lines = scan.LineIndex(text)
   var input = syntax.scanner(text)
   var classes = List<hierarchy.Class>(), declarations = List<Declaration>()
+  var extensions = List<Extension>()
   while input.skip_to_token() is not none {
     offset = input.offset()
     _ = syntax.eat_keyword(edit input, "export")
@@ -37,7 +41,12 @@ pub fn parse(text: Str) -> Script {
     } else if syntax.eat_keyword(edit input, "class") {
       name = syntax.read_name(edit input)
       var bases = List<Text>()
-      if syntax.eat_keyword(edit input, "extends") { bases.push(syntax.read_name(edit input)) }
+      if syntax.eat_keyword(edit input, "extends") {
+        base = syntax.read_name(edit input)
+        bases.push(base)
+        extensions.push(Extension { class: name, base, line: lines.line_at(offset) })
+      }
+
       classes.push(hierarchy.Class { name, bases, offset })
       input.expect_token("\{")
       while not syntax.eat_block_end(edit input) {
@@ -49,7 +58,7 @@ pub fn parse(text: Str) -> Script {
     }
   }
 
-  Script { classes: Hierarchy(classes, input), declarations }
+  Script { classes: Hierarchy(classes, input), extensions, declarations }
 }
 
 // What's known of a declaration once its name has been read.
