@@ -141,3 +141,132 @@ test "an `extends` that the engine lacks is missing" with scenarios {
     expect run_command(operands) == CommandResult { exit_code: 1, stdout }
   })
 }
+
+test "a method shadows its base's overloads" with scenarios {
+  with_sample(() => {
+    write_file(
+      "game.d.ts",
+      `
+        declare class A {}
+        declare class B extends A {
+          f(x: number): void;
+        }
+        `,
+    )
+    write_file(
+      "engine.h",
+      `
+        class A {
+          void F(double x);
+        };
+        class B : public A {
+          void F(int x);
+        };
+        `,
+    )
+    write_file(
+      "conversions.txt",
+      `
+        number -> double 0
+        number -> int 2 lossy 0.5
+        `,
+    )
+    stdout = `
+      game.d.ts:3: lossy: B.f
+        example: b.f(0.5)
+        picks B::F(int) at cost 2
+        x: number -> int can't keep 0.5
+
+      Bound (1)
+        engine.h:5  B::F(int)  B.f
+
+      Hidden (0)
+
+      Unreachable (1)
+        engine.h:2  A::F(double)  no declaration leads to it
+
+      0 missing, 0 ambiguous, 0 wrong overload, 1 lossy, 1 unreachable
+
+      `
+    expect run_command(operands) == CommandResult { exit_code: 1, stdout }
+  })
+}
+
+test "a `using` brings a base's overloads back" with scenarios {
+  with_sample(() => {
+    write_file(
+      "game.d.ts",
+      `
+        declare class A {}
+        declare class B extends A {
+          f(x: number): void;
+        }
+        `,
+    )
+    write_file(
+      "engine.h",
+      `
+        class A {
+          void F(double x);
+        };
+        class B : public A {
+          using A::F;
+          void F(int x);
+        };
+        `,
+    )
+    write_file(
+      "conversions.txt",
+      `
+        number -> double 0
+        number -> int 2 lossy 0.5
+        `,
+    )
+    stdout = `
+      Bound (1)
+        engine.h:2  A::F(double)  B.f
+
+      Hidden (0)
+
+      Unreachable (1)
+        engine.h:6  B::F(int)  another overload is cheaper for B.f
+
+      0 missing, 0 ambiguous, 0 wrong overload, 0 lossy, 1 unreachable
+
+      `
+    expect run_command(operands) == CommandResult { exit_code: 1, stdout }
+  })
+}
+
+test "a `using` of a class that isn't a base is refused" with scenarios {
+  with_sample(() => {
+    write_file(
+      "game.d.ts",
+      `
+        declare class A {}
+        declare class B extends A {
+          f(x: number): void;
+        }
+        `,
+    )
+    write_file(
+      "engine.h",
+      `
+        class A {
+          void F(double x);
+        };
+        class B {
+          using A::F;
+        };
+        `,
+    )
+    write_file(
+      "conversions.txt",
+      `
+        number -> double 0
+        number -> int 2 lossy 0.5
+        `,
+    )
+    expect run_command(operands) == refused("engine.h:5:3: A isn't a base of B")
+  })
+}
