@@ -106,6 +106,19 @@ fn is_accessor(name: Name, verb: Str, property: Name) -> Bool {
     and name.words == [copy verb] + property.words
 }
 
+// Whether a class declares the method, or inherits it unshadowed.
+fn has_method(engine: Side, name: Str, method: Member) -> Bool {
+  class = engine.classes.first_where(class => class.name == name) else return false
+  usings = class.usings.filter(using => using.method == method.engine_name())
+  shadows = not usings.is_empty() or engine.members.any(other => {
+    other.owner == name and other.is_method() and other.engine_name() == method.engine_name()
+  })
+
+  method.owner == name
+    or usings.any(using => has_method(engine, using.base, method))
+    or (not shadows and class.bases.any(base => has_method(engine, base, method)))
+}
+
 // The functions that the receiver's class has, of the right kind and with a name that passes.
 fn visible(world: World, usage: Usage, passes: fn(Name) -> Bool) -> List<Int> {
   functions = world.engine.members
@@ -116,8 +129,7 @@ fn visible(world: World, usage: Usage, passes: fn(Name) -> Bool) -> List<Int> {
     function.kind == usage.declared.kind and match function.kind {
       :free => is_named
       :constructor => function.owner == class
-      :method | :static_method =>
-        is_named and steps_up(world.engine, class, function.owner) is not none
+      :method | :static_method => is_named and has_method(world.engine, class, function)
     }
   })
 

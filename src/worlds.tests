@@ -7,7 +7,8 @@ import ./names
 import ./report { Report }
 import ./script
 
-pub data Class { name: Text, bases: List<Text> }
+pub data Using { base: Text, method: Text }
+pub data Class { name: Text, bases: List<Text>, usings: List<Using> = [] }
 
 // The words "get" and "up" as getUp, GetUp, get_up, Getup and _get_up.
 pub type Style = camel | pascal | snake | one_word | underscored
@@ -161,6 +162,26 @@ fn Mix.random_side(
   Side { classes, members }
 }
 
+// A class is repeated if several paths lead to it.
+fn Side.ancestors(self, name: Str) -> List<Text> {
+  class = @classes.first_where(class => class.name == name) else panic("the class is declared")
+  class.bases.flat_map(base => [copy base] + @ancestors(base))
+}
+
+// Each names a base, however distant, and a method that the base declares or inherits.
+fn Side.add_random_usings(edit self, edit rng: Rng) {
+  for at in 0..@classes.size {
+    ancestors = @ancestors(@classes[at].name)
+    for _ in 0..rng.below(4) {
+      base = rng.choice(ancestors) else break
+      owners = [copy base] + @ancestors(base)
+      methods = @members.filter(member => member.is_method() and owners.has(member.owner))
+      method = rng.choice(methods) else continue
+      @classes[at].usings.push(Using { base, method: method.engine_name() })
+    }
+  }
+}
+
 // Most pairs of scalars have a row. A few other pairs do, which may override a built-in rule.
 fn random_rows(edit rng: Rng, script_types: Palette, engine_types: Palette) -> List<Row> {
   var rows = List<Row>()
@@ -192,7 +213,7 @@ pub fn World.random(edit rng: Rng) -> World {
     objects: engine_classes.flat_map(class => [class.name, "{class.name}*"]) + ["Vec"],
   }
 
-  World {
+  var world = World {
     script: mix.random_side(edit rng, script_classes, 2, (edit draws, kind, owner) => {
       script_types.random_declaration(edit draws, kind, owner)
     }),
@@ -202,6 +223,9 @@ pub fn World.random(edit rng: Rng) -> World {
     rows: random_rows(edit rng, script_types, engine_types),
     strips_prefixes: rng.chance(0.85),
   }
+
+  world.engine.add_random_usings(edit rng)
+  world
 }
 
 fn capitalized(word: Str) -> Text { word[..1].upper_ascii() + word[1..] }
@@ -217,6 +241,8 @@ pub fn Name.spelled(self) -> Text {
 
   if @has_prefix { "K2_{spelled}" } else { spelled }
 }
+
+pub fn Member.is_method(self) -> Bool { @kind is :method | :static_method }
 
 pub fn Member.script_name(self) -> Text {
   if @kind == :constructor { "constructor" } else { @name.spelled() }
@@ -237,6 +263,7 @@ fn Side.write(self, extends: Str, separator: Str, write_member: fn(Member) -> Te
     text.add("class {class.name}")
     if not class.bases.is_empty() { text.add(" {extends} {class.bases.join(", ")}") }
     text.add(" \{")
+    for using in class.usings { text.add(" using {using.base}::{using.method};") }
     for member in @members {
       if member.owner == class.name { text.add(separator + write_member(member)) }
     }
@@ -303,7 +330,11 @@ test "shuffling the listing and the table doesn't change the report" (seed: u64)
   var world = World.random(edit rng)
   before = world.report(" ")
   rng.shuffle(edit world.engine.classes)
-  for edit class in world.engine.classes { rng.shuffle(edit class.bases) }
+  for edit class in world.engine.classes {
+    rng.shuffle(edit class.bases)
+    rng.shuffle(edit class.usings)
+  }
+
   rng.shuffle(edit world.engine.members)
   rng.shuffle(edit world.rows)
   expect world.report(" ") == before
