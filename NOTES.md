@@ -7,8 +7,6 @@
 - **Should `&` and `const` count?** Here they don't. So a number passed to `Size(double& out)` isn't
   called lossy, though the script never sees what's written there, and nor is a Sprite that's cut down
   to a Node by `F(Node)`. And a getter is ambiguous with its `const` twin, where C++ would choose.
-- **Does a subclass's method hide its base's other overloads,** as in C++? Here it doesn't. It only
-  replaces the one with the same name and parameter types.
 
 ## Rules that must always hold
 1. A declaration is paired only if it works for every argument count that it allows.
@@ -17,6 +15,7 @@
 4. Every engine function is listed exactly once, as bound, hidden or unreachable.
 5. No call is paired with a hidden function, or through a conversion that isn't allowed.
 6. A call that loses information is always reported.
+7. No call goes to a method that's shadowed in its class.
 
 ## Other rules
 - Calls are ranked by their declared types. A script that passes a subclass may reach another overload.
@@ -28,9 +27,13 @@
 - Methods, static methods, constructors and free functions only match their own kind.
 - A script class inherits its base's constructor, but an engine class doesn't.
 - A script class that declares a name again replaces all that it would inherit by that name.
-- A hidden override still replaces the method that it overrides.
+- Among the methods that aren't shadowed, an override, even a hidden one, replaces its bases' methods of
+  the same kind, name and parameter types.
+- A constructor shadows nothing, and a `using` can't name one. A `using` names just one method, and
+  doesn't change whether that's hidden.
 - An override in an engine class that no script class reaches is unreachable, even if it's virtual.
 - Any `GetX` or `IsX` stops `x` from being read by `X()`, even one that's hidden or needs an argument.
+  One that's shadowed doesn't.
 - A tag is part of a type's spelling, so `class Node*` needs a row, where `Node*` doesn't.
 - A property's getter and setter are paired separately, so one can be bound without the other.
 - An `extends` is met by any conversion, even a lossy one. It isn't checked if the base matches no

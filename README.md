@@ -36,8 +36,9 @@ parameters optional. Each ends with `;`. There are no interfaces, enums, rest pa
 
 **The engine listing** is a part of C++'s header format: functions, and classes with bases,
 constructors and methods, which may be `static` or have default arguments. `hidden` before a function
-or a class says that its functions are kept from scripts on purpose. There are no fields, operators,
-destructors, access labels, friends, templates, namespace blocks or macros.
+or a class says that its functions are kept from scripts on purpose. A class may say `using A::F;` if A
+is a base, however distant, with a method F. There are no fields, operators, destructors, access
+labels, friends, templates, aliases, namespace blocks or macros.
 
     class Sprite {
       bool IsVisible() const;
@@ -68,6 +69,9 @@ to a base class, and a `void` declaration may ignore any result.
   it's also written by `SetX`. `isOpen` can be written by `SetOpen`.
 - **Methods are inherited** on both sides. An inherited declaration is checked again on each script
   subclass where it reaches different engine functions.
+- **An engine method shadows** every inherited one that's spelled exactly like it, as in C++, even if
+  it's static or hidden. What a subclass also inherits by an unshadowed path stays. `using A::F;` brings
+  back every F that A has, and shadows any inherited F that no `using` in that class brings back.
 - **An `extends`** has to hold in the engine. If the base matches an engine class, the subclass must
   convert, as an argument, to that class or a pointer to it. If it doesn't, nothing is unbound.
 - **Each argument count** that a declaration allows is one call, which goes to the overload whose
@@ -92,8 +96,9 @@ declared types: passing a subclass in place of one isn't checked.
   inherits it, it's checked against just the functions that it could mean there, though perhaps under
   a base's name. Nothing is checked that the script doesn't declare.
 - **No candidate is missed or made up.** They're just the functions of the right kind and name that
-  the engine class has or inherits, less the overridden ones, with the fallbacks for properties. A
-  script class stands for the engine class that's spelled like it, or else for the only one that matches.
+  the engine class has or inherits, less the shadowed and then the overridden ones, with the fallbacks
+  for properties. So no call goes to a method that's shadowed in its class. A script class stands for
+  the engine class that's spelled like it, or else for the only one that matches.
 - **Only allowed conversions are used.** A row always decides. Without one, just the three built-in
   rules apply, which lose nothing. An object converts only to its own class or a base, at the cost of
   the shortest path.

@@ -3,6 +3,7 @@ import ./conversions
 import ./engine { Engine }
 import ./inheritance
 import ./lookup
+import ./name_index
 import ./names { Habits }
 import ./overloads { Api }
 import ./pairing { Pairing }
@@ -25,6 +26,7 @@ pub fn analyze(
   claim if succeeds {
     rules = result.api.conversions
     result.api.functions == listing.functions
+      and result.api.usings == listing.usings
       and identical(rules.listed, listed)
       and identical(rules.engine_classes, listing.classes)
       and rules.class_pairs
@@ -60,6 +62,15 @@ pub fn analyze(
     }
   }
 
+  // No call can go to a method that's shadowed in its class.
+  claim if succeeds {
+    every paired in result.pairings {
+      every id in paired.binding.candidates {
+        not name_index.is_shadowed(result.api, paired.binding.receiver, id)
+      }
+    }
+  }
+
   // Every `extends` is checked.
   claim if succeeds {
     every extension: Extension {
@@ -78,6 +89,14 @@ pub fn analyze(
       and every done in 0..at { identical(pairings[done].binding, bindings[done]) }
 
     pairings.push(pairing.pair(api, binding))
+  }
+
+  prove every paired in pairings {
+    every id in paired.binding.candidates {
+      not name_index.is_shadowed(api, paired.binding.receiver, id)
+    }
+  } by {
+    lookup.nothing_is_shadowed(declared, api, habits, paired.binding)
   }
 
   missing_bases = declared.extensions.filter(extension => {

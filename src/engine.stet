@@ -16,7 +16,10 @@ pub data Function {
   line: Int,
 }
 
-pub data Engine { classes: Hierarchy, functions: List<Function> }
+// For a class and a method's name, the bases that the class names in a `using` of it.
+pub type Usings = Map<(Text, Text), List<Text>>
+
+pub data Engine { classes: Hierarchy, functions: List<Function>, usings: Usings }
 
 // As in `Sprite::MoveTo(float, float, [float])`, where brackets mark a parameter with a default.
 pub fn Function.signature(self) -> Text {
@@ -28,10 +31,40 @@ pub fn Function.signature(self) -> Text {
   "{scope}{@name}({shown.join(", ")})"
 }
 
+// The class and the name of each method.
+pub fn declared_methods(functions: [Function]) -> Set<(Str, Str)> {
+  claim every class: Text {
+    every name: Text {
+      result.has((class, name)) == declares(functions, class, name)
+    }
+  }
+
+  var declared = Set<(Str, Str)>()
+  for at, function in functions {
+    invariant every class: Text {
+      every name: Text {
+        declared.has((class, name)) == declares(functions[..at], class, name)
+      }
+    }
+
+    if function.kind is :method | :static_method { declared.add((function.owner, function.name)) }
+  }
+
+  declared
+}
+
+pub spec fn declares(functions: [Function], class: Str, name: Str) -> Bool {
+  opaque
+  any function in functions {
+    function.kind is :method | :static_method and function.owner == class and function.name == name
+  }
+}
+
 // The functions come out sorted, so that nothing later can depend on their order in the file.
 pub fn parse(text: Str) -> Engine {
   lines = scan.LineIndex(text)
   var input = syntax.scanner(text), classes = List<hierarchy.Class>(), functions = List<Function>()
+  var usings = List<Using>()
   while input.skip_to_token() is not none {
     offset = input.offset()
     is_hidden = syntax.eat_keyword(edit input, "hidden")
@@ -44,7 +77,12 @@ pub fn parse(text: Str) -> Engine {
     classes.push(hierarchy.Class { name, bases: read_bases(edit input), offset })
     input.expect_token("\{")
     while not syntax.eat_block_end(edit input) {
-      functions.push(read_function(edit input, name, is_hidden, lines))
+      start = input.offset()
+      if syntax.eat_keyword(edit input, "using") {
+        usings.push(read_using(edit input, name, start))
+      } else {
+        functions.push(read_function(edit input, name, is_hidden, lines))
+      }
     }
   }
 
@@ -52,7 +90,8 @@ pub fn parse(text: Str) -> Engine {
     (function.signature(), function.returns[..], Int(function.kind), function.is_hidden)
   })
 
-  Engine { classes: Hierarchy(classes, input), functions }
+  checked = Hierarchy(classes, input)
+  Engine { classes: checked, usings: check_usings(usings, checked, functions, input), functions }
 }
 
 fn eat_one_of(edit input: Scanner, keywords: [Str]) -> Bool {
@@ -67,6 +106,42 @@ fn read_bases(edit input: Scanner) -> List<Text> {
   }
 
   bases
+}
+
+data Using { class: Text, base: Text, method: Text, offset: Size }
+
+fn read_using(edit input: Scanner, class: Str, offset: Size) -> Using {
+  base = syntax.read_name(edit input)
+  input.expect_token("::")
+  method = syntax.read_name(edit input)
+  input.expect_token(";")
+  Using { class, base, method, offset }
+}
+
+// Shadowing leaves a class at least one method of each name, so it's enough that the base or an
+// ancestor of it declares one.
+fn check_usings(
+  usings: [Using],
+  classes: Hierarchy,
+  functions: [Function],
+  source: Scanner,
+) -> Usings {
+  declared = declared_methods(functions)
+  var checked = Usings()
+  for using in usings {
+    Using { class, base, method, offset } = using
+    if base == class or classes.distance(class, base) is none {
+      fail source.error_at(offset, "{base} isn't a base of {class}")
+    }
+
+    if not classes.lineage(base).any(owner => declared.has((owner, method))) {
+      fail source.error_at(offset, "{base} has no method {method}")
+    }
+
+    checked.get_or_insert((class, method), []).push(base)
+  }
+
+  checked
 }
 
 fn read_function(

@@ -94,6 +94,21 @@ test "a broken listing is refused" {
     == "2:1: class A inherits from itself"
 }
 
+test "a `using` has to name a base with such a method" {
+  (using, expected) = each(
+    ("B::F", "accepted"),
+    ("A::S", "accepted"),
+    ("C::F", "2:1: C isn't a base of C"),
+    ("X::F", "2:1: X isn't a base of C"),
+    ("A::G", "2:1: A has no method G"),
+    ("A::f", "2:1: A has no method f"),
+    ("A::A", "2:1: A has no method A"),
+    ("Id = int", "2:10: expected `::`"),
+  )
+  bases = `class A { A(); hidden void F(); static void S(); } class B : A { void G(); }`
+  expect refusal("class C : B \{\nusing {using}; } {bases}") == expected
+}
+
 test "twins that differ only in being hidden sort the same from either order" {
   expect described(each("hidden void F(); void F();", "void F(); hidden void F();"))
     == ["1: free F() -> void", "1: free F() -> void hidden"]

@@ -98,6 +98,14 @@ pub fn Hierarchy.classes(self) -> List<Text> {
   @steps_up.keys()
 }
 
+pub fn Hierarchy.direct_bases(self, class: Str) -> [Text] {
+  from self
+
+  claim result == @bases_of(class)
+
+  @bases.get(class) else panic("the class is declared")
+}
+
 // A script class has no other.
 pub fn Hierarchy.first_base(self, class: Str) -> Str? {
   claim result == @bases_of(class).first()

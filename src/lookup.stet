@@ -184,3 +184,9 @@ proof fn nothing_is_skipped(
     nothing_is_skipped(declared, api, habits, found, base, member, steps - 1)
   }
 }
+
+pub proof fn nothing_is_shadowed(declared: Script, api: Api, habits: Habits, binding: Binding) {
+  claim if is_right(declared, api, habits, binding) {
+    every id in binding.candidates { not name_index.is_shadowed(api, binding.receiver, id) }
+  }
+}

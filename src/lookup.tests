@@ -56,6 +56,29 @@ test "an override replaces one overload, by whichever path that's inherited" {
   ) == ["call D.f: A::F(float) B::F(int)"]
 }
 
+test "a method of any kind shadows the inherited ones that are spelled exactly like it" {
+  expect found(
+    `class C { f(): void; }`,
+    `class A { void F(int); void f(int); } class B : A { hidden void F(); } class C : B {}`,
+  ) == ["call C.f: A::f(int) B::F()"]
+  expect found(
+    `class B { f(): void; static g(): void; b(): void; }`,
+    `class A { void F(); static void G(); void B(); } class B : A { static void F(); void G(); B(); }`,
+  ) == ["call B.f: ", "call B.g: ", "call B.b: A::B()"]
+}
+
+test "a `using` brings back what its base has, and shadows the rest" {
+  (usings, expected) = each(
+    ("using A::F;", "A::F(float) A::F(int)"),
+    ("using C::F;", "B::F(int)"),
+    ("using A::F; using C::F;", "A::F(float) B::F(int)"),
+    ("void F(float); using A::F;", "A::F(int) D::F(float)"),
+  )
+  bases = `class A { void F(int); void F(float); } class B : A { void F(int); } class C : B {}`
+  expect found(`class E { f(): void; }`, "class E : D \{} class D : C \{ {usings} } {bases}")
+    == ["call E.f: {expected}"]
+}
+
 test "neither of two unrelated bases overrides the other" {
   expect found(
     `class C { f(): void; }`,

@@ -3,11 +3,18 @@ import ./engine { Function, Kind }
 import ./names { Habits }
 import ./overloads { Api }
 import ./script { Declaration, Use }
+import ./shadowing { Shadows }
 
 // For each way to name a function, the functions that answer to it in each class.
 type ByName = Map<(Kind, Use, Text), Map<Text, List<Size>>>
 
-pub type Index { pub readonly api: read Api, pub readonly habits: read Habits, by_name: ByName }
+pub type Index {
+  pub readonly api: read Api,
+  pub readonly habits: read Habits,
+  by_name: ByName,
+  shadows: Shadows,
+}
+  claim identical(@shadows.api, @api)
   claim files_first(@by_name, @api.functions, @api.functions.size, @habits)
 
 pub fn Index.new(api: Api, habits: Habits) -> Index {
@@ -16,7 +23,7 @@ pub fn Index.new(api: Api, habits: Habits) -> Index {
   var by_name = ByName()
   for id, function in api.functions { file(edit by_name, id, function, keys_of(function, habits)) }
 
-  Index { api, habits, by_name }
+  Index { api, habits, by_name, shadows: Shadows(api) }
 }
 
 fn keys_of(function: Function, habits: Habits) -> List<(Use, Text)> {
@@ -92,7 +99,7 @@ pub fn Index.candidates(self, receiver: Str, declaration: Declaration) -> Set<Si
 fn Index.visible(self, search: Search) -> Set<Size> {
   claim every id: Size { result.has(id) == is_visible(@api, @habits, search, id) }
 
-  without_overridden(@api, @matching(search))
+  without_overridden(@api, @unshadowed(search))
 }
 
 fn Index.matching(self, search: Search) -> List<Size> {
@@ -125,6 +132,15 @@ fn Index.matching(self, search: Search) -> List<Size> {
   }
 
   found
+}
+
+fn Index.unshadowed(self, search: Search) -> List<Size> {
+  claim every id: Size { result.has(id) == is_left(@api, @habits, search, id) }
+
+  found = @matching(search)
+  if search.kind is :free | :constructor { return found }
+  class = @api.conversions.class_pairs.get(search.receiver) else return found
+  @shadows.unshadowed(class, found)
 }
 
 // They come out in the order of their signatures, whatever the order of a class's bases.
@@ -205,12 +221,24 @@ pub spec fn could_mean(
   }
 }
 
-// The function matches, and no other that matches overrides it.
+// The function matches and isn't shadowed, and no other that's left overrides it.
 spec fn is_visible(api: Api, habits: Habits, search: Search, id: Size) -> Bool {
   opaque
-  is_match(api, habits, search, id) and not any other: Size {
-    is_match(api, habits, search, other) and is_override(api, other, id)
+  is_left(api, habits, search, id) and not any other: Size {
+    is_left(api, habits, search, other) and is_override(api, other, id)
   }
+}
+
+spec fn is_left(api: Api, habits: Habits, search: Search, id: Size) -> Bool {
+  is_match(api, habits, search, id) and not is_shadowed(api, search.receiver, id)
+}
+
+// Whether it's a method that's shadowed in the script class's engine class.
+pub spec fn is_shadowed(api: Api, receiver: Str, id: Size) -> Bool {
+  opaque
+  function = api.functions.get(id) else return false
+  class = api.conversions.class_pairs.get(receiver) else return false
+  function.kind is :method | :static_method and not shadowing.has_method(api, class, id)
 }
 
 spec fn is_override(api: Api, derived_id: Size, base_id: Size) -> Bool {

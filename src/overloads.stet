@@ -7,7 +7,7 @@ import ./ranking { Offer }
 pub data Call { arguments: List<Text>, returns: Text }
 
 // What a script can call. Everywhere, a function is named by its position in `functions`.
-pub data Api { functions: List<Function>, conversions: Conversions }
+pub data Api { functions: List<Function>, usings: engine.Usings, conversions: Conversions }
 
 pub fn Api.new(
   take listing: Engine,
@@ -16,6 +16,7 @@ pub fn Api.new(
 ) -> Api {
   Api {
     functions: listing.functions,
+    usings: listing.usings,
     conversions: Conversions { listed, engine_classes: listing.classes, class_pairs },
   }
 }

@@ -45,3 +45,15 @@ repeat 100000 'function f#(a: number): void;' > script
 repeat 100000 'void F#(T#);' > engine
 repeat 100000 'number -> T# 1' > table
 expect_line rows 'Bound (100000)'
+
+{ echo 'class A { f(): void; }'; repeat 100000 'class C# extends A {}'; } > script
+{ echo 'class A { void F(); }'; repeat 100000 'class C# : A { using A::F; void F(T#); }'; } > engine
+expect_line usings '0 missing, 0 ambiguous, 0 wrong overload, 0 lossy, 100000 unreachable'
+
+# Each diamond doubles the number of paths from the last class to the first.
+echo 'class D100 { f(): void; }' > script
+echo 'class D0 { void F(); } class Other { void F(); }' > engine
+for n in $(seq 100); do
+  echo "class L$n : D$((n - 1)) {} class R$n : D$((n - 1)) {} class D$n : L$n, R$n {}"
+done >> engine
+expect_line diamonds 'Bound (1)'
