@@ -270,3 +270,76 @@ test "a `using` of a class that isn't a base is refused" with scenarios {
     expect run_command(operands) == refused("engine.h:5:3: A isn't a base of B")
   })
 }
+
+test "a writable reference and an object that's cut down are lossy" with scenarios {
+  with_sample(() => {
+    write_file(
+      "game.d.ts",
+      `
+        declare class Node {}
+        declare class Sprite extends Node {}
+        declare function size(out: number): void;
+        declare function count(out: number): void;
+        declare function save(target: Sprite): void;
+        declare function move(target: Sprite, copy: Node, x: number, y: number): void;
+        `,
+    )
+    write_file(
+      "engine.h",
+      `
+        class Node {};
+        class Sprite : public Node {};
+        void Size(double& out);
+        void Count(int& out);
+        void Save(Node target);
+        void Save(Variant target);
+        void Move(Node& target, Node copy, const double& x, double&& y);
+        `,
+    )
+    write_file(
+      "conversions.txt",
+      `
+        number -> double 0
+        number -> int 2 lossy 0.5
+        Sprite -> Variant 5
+        `,
+    )
+    stdout = `
+      game.d.ts:3: lossy: size
+        example: size(1)
+        picks Size(double) at cost 0
+        out: number -> double& can't keep what the engine writes
+
+      game.d.ts:4: lossy: count
+        example: count(0.5)
+        picks Count(int) at cost 2
+        out: number -> int can't keep 0.5
+        out: number -> int& can't keep what the engine writes
+
+      game.d.ts:5: wrong overload: save
+        example: save(target)
+        picks Save(Node) at cost 1
+        over Save(Variant) at cost 5, which loses nothing
+
+      game.d.ts:5: lossy: save
+        example: save(target)
+        picks Save(Node) at cost 1
+        target: Sprite -> Node can't keep what Sprite adds
+
+      Bound (4)
+        engine.h:4  Count(int)                        count
+        engine.h:7  Move(Node, Node, double, double)  move
+        engine.h:5  Save(Node)                        save
+        engine.h:3  Size(double)                      size
+
+      Hidden (0)
+
+      Unreachable (1)
+        engine.h:6  Save(Variant)  another overload is cheaper for save
+
+      0 missing, 0 ambiguous, 1 wrong overload, 3 lossy, 1 unreachable
+
+      `
+    expect run_command(operands) == CommandResult { exit_code: 1, stdout }
+  })
+}
