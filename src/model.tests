@@ -1,7 +1,7 @@
 // Compares the printed report with a slow model of the README's rules, on small random worlds.
 import random
 import ./script { Use }
-import ./worlds { Member, Name, Row, Side, World }
+import ./worlds { Marks, Member, Name, Row, Side, World }
 
 // The fewest steps from a class up to an ancestor, by trying every path.
 fn steps_up(side: Side, name: Str, ancestor: Str) -> Int? {
@@ -40,7 +40,32 @@ fn conversion(world: World, is_result: Bool, script_type: Str, engine_type: Str)
 }
 
 // `at` is the argument's position, or none for the result.
-data Loss { at: Int?, row: Row }
+data Loss { at: Int?, row: Row, lost: Text }
+
+fn row_loss(at: Int?, row: Row) -> Loss { Loss { at, row, lost: row.example else "every value" } }
+
+fn argument_losses(world: World, at: Int, row: Row, marks: Marks) -> List<Loss> {
+  var found = List<Loss>()
+  if row.is_lossy { found.push(row_loss(at, row)) }
+
+  // In `const T*&`, it isn't the pointer that's const.
+  is_pointer = row.engine_type.ends_with("*")
+  is_writable = marks == :reference or (marks == :const_before and is_pointer)
+  is_object = world.script.classes.any(class => class.name == row.script_type)
+  if is_writable and not (is_object and not is_pointer) {
+    written = Row { ..row, engine_type: "{row.engine_type}&" }
+    found.push(Loss { at, row: written, lost: "what the engine writes" })
+  }
+
+  if marks is :bare | :constant
+      and not world.rows.has(row)
+      and engine_class(world, row.script_type) is some(class)
+      and (steps_up(world.engine, class, row.engine_type) else 0) > 0 {
+    found.push(Loss { at, row, lost: "what {row.script_type} adds" })
+  }
+
+  found
+}
 
 // One function's way of taking one call.
 data Fit { id: Int, function: Member, cost: Int, returns: Bool, losses: List<Loss> }
@@ -69,10 +94,10 @@ fn fit_of(world: World, id: Int, declared: Member, count: Int) -> Fit? {
   for at in 0..count {
     row = try conversion(world, false, declared.types[at], function.types[at])
     fit.cost += row.cost
-    if row.is_lossy { fit.losses.push(Loss { at, row }) }
+    fit.losses.append(argument_losses(world, at, row, function.marks[at]))
   }
 
-  if back is some(row) and row.is_lossy { fit.losses.push(Loss { at: none, row }) }
+  if back is some(row) and row.is_lossy { fit.losses.push(row_loss(none, row)) }
   fit
 }
 
@@ -275,7 +300,7 @@ fn fault(usage: Usage, picked: Fit) -> Problem? {
       some(at) => "p{at}: {row.script_type} ->"
     }
 
-    details.push("{what} {row.engine_type} can't keep {row.example else "every value"}")
+    details.push("{what} {row.engine_type} can't keep {loss.lost}")
   }
 
   Problem { category: "lossy", details, losses: picked.losses }

@@ -16,6 +16,16 @@ pub data Name { words: List<Text>, style: Style, has_prefix: Bool = false }
 
 pub type Form = function | property | readonly_property
 
+// What's written around the type of an engine function's parameter.
+pub table Marks | before: Str | after: Str {
+  bare          | ""          | ""
+  constant      | "const "    | ""
+  reference     | ""          | "&"
+  const_before  | "const "    | "&"
+  const_after   | ""          | " const&"
+  rvalue        | ""          | "&&"
+}
+
 // A script declaration or an engine function. A property's type is in `returns`.
 pub data Member {
   kind: Kind,
@@ -23,6 +33,7 @@ pub data Member {
   owner: Text,
   name: Name,
   types: List<Text>,
+  marks: List<Marks> = [],
   required: Int,
   returns: Text,
   is_hidden: Bool = false,
@@ -128,6 +139,8 @@ fn Palette.random_declaration(self, edit rng: Rng, kind: Kind, owner: Str) -> Me
 
 fn Palette.random_function(self, edit rng: Rng, kind: Kind, owner: Str) -> Member {
   var member = @random_member(edit rng, kind, owner, :snake)
+  member.marks =
+    member.types.map(_ => if rng.chance(0.5) { pick(edit rng, Marks.all) } else { Marks.bare })
   member.is_hidden = rng.chance(0.15)
   member.name.has_prefix = member.name.style != :underscored and rng.chance(@mix.prefixes)
   if rng.chance(@mix.properties) {
@@ -295,7 +308,8 @@ fn write_declaration(member: Member) -> Text {
 
 fn write_function(member: Member) -> Text {
   parameters = List.filled_by(member.types.size, at => {
-    "{member.types[at]}{if at < member.required { "" } else { " = 0" }}"
+    marks = member.marks[at]
+    "{marks.before}{member.types[at]}{marks.after}{if at < member.required { "" } else { " = 0" }}"
   })
 
   mark = if member.is_hidden { "hidden " } else { "" }
@@ -347,6 +361,9 @@ test "the random worlds reach every kind of finding and of declaration" {
     "is hidden",
     "could be",
     "can't keep",
+    "int& can't keep",
+    "*& can't keep",
+    "what Mesh adds",
     "doesn't convert",
     "loses nothing",
     "whose result",
