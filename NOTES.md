@@ -4,9 +4,7 @@
 - **Should an `extends` be checked against the base's own bases too?** Here only the base that it names
   is. So if a row lets `Handle extends Node` pass, `Grip extends Handle` can be clean with no row that
   takes a Grip to a Node.
-- **Should `&` and `const` count?** Here they don't. So a number passed to `Size(double& out)` isn't
-  called lossy, though the script never sees what's written there, and nor is a Sprite that's cut down
-  to a Node by `F(Node)`. And a getter is ambiguous with its `const` twin, where C++ would choose.
+- **Should `const` count?** A getter is ambiguous with its `const` twin, where C++ would choose.
 
 ## Rules that must always hold
 1. A declaration is paired only if it works for every argument count that it allows.
@@ -14,7 +12,8 @@
 3. Two equally good engine functions are reported as ambiguous, whatever their order in the file.
 4. Every engine function is listed exactly once, as bound, hidden or unreachable.
 5. No call is paired with a hidden function, or through a conversion that isn't allowed.
-6. A call that loses information is always reported.
+6. A call that loses information is always reported, whether it loses it by a row, by a writable
+   reference or by cutting an object down to its base.
 7. No call goes to a method that's shadowed in its class.
 
 ## Other rules
@@ -38,6 +37,8 @@
 - A property's getter and setter are paired separately, so one can be bound without the other.
 - An `extends` is met by any conversion, even a lossy one. It isn't checked if the base matches no
   engine class.
+- A reference that's left to its default loses nothing. Nor does a script class's object that's passed
+  to a writable reference, unless that's to a pointer, even if no engine class matches its class.
 - A lossy or wrongly picked function is still bound.
 - Leading underscores count in a name. A prefix, or Get, Is or Set, comes off only where a capital or
   an underscore starts a new word, so `Setup` isn't the setter of `up`. An empty prefix is ignored.

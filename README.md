@@ -59,6 +59,14 @@ union needs its own row, and conversions don't chain. Three need no row, though 
 a type spelled the same on both sides costs 0, an object or a pointer to one costs 1 for each step up
 to a base class, and a `void` declaration may ignore any result.
 
+An argument is also lossy in two ways that change no cost:
+
+- Its parameter is a writable reference, such as `double&`, `Node*&` or `const char*&`, but not
+  `const double&` or `double&&`. That's so whatever its row says. The exception is a script class's
+  object that's passed to a reference that isn't to a pointer.
+- It's an object that's passed by value as one of its engine class's bases, and no row gives that
+  conversion.
+
 ## How declarations are paired
 
 - **Names** match whatever their case and inner underscores: `moveTo`, `MoveTo`, `move_to`. With
@@ -81,7 +89,7 @@ to a base class, and a `void` declaration may ignore any result.
 |-|-|
 | missing | No function can take the call, or the script can't take the cheapest one's result. Or the engine lacks an `extends`. |
 | ambiguous | Two or more functions share the lowest cost. |
-| lossy | An argument or the result goes through a lossy conversion. |
+| lossy | An argument or the result goes through a lossy conversion, the engine may write where the script won't see it, or an object is cut down to its base. |
 | wrong overload | The cheapest function is lossy where another is lossless, or has an unusable result where another has a usable one. Or leaving out an optional argument moves the call away from a function that could still take it. |
 
 ## What's proved, and what's tested
@@ -100,8 +108,8 @@ declared types: passing a subclass in place of one isn't checked.
   for properties. So no call goes to a method that's shadowed in its class. A script class stands for
   the engine class that's spelled like it, or else for the only one that matches.
 - **Only allowed conversions are used.** A row always decides. Without one, just the three built-in
-  rules apply, which lose nothing. An object converts only to its own class or a base, at the cost of
-  the shortest path.
+  rules apply, which lose nothing but in the two ways above. An object converts only to its own class
+  or a base, at the cost of the shortest path.
 - **A paired declaration works for every argument count** that it allows: the function isn't hidden,
   it takes that many arguments, and each argument and the result convert.
 - **A call goes to a function only if it's strictly cheaper** than every other that can take the call.
@@ -109,6 +117,7 @@ declared types: passing a subclass in place of one isn't checked.
   A call has no match only if no candidate can take it.
 - **A call gets a finding just when it's missing, ambiguous, lossy or goes to the wrong overload.** The
   finding is of that kind, and the overload that it prefers really has the advantage that it gives.
+  Writable references and objects that are cut down count as losses, in both kinds of finding.
 - **Every `extends` is checked.** It's missing just when its base matches an engine class, and the
   subclass converts neither to that nor to a pointer to it.
 - **Every engine function is put in exactly one of the three lists,** once. It's hidden just when it's
@@ -125,6 +134,8 @@ declared types: passing a subclass in place of one isn't checked.
   setter. Also that good input isn't refused, and that bad input is.
 - When two names are the same, and where a prefix or Get, Is or Set comes off. The proofs of the
   candidates use the program's own answers to that.
+- Which arguments lose what the engine writes, and which are cut down. The proofs of the findings use
+  the program's own answers to that.
 - The wording of a finding: its subject, its example call, and the functions, costs and losses in its
   details. Also which argument counts share one, and that it prefers the cheapest better overload.
 - Signatures, the reason beside each listed function, the tables' layout, the totals, and that the

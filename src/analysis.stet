@@ -31,6 +31,9 @@ pub fn analyze(
       and identical(rules.engine_classes, listing.classes)
       and rules.class_pairs
         == habits.pair_classes(declared.classes.classes(), listing.classes.classes())
+      and every class: Text {
+        rules.script_classes.has(class) == declared.classes.declares(class)
+      }
   }
 
   // Only what a script may use is checked, and against all the functions that it could mean.
@@ -80,8 +83,9 @@ pub fn analyze(
     }
   }
 
-  class_pairs = habits.pair_classes(declared.classes.classes(), listing.classes.classes())
-  api = Api(listing, listed, class_pairs)
+  script_classes = declared.classes.classes()
+  class_pairs = habits.pair_classes(script_classes, listing.classes.classes())
+  api = Api(listing, listed, Set.of(script_classes), class_pairs)
   bindings = lookup.bindings(declared, api, habits)
   var pairings = List<Pairing>()
   for at, binding in bindings {

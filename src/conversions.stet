@@ -1,7 +1,7 @@
 // Which script types convert to and from which engine types, at what cost, and with what loss.
 import scan { Scanner }
 import ./hierarchy { Hierarchy }
-import ./syntax
+import ./syntax { Passing }
 
 pub type Cost = Int where it >= 0
 
@@ -30,7 +30,7 @@ fn Table.read_row(edit self, edit input: Scanner) {
   start = input.offset()
   script_type = syntax.read_script_type(edit input)
   directions = read_arrow(edit input)
-  engine_type = syntax.read_engine_type(edit input)
+  engine_type = syntax.read_engine_type(edit input).spelled
   cost = read_cost(edit input)
   is_lossy = syntax.eat_keyword(edit input, "lossy")
   has_example = is_lossy and input.skip_to_token() is not none
@@ -63,6 +63,7 @@ fn read_cost(edit input: Scanner) -> Cost {
 
 pub data Conversions {
   listed: Table,
+  script_classes: Set<Text>,
   engine_classes: Hierarchy,
   class_pairs: Map<Text, Text>,  // the engine class that each script class stands for
 }
@@ -77,8 +78,8 @@ pub fn Conversions.find(
   spec listed = @listed.rows.get((direction, script_type, engine_type))
   claim if listed is not none { result == listed }
 
-  // Without a row, just the built-in rules apply. They lose nothing, and cost as little as they
-  // can.
+  // Without a row, just the built-in rules apply. They lose nothing by themselves, and cost as
+  // little as they can.
   claim if listed is none and result is some(found) {
     not found.is_lossy and @is_built_in(direction, script_type, engine_type, found.cost)
   }
@@ -102,6 +103,24 @@ pub fn Conversions.find(
   }
 
   Conversion { cost: try steps }
+}
+
+// Whether the engine may write to this argument, where the script won't see it.
+pub fn Conversions.drops_writes(self, script_type: Str, passing: Passing) -> Bool {
+  match passing {
+    :by_value | :read_only => false
+    :writable => not @script_classes.has(script_type)
+    :writable_pointer => true
+  }
+}
+
+// Whether this argument is an object that's cut down to one of its bases.
+pub fn Conversions.slices(self, script_type: Str, engine_type: Str, passing: Passing) -> Bool {
+  passing == :by_value
+    and @class_pairs.get(script_type) is some(class)
+    and class != engine_type
+    and @engine_classes.distance(class, engine_type) is not none
+    and not @listed.rows.has((Direction.to_engine, script_type, engine_type))
 }
 
 // Whether `base` matches an engine class, and `subclass` converts neither to it nor to its pointer.

@@ -3,6 +3,7 @@ import ./engine
 fn with_rows(rows: Str) -> Conversions {
   Conversions {
     listed: parse(rows),
+    script_classes: Set.of(["Node", "Mesh"]),
     engine_classes: engine.parse(
       `class Object {} class Node : Object {} class UMesh : Node {}`
     ).classes,
@@ -44,6 +45,13 @@ test "an object converts to its bases, and never to a subclass" {
   expect rules.find(:to_engine, "Node", "UMesh*") is none
   expect rules.find(:to_script, "Mesh", "Node*") is none
   expect rules.find(:to_engine, "Node", "Node**") is none
+}
+
+test "a copy as a base cuts an object down, unless a row gives that very conversion" {
+  rules = with_rows("Mesh -> Node 1\nMesh -> Object* 1\nMesh <- Object 1")
+  expect rules.slices("Mesh", "Object", :by_value)
+  expect not rules.slices("Mesh", "Object", each(:read_only, :writable))
+  expect not rules.slices("Mesh", each("Node", "Node*", "UMesh"), :by_value)
 }
 
 test "the same spelling and an ignored result are free, unless a row says otherwise" {

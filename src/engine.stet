@@ -1,7 +1,7 @@
 // The listing of the engine's functions, which is written like a C++ header.
 import scan { Scanner }
 import ./hierarchy { Hierarchy }
-import ./syntax
+import ./syntax { Passing }
 
 pub type Kind = free | method | static_method | constructor
 
@@ -10,11 +10,12 @@ pub data Function {
   owner: Text,  // the class, which is empty for a free function
   name: Text,
   parameters: List<Text>,  // their types
+  passing: List<Passing>,  // how each gets its argument
   required: Size,          // how many parameters have no default
   returns: Text,
   is_hidden: Bool,
   line: Int,
-}
+} where passing.size == parameters.size
 
 // For a class and a method's name, the bases that the class names in a `using` of it.
 pub type Usings = Map<(Text, Text), List<Text>>
@@ -87,7 +88,8 @@ pub fn parse(text: Str) -> Engine {
   }
 
   functions.sort_by(function => {
-    (function.signature(), function.returns[..], Int(function.kind), function.is_hidden)
+    passing = function.passing.map(way => Int(way))
+    (function.signature(), function.returns[..], Int(function.kind), function.is_hidden, passing)
   })
 
   checked = Hierarchy(classes, input)
@@ -155,7 +157,7 @@ fn read_function(
   while is_modifier(syntax.peek_token(edit input)) { modifiers.push(syntax.read_token(edit input)) }
 
   // A constructor's name is read as its type.
-  first = syntax.read_engine_type(edit input)
+  first = syntax.read_engine_type(edit input).spelled
   is_constructor = first == owner and syntax.peek_token(edit input) == "("
   name: Text = if is_constructor { first } else { syntax.read_token(edit input) }
   has_name = syntax.is_name(name) and syntax.peek_token(edit input) == "("
@@ -187,6 +189,7 @@ fn read_function(
     owner,
     name,
     parameters: parameters.map(parameter => parameter.type_name),
+    passing: parameters.map(parameter => parameter.passing),
     required,
     returns: if is_constructor { "void" } else { first },
     is_hidden: starts_hidden or modifiers.has("hidden"),
@@ -205,12 +208,12 @@ table kind_of(is_in_class: Bool, is_constructor: Bool, is_static: Bool) -> Kind 
   true  | false | false => :method
 }
 
-data Parameter { type_name: Text, has_default: Bool }
+data Parameter { type_name: Text, passing: Passing, has_default: Bool }
 
 fn read_parameter(edit input: Scanner) -> Parameter {
-  type_name = syntax.read_engine_type(edit input)
+  syntax.EngineType { spelled, passing } = syntax.read_engine_type(edit input)
   if syntax.is_name(syntax.peek_token(edit input)) { _ = syntax.read_name(edit input) }
   has_default = input.eat_token("=")
   if has_default { _ = syntax.read_expression(edit input) }
-  Parameter { type_name, has_default }
+  Parameter { type_name: spelled, passing, has_default }
 }

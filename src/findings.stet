@@ -156,22 +156,35 @@ fn is_offered(function: Size, offers: [Offer]) -> Bool {
 
 pub type Place = argument(Size) | returned
 
-// `example` is a value that would be changed, if the table gives one.
-pub data Loss { place: Place, example: Text? }
+pub type Lost =
+  | values(example: Text?)  // by a lossy row, which may give a value that would be changed
+  | writes                  // what the engine writes to a reference
+  | subclass_part           // what an object has beyond the base that it's copied as
+
+pub data Loss { place: Place, lost: Lost }
 
 // Where information is lost if the call goes to this function, which has to be able to take it.
 pub fn losses(api: Api, function: Size, call: Call) -> List<Loss> {
   claim result.is_empty() == not loses_information(api, function, call)
 
+  target = api.functions[function]
   var found = List<Loss>()
-  for at in 0..call.arguments.size {
+  for at, argument in call.arguments {
     if api.argument_conversion(function, call, at) is some(conversion) and conversion.is_lossy {
-      found.push(Loss { place: :argument(at), example: conversion.example })
+      found.push(Loss { place: :argument(at), lost: :values(conversion.example) })
+    }
+
+    if api.conversions.drops_writes(argument, target.passing[at]) {
+      found.push(Loss { place: :argument(at), lost: :writes })
+    }
+
+    if api.conversions.slices(argument, target.parameters[at], target.passing[at]) {
+      found.push(Loss { place: :argument(at), lost: :subclass_part })
     }
   }
 
   if api.result_conversion(function, call) is some(conversion) and conversion.is_lossy {
-    found.push(Loss { place: :returned, example: conversion.example })
+    found.push(Loss { place: :returned, lost: :values(conversion.example) })
   }
 
   found
@@ -182,7 +195,9 @@ spec fn loses_information(api: Api, function: Size, call: Call) -> Bool {
   api.conversions.find(:to_script, call.returns, target.returns)?.is_lossy == true
     or any at, argument in call.arguments {
       at < target.parameters.size
-        and api.conversions.find(:to_engine, argument, target.parameters[at])?.is_lossy == true
+        and (api.conversions.find(:to_engine, argument, target.parameters[at])?.is_lossy == true
+          or api.conversions.drops_writes(argument, target.passing[at])
+          or api.conversions.slices(argument, target.parameters[at], target.passing[at]))
     }
 }
 

@@ -6,7 +6,7 @@ fn found(declarations: Str, listing: Str) -> List<Text> {
   declared = script.parse(declarations)
   parsed = engine.parse(listing)
   class_pairs = habits.pair_classes(declared.classes.classes(), parsed.classes.classes())
-  api = Api(parsed, conversions.parse(""), class_pairs)
+  api = Api(parsed, conversions.parse(""), Set.of(declared.classes.classes()), class_pairs)
   bindings(declared, api, habits).map(binding => {
     signatures = binding.candidates.map(id => api.functions[id].signature()).join(" ")
     "{binding.declaration.use.name} {binding.receiver}.{binding.declaration.name}: {signatures}"

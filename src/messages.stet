@@ -1,5 +1,5 @@
 // Puts the findings into words, each with an example.
-import ./findings { Advantage, Category, Loss, Problem }
+import ./findings { Advantage, Category, Loss, Lost, Problem }
 import ./lookup { Binding }
 import ./overloads { Api, Call, Mismatch, Resolution }
 import ./pairing { Pairing }
@@ -85,7 +85,7 @@ fn example(binding: Binding, call: Call, losses: [Loss]) -> Text {
   declaration = binding.declaration
   var values = declaration.parameters[..call.arguments.size].map(plain_value)
   for loss in losses {
-    if loss.place is :argument(at) and loss.example is some(value) { values[at] = value }
+    if loss.place is :argument(at) and loss.lost is :values(some(value)) { values[at] = value }
   }
 
   class = binding.receiver
@@ -182,13 +182,20 @@ table advantage_text(advantage: Advantage) -> Str {
 
 fn loss_text(api: Api, binding: Binding, id: Size, loss: Loss) -> Text {
   function = api.functions[id]
-  conversion = match loss.place {
-    :argument(at) => {
-      parameter = binding.declaration.parameters[at]
-      "{parameter.name}: {parameter.type_name} -> {function.parameters[at]}"
-    }
-    :returned => "the result: {binding.declaration.returns} <- {function.returns}"
+  :argument(at) = loss.place else {
+    returns = binding.declaration.returns
+    return "the result: {returns} <- {function.returns} can't keep {lost_text(loss.lost, returns)}"
   }
 
-  "{conversion} can't keep {loss.example else "every value"}"
+  Parameter { name, type_name, .. } = binding.declaration.parameters[at]
+  engine_type = function.parameters[at] + if loss.lost == :writes { "&" } else { "" }
+  "{name}: {type_name} -> {engine_type} can't keep {lost_text(loss.lost, type_name)}"
+}
+
+fn lost_text(lost: Lost, script_type: Str) -> Text {
+  match lost {
+    :values(example) => example else "every value"
+    :writes => "what the engine writes"
+    :subclass_part => "what {script_type} adds"
+  }
 }

@@ -35,6 +35,18 @@ test "a lossy example passes the values that would be changed" {
     ]
 }
 
+test "only a script class's object keeps what's written to it, and not through a pointer" {
+  expect told(
+    `class Node {} class Vec {} function f(a: Node, b: Vec, c: Node, d: Color): void;`,
+    `class Node {} void F(Node&, Vec&, Node*&, Color&, double& unused = spare);`,
+  )
+    == [
+      "lossy: f | f(a, b, c, d) | picks F(Node, Vec, Node*, Color, [double]) at cost 0"
+        + " | c: Node -> Node*& can't keep what the engine writes"
+        + " | d: Color -> Color& can't keep what the engine writes",
+    ]
+}
+
 test "a missing call says why each candidate was passed over" {
   expect told("function f(a?: string): void;", "void F(); hidden void F(String); void F(int);") == [
     `missing: f with 1 argument | f("text") | F() can't take 1 argument | F(String) is hidden`

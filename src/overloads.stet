@@ -12,12 +12,18 @@ pub data Api { functions: List<Function>, usings: engine.Usings, conversions: Co
 pub fn Api.new(
   take listing: Engine,
   take listed: conversions.Table,
+  take script_classes: Set<Text>,
   take class_pairs: Map<Text, Text>,
 ) -> Api {
   Api {
     functions: listing.functions,
     usings: listing.usings,
-    conversions: Conversions { listed, engine_classes: listing.classes, class_pairs },
+    conversions: Conversions {
+      listed,
+      script_classes,
+      engine_classes: listing.classes,
+      class_pairs,
+    },
   }
 }
 

@@ -7,7 +7,7 @@ const rows = `
 
 // Calls the listing's functions with some numbers, as if they all had the same name.
 fn outcome(listing: Str, count: Size, returns: Str = "void") -> Text {
-  api = Api(engine.parse(listing), conversions.parse(rows), Map())
+  api = Api(engine.parse(listing), conversions.parse(rows), Set(), Map())
   var candidates = Set<Size>()
   for function in 0..api.functions.size { candidates.add(function) }
   call = Call { arguments: List.filled_by(count, _ => copy "number"), returns }

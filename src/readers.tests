@@ -112,6 +112,7 @@ fn read_members(text: Str) -> List<Text>? {
 fn read_row(text: Str, script_type: Str, engine_type: Str) -> conversions.Conversion? {
   rules = conversions.Conversions {
     listed: conversions.parse(text) catch _ { return none },
+    script_classes: Set(),
     engine_classes: (engine.parse("") catch _ { panic("an empty listing is good") }).classes,
     class_pairs: Map(),
   }

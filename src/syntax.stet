@@ -164,9 +164,18 @@ fn is_word_or_string(token: Str) -> Bool {
   token.get(0) is some(first) and (word_bytes.has(first) or first is '"' | '\'')
 }
 
-// Reads just one type, and leaves any name that follows it. `const` and `&` are left out, since
-// they don't change what a script can pass.
-pub fn read_engine_type(edit input: Scanner) -> Text {
+// How a parameter of an engine type gets its argument.
+pub type Passing =
+  | by_value
+  | read_only  // a reference to const, or `&&`
+  | writable   // any other reference, unless it's to a pointer
+  | writable_pointer
+
+// `const` and `&` are left out of the spelling, since they don't change what a script can pass.
+pub data EngineType { spelled: Text, passing: Passing }
+
+// Reads just one type, and leaves any name that follows it.
+pub fn read_engine_type(edit input: Scanner) -> EngineType {
   var tokens = List<Text>()
   while shift(edit input, edit tokens, token => is_qualifier(token) or is_tag(token)) {}
   if shift(edit input, edit tokens, is_number_word) {
@@ -181,8 +190,30 @@ pub fn read_engine_type(edit input: Scanner) -> Text {
   }
 
   while shift(edit input, edit tokens, token => token is "*" | "&" or is_qualifier(token)) {}
+  passing = passing_of(tokens)
   tokens.retain(token => token is not "const" | "&")
-  spell(tokens)
+  EngineType { spelled: spell(tokens), passing }
+}
+
+// A `const` before the last `*` is about what's pointed to, and a template's arguments don't count.
+fn passing_of(tokens: [Text]) -> Passing {
+  var depth = 0, ampersands = 0, reference = Passing.writable
+  for token in tokens {
+    match token {
+      "<" => depth += 1
+      ">" => depth -= 1
+      "&" if depth == 0 => ampersands += 1
+      "*" if depth == 0 => reference = :writable_pointer
+      "const" if depth == 0 and ampersands == 0 => reference = :read_only
+      else => {}
+    }
+  }
+
+  match ampersands {
+    0 => :by_value
+    1 => reference
+    else => :read_only
+  }
 }
 
 fn is_qualifier(token: Str) -> Bool { token is "const" | "volatile" | "__restrict" }

@@ -5,7 +5,12 @@ fn script_type(text: Str) -> Text {
 
 fn engine_type(text: Str) -> Text {
   var input = scanner(text)
-  read_engine_type(edit input)
+  read_engine_type(edit input).spelled
+}
+
+fn passing(text: Str) -> Passing {
+  var input = scanner(text)
+  read_engine_type(edit input).passing
 }
 
 fn expression(text: Str) -> Text {
@@ -24,6 +29,14 @@ test "an engine type loses const and &, and keeps *" {
     == "std::map<int, Vec<unsigned int>>"
   expect engine_type("char const * 3") == "char*"
   expect engine_type("Callback<void(int, float)>") == "Callback<void(int, float)>"
+}
+
+test "a reference is writable unless what it refers to is const, or it's `&&`" {
+  expect passing(each("const Node", "Node*", "Callback<void(int&)>")) == :by_value
+  expect passing(each("const Vec<Node*>&", "long const int&", "Node* const&", "Node*&&"))
+    == :read_only
+  expect passing(each("volatile double&", "Vec<const Node*>&", "int& __restrict")) == :writable
+  expect passing(each("Node*&", "const char*&", "char* const* volatile&")) == :writable_pointer
 }
 
 test "a comma inside brackets or quotes doesn't end an expression" {
