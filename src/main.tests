@@ -343,3 +343,44 @@ test "a writable reference and an object that's cut down are lossy" with scenari
     expect run_command(operands) == CommandResult { exit_code: 1, stdout }
   })
 }
+
+test "calls go to a getter and not its `const` twin, unless it's hidden" with scenarios {
+  with_sample(() => {
+    write_file(
+      "game.d.ts",
+      `
+        declare class Node {
+          readonly parent: Node;
+          readonly root: Node;
+        }
+        `,
+    )
+    write_file(
+      "engine.h",
+      `
+        class Node {
+          const Node* GetParent() const;
+          Node* GetParent();
+          hidden Node* GetRoot();
+          const Node* GetRoot() const;
+        };
+        `,
+    )
+    write_file("conversions.txt", "")
+    stdout = `
+      Bound (2)
+        engine.h:3  Node::GetParent()      get Node.parent
+        engine.h:5  Node::GetRoot() const  get Node.root
+
+      Hidden (1)
+        engine.h:4  Node::GetRoot()
+
+      Unreachable (1)
+        engine.h:2  Node::GetParent() const  calls go to its non-const twin
+
+      0 missing, 0 ambiguous, 0 wrong overload, 0 lossy, 1 unreachable
+
+      `
+    expect run_command(operands) == CommandResult { exit_code: 1, stdout }
+  })
+}
