@@ -68,7 +68,14 @@ fn argument_losses(world: World, at: Int, row: Row, marks: Marks) -> List<Loss> 
 }
 
 // One function's way of taking one call.
-data Fit { id: Int, function: Member, cost: Int, returns: Bool, losses: List<Loss> }
+data Fit {
+  id: Int,
+  function: Member,
+  signature: Text,
+  cost: Int,
+  returns: Bool,
+  losses: List<Loss>,
+}
 
 // Returns why a function can't take a call, or none if it can.
 fn objection(world: World, function: Member, declared: Member, count: Int) -> Text? {
@@ -90,7 +97,15 @@ fn fit_of(world: World, id: Int, declared: Member, count: Int) -> Fit? {
   function = world.engine.members[id]
   if objection(world, function, declared, count) is not none { return none }
   back = conversion(world, true, declared.returns, function.returns)
-  var fit = Fit { id, function, cost: 0, returns: back is not none, losses: [] }
+  var fit = Fit {
+    id,
+    function,
+    signature: signature(world, function),
+    cost: 0,
+    returns: back is not none,
+    losses: [],
+  }
+
   for at in 0..count {
     row = try conversion(world, false, declared.types[at], function.types[at])
     fit.cost += row.cost
@@ -101,14 +116,31 @@ fn fit_of(world: World, id: Int, declared: Member, count: Int) -> Fit? {
   fit
 }
 
-fn signature(function: Member) -> Text {
+// The twins of a `const` function. One that isn't `const` gives none.
+fn non_const_twins(world: World, function: Member) -> List<Member> {
+  if not function.is_const or function.kind == :free { return [] }
+  world.engine.members.filter(other => {
+    not other.is_const
+      and (other.kind, other.owner, other.engine_name())
+        == (function.kind, function.owner, function.engine_name())
+      and other.types == function.types
+      and other.types.size - other.required == function.types.size - function.required
+  })
+}
+
+fn is_ignored(world: World, function: Member) -> Bool {
+  non_const_twins(world, function).any(twin => not twin.is_hidden and not function.is_hidden)
+}
+
+fn signature(world: World, function: Member) -> Text {
   var types = function.types
   for at in function.required..types.size { types[at] = "[{types[at]}]" }
   scope = if function.kind == :free { "" } else { "{function.owner}::" }
-  "{scope}{function.engine_name()}({types.join(", ")})"
+  suffix = if non_const_twins(world, function).is_empty() { "" } else { " const" }
+  "{scope}{function.engine_name()}({types.join(", ")}){suffix}"
 }
 
-fn Fit.text(self) -> Text { "{signature(@function)} at cost {@cost}" }
+fn Fit.text(self) -> Text { "{@signature} at cost {@cost}" }
 
 // One way to use a declaration, on one script class. A setter's `declared` takes the value.
 data Usage { line: Int, use: Use, receiver: Text, declared: Member }
@@ -151,11 +183,13 @@ fn visible(world: World, usage: Usage, passes: fn(Name) -> Bool) -> List<Int> {
   named = List.filled_by(functions.size, id => Int(id)).filter(id => {
     function = functions[id]
     is_named = passes(function.name) and (world.strips_prefixes or not function.name.has_prefix)
-    function.kind == usage.declared.kind and match function.kind {
-      :free => is_named
-      :constructor => function.owner == class
-      :method | :static_method => is_named and has_method(world.engine, class, function)
-    }
+    function.kind == usage.declared.kind
+      and not is_ignored(world, function)
+      and match function.kind {
+        :free => is_named
+        :constructor => function.owner == class
+        :method | :static_method => is_named and has_method(world.engine, class, function)
+      }
   })
 
   named.filter(id => not named.any(other => overrides(world, functions[other], functions[id])))
@@ -235,7 +269,7 @@ fn Usage.counts(self) -> List<Int> {
 fn fits(world: World, usage: Usage, count: Int) -> List<Fit> {
   candidates(world, usage)
     .filter_map(id => fit_of(world, id, usage.declared, count))
-    .sorted_by(fit => signature(fit.function))
+    .sorted_by(fit => fit.signature[..])
 }
 
 fn cheapest(all: [Fit]) -> List<Fit> { all.filter(fit => all.all(other => fit.cost <= other.cost)) }
@@ -263,7 +297,7 @@ fn why_missing(world: World, usage: Usage, count: Int) -> List<Text> {
   functions = candidates(world, usage).map(id => copy world.engine.members[id])
   if not functions.is_empty() {
     return functions.map(function => {
-      "{signature(function)} {objection(world, function, usage.declared, count) else "can take it"}"
+      "{signature(world, function)} {objection(world, function, usage.declared, count) else "can take it"}"
     })
   }
 
@@ -400,8 +434,17 @@ fn entries(world: World) -> List<Entry> {
   all = usages(world).flat_map(usage => mentions(world, usage))
   List.filled_by(world.engine.members.size, id => {
     function = world.engine.members[id]
-    entry = Entry { place: "engine:{id + 2}", title: "Unreachable", signature: signature(function) }
+    entry = Entry {
+      place: "engine:{id + 2}",
+      title: "Unreachable",
+      signature: signature(world, function),
+    }
+
     if function.is_hidden { return Entry { ..entry, title: "Hidden" } }
+    if is_ignored(world, function) {
+      return Entry { ..entry, words: "calls go to its non-const twin" }
+    }
+
     own = all.filter(mention => mention.id == id)
     nearest = own.min_by(mention => Int(mention.standing))?.standing
       else return Entry { ..entry, words: "no declaration leads to it" }
@@ -486,7 +529,7 @@ fn read_entries(report: Str) -> List<Entry> {
     var entry = Entry { place: first, title, signature: cells[1] }
     if cells.get(2) is some(note) {
       entry.words = note
-      if note != "no declaration leads to it" {
+      if note is not "no declaration leads to it" | "calls go to its non-const twin" {
         entry.words =
           Standing.all.last_where(standing => note.starts_with(standing.words))?.words else ""
         entry.subjects = Set.of(note[entry.words.size..].split_text(", ").map(name => copy name))

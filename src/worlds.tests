@@ -37,6 +37,7 @@ pub data Member {
   required: Int,
   returns: Text,
   is_hidden: Bool = false,
+  is_const: Bool = false,
 }
 
 // What one file declares. The free functions come first, and then each class's members.
@@ -137,10 +138,14 @@ fn Palette.random_declaration(self, edit rng: Rng, kind: Kind, owner: Str) -> Me
   Member { ..member, form, types: [], required: 0, returns: @random_type(edit rng) }
 }
 
+fn random_marks(edit rng: Rng) -> Marks {
+  if rng.chance(0.5) { pick(edit rng, Marks.all) } else { :bare }
+}
+
 fn Palette.random_function(self, edit rng: Rng, kind: Kind, owner: Str) -> Member {
   var member = @random_member(edit rng, kind, owner, :snake)
-  member.marks =
-    member.types.map(_ => if rng.chance(0.5) { pick(edit rng, Marks.all) } else { Marks.bare })
+  member.marks = member.types.map(_ => random_marks(edit rng))
+  member.is_const = rng.chance(0.3)
   member.is_hidden = rng.chance(0.15)
   member.name.has_prefix = member.name.style != :underscored and rng.chance(@mix.prefixes)
   if rng.chance(@mix.properties) {
@@ -173,6 +178,22 @@ fn Mix.random_side(
   }
 
   Side { classes, members }
+}
+
+// Follows some functions with others that are their twins, or nearly.
+fn Side.add_random_twins(edit self, edit rng: Rng) {
+  for at in reverse 0..@members.size {
+    while rng.chance(0.2) {
+      var twin = @members[at]
+      twin.marks = twin.types.map(_ => random_marks(edit rng))
+      twin.is_hidden = rng.chance(0.2)
+      if rng.chance(0.8) { twin.is_const = not twin.is_const }
+      if rng.chance(0.2) { twin.required = rng.below(twin.types.size + 1) }
+      if rng.chance(0.2) { twin.returns = "void" }
+      if twin.kind == :method and rng.chance(0.1) { twin.kind = :static_method }
+      @members.insert(at + 1, twin)
+    }
+  }
 }
 
 // A class is repeated if several paths lead to it.
@@ -237,6 +258,7 @@ pub fn World.random(edit rng: Rng) -> World {
     strips_prefixes: rng.chance(0.85),
   }
 
+  world.engine.add_random_twins(edit rng)
   world.engine.add_random_usings(edit rng)
   world
 }
@@ -313,7 +335,8 @@ fn write_function(member: Member) -> Text {
   })
 
   mark = if member.is_hidden { "hidden " } else { "" }
-  signature = "{member.engine_name()}({parameters.join(", ")})"
+  suffix = if member.is_const { " const" } else { "" }
+  signature = "{member.engine_name()}({parameters.join(", ")}){suffix}"
   match member.kind {
     :free | :method => "{mark}{member.returns} {signature};"
     :static_method => "{mark}static {member.returns} {signature};"
@@ -366,6 +389,8 @@ test "the random worlds reach every kind of finding and of declaration" {
     "what Mesh adds",
     "doesn't convert",
     "loses nothing",
+    "non-const twin",
+    ") const at cost",
     "whose result",
     "full call",
     "no engine class",
