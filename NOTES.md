@@ -4,12 +4,14 @@
 - **Should an `extends` be checked against the base's own bases too?** Here only the base that it names
   is. So if a row lets `Handle extends Node` pass, `Grip extends Handle` can be clean with no row that
   takes a Grip to a Node.
-- **Should `const` count?** A getter is ambiguous with its `const` twin, where C++ would choose.
+- **Can a static method be a `const` method's twin?** Here it can't, since no call could go to it in the
+  other's place, and rule 2 would break. Nor are free functions twins. C++ allows neither pair.
 
 ## Rules that must always hold
 1. A declaration is paired only if it works for every argument count that it allows.
 2. A call goes to the cheapest engine function that can take it.
-3. Two equally good engine functions are reported as ambiguous, whatever their order in the file.
+3. Twins aside, two equally good engine functions are reported as ambiguous, whatever their order in
+   the file.
 4. Every engine function is listed exactly once, as bound, hidden or unreachable.
 5. No call is paired with a hidden function, or through a conversion that isn't allowed.
 6. A call that loses information is always reported, whether it loses it by a row, by a writable
@@ -22,7 +24,9 @@
   `play(name, speed?)` with both `Play(name)` and `Play(name, speed)`.
 - An overload is wrong only in the three ways that README.md's table of findings gives.
 - Defaults and results add no cost, and a nearer class has no advantage. So `F(int)` ties with
-  `F(int, int = 0)`, and a method ties with its `const` twin, until one is marked hidden.
+  `F(int, int = 0)`, until one is marked hidden.
+- An ignored `const` twin is named in no finding, and its reason is its twin even if no declaration
+  leads to either. If it has several twins, one that isn't hidden is enough.
 - Methods, static methods, constructors and free functions only match their own kind.
 - A script class inherits its base's constructor, but an engine class doesn't.
 - A script class that declares a name again replaces all that it would inherit by that name.

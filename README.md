@@ -80,6 +80,9 @@ An argument is also lossy in two ways that change no cost:
 - **An engine method shadows** every inherited one that's spelled exactly like it, as in C++, even if
   it's static or hidden. What a subclass also inherits by an unshadowed path stays. `using A::F;` brings
   back every F that A has, and shadows any inherited F that no `using` in that class brings back.
+- **Twins** have the same class, kind, name, parameter types and number of defaults, and just one is
+  `const`. Unless either is hidden, calls ignore the `const` one, which is then unreachable. A `const`
+  twin's signature ends in ` const`, and no other does.
 - **An `extends`** has to hold in the engine. If the base matches an engine class, the subclass must
   convert, as an argument, to that class or a pointer to it. If it doesn't, nothing is unbound.
 - **Each argument count** that a declaration allows is one call, which goes to the overload whose
@@ -104,9 +107,10 @@ declared types: passing a subclass in place of one isn't checked.
   inherits it, it's checked against just the functions that it could mean there, though perhaps under
   a base's name. Nothing is checked that the script doesn't declare.
 - **No candidate is missed or made up.** They're just the functions of the right kind and name that
-  the engine class has or inherits, less the shadowed and then the overridden ones, with the fallbacks
-  for properties. So no call goes to a method that's shadowed in its class. A script class stands for
-  the engine class that's spelled like it, or else for the only one that matches.
+  the engine class has or inherits, less the ignored twins, the shadowed and then the overridden ones,
+  with the fallbacks for properties. So no call goes to a method that's shadowed in its class. A script
+  class stands for the engine class that's spelled like it, or else for the only one that matches.
+- **A function is ignored as a twin** just when it's `const`, has a twin, and neither is hidden.
 - **Only allowed conversions are used.** A row always decides. Without one, just the three built-in
   rules apply, which lose nothing but in the two ways above. An object converts only to its own class
   or a base, at the cost of the shortest path.

@@ -2,8 +2,12 @@
 import scan { Scanner }
 import ./hierarchy { Hierarchy }
 import ./syntax { Passing }
+import ./twins
 
 pub type Kind = free | method | static_method | constructor
+
+// A `const` function may have a twin that isn't. Calls ignore it then, unless either is hidden.
+pub type Constness = non_const | lone_const | kept_twin | ignored_twin
 
 pub data Function {
   kind: Kind,
@@ -14,6 +18,7 @@ pub data Function {
   required: Size,          // how many parameters have no default
   returns: Text,
   is_hidden: Bool,
+  constness: Constness,
   line: Int,
 } where passing.size == parameters.size
 
@@ -29,7 +34,8 @@ pub fn Function.signature(self) -> Text {
   })
 
   scope = if @kind == :free { "" } else { "{@owner}::" }
-  "{scope}{@name}({shown.join(", ")})"
+  suffix = if @constness is :kept_twin | :ignored_twin { " const" } else { "" }
+  "{scope}{@name}({shown.join(", ")}){suffix}"
 }
 
 // The class and the name of each method.
@@ -63,6 +69,8 @@ pub spec fn declares(functions: [Function], class: Str, name: Str) -> Bool {
 
 // The functions come out sorted, so that nothing later can depend on their order in the file.
 pub fn parse(text: Str) -> Engine {
+  claim if succeeds { twins.are_marked(result.functions) }
+
   lines = scan.LineIndex(text)
   var input = syntax.scanner(text), classes = List<hierarchy.Class>(), functions = List<Function>()
   var usings = List<Using>()
@@ -87,6 +95,7 @@ pub fn parse(text: Str) -> Engine {
     }
   }
 
+  twins.mark(edit functions)
   functions.sort_by(function => {
     passing = function.passing.map(way => Int(way))
     (function.signature(), function.returns[..], Int(function.kind), function.is_hidden, passing)
@@ -181,7 +190,11 @@ fn read_function(
     fail input.error_at(start, "a parameter without a default follows one with a default")
   }
 
-  while eat_one_of(edit input, ["const", "noexcept", "override", "final"]) {}
+  var constness = Constness.non_const
+  while syntax.peek_token(edit input) is "const" | "noexcept" | "override" | "final" {
+    if syntax.read_token(edit input) == "const" { constness = :lone_const }
+  }
+
   if input.eat_token("=") { input.expect_token("0") }
   input.expect_token(";")
   Function {
@@ -193,6 +206,7 @@ fn read_function(
     required,
     returns: if is_constructor { "void" } else { first },
     is_hidden: starts_hidden or modifiers.has("hidden"),
+    constness,
     line: lines.line_at(start),
   }
 }

@@ -109,7 +109,7 @@ test "a `using` has to name a base with such a method" {
   expect refusal("class C : B \{\nusing {using}; } {bases}") == expected
 }
 
-test "twins that differ only in being hidden sort the same from either order" {
+test "functions that differ only in being hidden sort the same from either order" {
   expect described(each("hidden void F(); void F();", "void F(); hidden void F();"))
     == ["1: free F() -> void", "1: free F() -> void hidden"]
 }

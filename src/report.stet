@@ -171,6 +171,7 @@ spec fn shows(text: [u8], script_file: Str, line: Int, category: Category) -> Bo
 
 // How near a function came to being bound, from the farthest to the nearest.
 table Reach | words: Str {
+  ignored   | "calls go to its non-const twin"
   unnamed   | "no declaration leads to it"
   unfit     | "can't take the arguments of "
   outranked | "another overload is cheaper for "
@@ -180,12 +181,15 @@ table Reach | words: Str {
 }
 
 // The nearest that a function came, and the declarations that brought it that near.
-data Note { reach: Reach = :unnamed, script_names: Set<Text> = Set() }
+data Note { reach: Reach, script_names: Set<Text> = Set() }
 
 fn Note.text(self) -> Text { @reach.words + @script_names.keys().join(", ") }
 
 fn function_notes(found: Analysis) -> List<Note> {
-  var notes = List.filled(found.api.functions.size, Note {})
+  var notes = found.api.functions.map(function => {
+    Note { reach: if function.constness == :ignored_twin { :ignored } else { :unnamed } }
+  })
+
   for paired in found.pairings {
     name = messages.script_name(paired.binding)
     is_complete = paired.is_complete()
