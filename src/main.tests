@@ -384,3 +384,12 @@ test "calls go to a getter and not its `const` twin, unless it's hidden" with sc
     expect run_command(operands) == CommandResult { exit_code: 1, stdout }
   })
 }
+
+test "a parameter that follows a default with no comma is refused" with scenarios {
+  with_sample(() => {
+    write_file("game.d.ts", `declare function f(a: number): void;`)
+    write_file("engine.h", `void F(int a = 1 int b);`)
+    write_file("conversions.txt", `number -> int 0`)
+    expect run_command(operands) == refused("engine.h:1:18: a number can't be followed by a word")
+  })
+}
