@@ -169,6 +169,22 @@ test "a default ends where the next parameter begins, which takes a comma" (seed
   }
 }
 
+test "a default that ends in a number takes a comma before any parameter" (seed: u64) {
+  var rng = random.new(seed)
+  number = each("7", "0.5", ".5f", "1.", "1.f", "2.e-3L", "0xFF'FFu", "0x1.Fp+2", "10_km")
+  operators: List<Text> = ["+", "* -", "and", "or", "xor", "bitand", "bitor", "not_eq"]
+  start = "{defaults[rng.below(defaults.size)]} {operators[rng.below(operators.size)]} "
+  first = "int a = {if rng.chance(0.5) { start } else { "" }}{number}"
+  next = pick(edit rng, engine_types)
+  name = if rng.chance(0.5) { " b" } else { "" }
+  expect read_function("void F({first}, {next.written}{name} = 0);")
+    == ["int", next.spelled, "void"]
+  for gap in [" ", "\n", "/* , */"] {
+    text = "void F({first}{gap}{next.written}{name});"
+    expect (text, read_function(text)) == (text, none)
+  }
+}
+
 test "a script member's types are read as they were written, or it's damaged and refused" (
   seed: u64,
 ) {
