@@ -47,6 +47,11 @@ labels, friends, templates, aliases, namespace blocks or macros.
       hidden void Dump();
     };
 
+Defaults aren't parsed in full. Outside brackets, a number in one can't be followed by a separate word,
+other than an operator such as `and`, so `F(int a = 1 int b)` is refused. But a forgotten comma goes
+unnoticed if the default ends in anything else and the next parameter has none: `F(int a = kMax int b)`
+is read as having one parameter.
+
 **The conversion table** has a script type, an arrow, an engine type and a whole-number cost on each
 line. `->` is for arguments, `<-` for results and `<->` for both. `lossy` may be followed by a value
 that wouldn't survive, which the example calls then use.

@@ -228,6 +228,6 @@ fn read_parameter(edit input: Scanner) -> Parameter {
   syntax.EngineType { spelled, passing } = syntax.read_engine_type(edit input)
   if syntax.is_name(syntax.peek_token(edit input)) { _ = syntax.read_name(edit input) }
   has_default = input.eat_token("=")
-  if has_default { _ = syntax.read_expression(edit input) }
+  if has_default { syntax.skip_default(edit input) }
   Parameter { type_name: spelled, passing, has_default }
 }

@@ -69,7 +69,8 @@ test "a default may have a comma between angle brackets" {
 }
 
 test "a forgotten comma doesn't make the next parameter part of a default" {
-  expect refusal("void F(int a = 1\nint b = 2);") == "2:7: expected `)`"
+  expect refusal("void F(int a = 1\nint b = 2);") == "2:1: a number can't be followed by a word"
+  expect refusal("void F(int a = kMax\nint b = 2);") == "2:7: expected `)`"
 }
 
 test "a class may have several bases, declared before or after it" {

@@ -7,6 +7,8 @@ const word_bytes = ascii_set_where(c => c is 'a'..='z' | 'A'..='Z' | '0'..='9' |
 // A number may have digit separators, as in 1'000.
 const number_bytes = ascii_set_where(c => word_bytes.has(c) or c == '\'')
 
+const decimal_bytes = ascii_set_where(c => number_bytes.has(c) or c == '.')
+
 // Where one begins another, the longer comes first.
 const long_symbols: List<Text> = ["<->", "<-", "->", "=>", "::"]
 
@@ -100,8 +102,7 @@ fn shift_bracketed(
   }
 }
 
-// Reads a default value or an example, and returns it with regular spacing. It stops at a lone `=`,
-// which can only be the next parameter's.
+// Reads an example, and returns it with regular spacing.
 pub fn read_expression(edit input: Scanner) -> Text {
   var tokens = List<Text>()
   while shift_expression_part(edit input, edit tokens) {}
@@ -109,6 +110,27 @@ pub fn read_expression(edit input: Scanner) -> Text {
   spell(tokens)
 }
 
+pub fn skip_default(edit input: Scanner) {
+  var tokens = List<Text>()
+  while shift_number(edit input, edit tokens) or shift_expression_part(edit input, edit tokens) {}
+  if tokens.is_empty() { fail input.error("expected a value") }
+}
+
+// Moves a whole number to `tokens`, with its point and its suffix. A word after that can only be an
+// operator, or the start of a parameter that lacks its comma.
+fn shift_number(edit input: Scanner, edit tokens: List<Text>) -> Bool {
+  if input.skip_to_token() is not some('0'..='9') { return false }
+  tokens.push(input.eat_while(decimal_bytes))
+  next = peek_token(edit input)
+  is_operator = next is "and" | "or" | "xor" | "bitand" | "bitor" | "not_eq"
+  if (is_name(next) and not is_operator) or next == "::" {
+    fail input.error("a number can't be followed by a word")
+  }
+
+  true
+}
+
+// An expression stops at a lone `=`, which can only be the next parameter's.
 fn shift_expression_part(edit input: Scanner, edit tokens: List<Text>) -> Bool {
   for comparison in ["==", "!=", "<=", ">="] {
     if input.eat_token(comparison) {
