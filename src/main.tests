@@ -393,3 +393,19 @@ test "a parameter that follows a default with no comma is refused" with scenario
     expect run_command(operands) == refused("engine.h:1:18: a number can't be followed by a word")
   })
 }
+
+test "a second row after a lossy example is refused" with scenarios {
+  with_sample(() => {
+    write_file("game.d.ts", `declare function f(a: number): void;`)
+    write_file(
+      "engine.h",
+      `
+        void F(int a);
+        void F(double a);
+        `,
+    )
+    write_file("conversions.txt", `number -> int 2 lossy 0.5 number -> double 0`)
+    expect run_command(operands)
+      == refused("conversions.txt:1:34: an example can't have an arrow outside quotes")
+  })
+}
