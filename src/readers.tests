@@ -203,3 +203,17 @@ test "a row's types are read as they were written, or it's damaged and refused" 
     == conversions.Conversion { cost: 7, is_lossy: true }
   for text in damaged(row) { expect (text, read_row(text, "", "")) == (text, none) }
 }
+
+test "an example is read as it was written, and takes in no other row" (seed: u64) {
+  var rng = random.new(seed)
+  example =
+    each("", "-0.5", "1 or more", "[1, 2]", "a<b", "() => 1", `"a -> b"`, `f('<-', "\"<->")`)
+  row = "a -> b 7 lossy {example}"
+  expect read_row("{row} // c -> d 0", "a", "b").map(read => read.example else "") == example
+
+  arrow = each("->", "<-", "<->")
+  other = "{pick(edit rng, script_types).written} {arrow} {pick(edit rng, engine_types).written} 0"
+  for text in ["{row} {other}", "{row} ({other})"] {
+    expect (text, read_row(text, "a", "b")) == (text, none)
+  }
+}
