@@ -54,7 +54,8 @@ is read as having one parameter.
 
 **The conversion table** has a script type, an arrow, an engine type and a whole-number cost on each
 line. `->` is for arguments, `<-` for results and `<->` for both. `lossy` may be followed by a value
-that wouldn't survive, which the example calls then use.
+that wouldn't survive, which the example calls then use. It can't have an arrow, except in single or
+double quotes.
 
     boolean <-> bool 0
     number  ->  int  2 lossy 0.5

@@ -34,7 +34,7 @@ fn Table.read_row(edit self, edit input: Scanner) {
   cost = read_cost(edit input)
   is_lossy = syntax.eat_keyword(edit input, "lossy")
   has_example = is_lossy and input.skip_to_token() is not none
-  example: Text? = if has_example { syntax.read_expression(edit input) } else { none }
+  example: Text? = if has_example { syntax.read_example(edit input) } else { none }
   if input.skip_to_token() is not none { fail input.error("expected the end of the line") }
 
   for direction in directions {

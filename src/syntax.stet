@@ -102,11 +102,19 @@ fn shift_bracketed(
   }
 }
 
-// Reads an example, and returns it with regular spacing.
-pub fn read_expression(edit input: Scanner) -> Text {
-  var tokens = List<Text>()
+// Reads a lossy row's example, and returns it with regular spacing. An arrow in it would be another
+// row's.
+pub fn read_example(edit input: Scanner) -> Text {
+  var again = copy input, tokens = List<Text>()
   while shift_expression_part(edit input, edit tokens) {}
   if tokens.is_empty() { fail input.error("expected a value") }
+  while again.skip_to_token() is not none and again.offset() < input.offset() {
+    start = again.offset()
+    if read_token(edit again) is "->" | "<-" | "<->" {
+      fail input.error_at(start, "an example can't have an arrow outside quotes")
+    }
+  }
+
   spell(tokens)
 }
 

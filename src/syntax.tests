@@ -15,7 +15,7 @@ fn passing(text: Str) -> Passing {
 
 fn expression(text: Str) -> Text {
   var input = scanner(text)
-  read_expression(edit input)
+  read_example(edit input)
 }
 
 test "a script type has one spelling, and ends at a separator" {
