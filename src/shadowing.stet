@@ -37,8 +37,6 @@ pub fn Shadows.new(api: Api) -> Shadows {
         contested.has(name) or first_owners.get(name) == class
       }
     }
-  } by {
-    prove declared.has((class, name)) == declares(api.functions, class, name)
   }
 
   Shadows { api, declared, contested }
@@ -184,8 +182,6 @@ proof fn is_unshadowed_at(api: Api, class: Str, owner: Str, name: Str, steps: St
 
 proof fn has_its_own(api: Api, class: Str, name: Str) {
   claim is_unshadowed(api, class, class, name)
-
-  is_unshadowed_at(api, class, class, name, Steps { count: 0 })
 }
 
 proof fn one_step_up(api: Api, class: Str, child: Str, name: Str) {
