@@ -114,12 +114,14 @@ pub fn Hierarchy.first_base(self, class: Str) -> Str? {
 }
 
 // The class and then its ancestors, nearest first.
-pub fn Hierarchy.lineage(self, class: Str) -> List<Text> {
+pub fn Hierarchy.lineage(self, class: Str) -> List<Str> {
+  from self
+
   claim every ancestor: Text {
     result.has(ancestor) == (@distance(class, ancestor) is not none)
   }
 
-  (@steps_up.get(class) else panic("the class is declared")).keys()
+  (@steps_up.get(class) else panic("the class is declared")).map((ancestor, _) => ancestor[..])
 }
 
 // Returns none unless `class` is `ancestor` or inherits from it.

@@ -181,7 +181,9 @@ fn is_overridden(api: Api, groups: Groups, id: Size) -> Bool {
 }
 
 // The engine classes whose functions of this kind a script class can reach.
-fn scopes(api: Api, receiver: Str, kind: Kind) -> List<Text> {
+fn scopes(api: Api, receiver: Str, kind: Kind) -> List<Str> {
+  from api
+
   claim every owner: Text { result.has(owner) == is_in_scope(api, receiver, kind, owner) }
 
   if kind == :free { return [""] }
