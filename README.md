@@ -90,7 +90,8 @@ An argument is also lossy in two ways that change no cost:
   `const`. Unless either is hidden, calls ignore the `const` one, which is then unreachable. A `const`
   twin's signature ends in ` const`, and no other does.
 - **An `extends`** has to hold in the engine. If the base matches an engine class, the subclass must
-  convert, as an argument, to that class or a pointer to it. If it doesn't, nothing is unbound.
+  convert, as an argument, to that class or a pointer to it. Otherwise it's missing, which unbinds
+  nothing.
 - **Each argument count** that a declaration allows is one call, which goes to the overload whose
   argument conversions cost least in total. The declaration is paired only if all its calls work.
 
@@ -128,8 +129,7 @@ declared types: passing a subclass in place of one isn't checked.
 - **A call gets a finding just when it's missing, ambiguous, lossy or goes to the wrong overload.** The
   finding is of that kind, and the overload that it prefers really has the advantage that it gives.
   Writable references and objects that are cut down count as losses, in both kinds of finding.
-- **Every `extends` is checked.** It's missing just when its base matches an engine class, and the
-  subclass converts neither to that nor to a pointer to it.
+- **Every `extends` is checked,** and just those that fail the check are missing.
 - **Every engine function is put in exactly one of the three lists,** once. It's hidden just when it's
   marked so, and otherwise bound just when a paired declaration has a call that goes to it.
 - **Every finding is printed,** with its kind and its declaration's or class's line. So is each list,
@@ -144,21 +144,22 @@ declared types: passing a subclass in place of one isn't checked.
   setter. Also that good input isn't refused, and that bad input is.
 - When two names are the same, and where a prefix or Get, Is or Set comes off. The proofs of the
   candidates use the program's own answers to that.
-- Which arguments lose what the engine writes, and which are cut down. The proofs of the findings use
-  the program's own answers to that.
+- Which arguments lose what the engine writes, which are cut down, and which `extends` the engine
+  lacks. The proofs of the findings use the program's own answers to that.
 - The wording of a finding: its subject, its example call, and the functions, costs and losses in its
   details. Also which argument counts share one, and that it prefers the cheapest better overload.
-- Signatures, the reason beside each listed function, the tables' layout, the totals, and that the
-  report has nothing more in it.
+- Signatures, the reason beside each listed function, the tables' layout, the totals, the findings'
+  order, and that the report has nothing more in it.
 - That the whole report is the same for any order of the listing and the table, but for line numbers.
 - That a closed pipe stops the command at once, with 141.
 
 Besides examples, the tests compare the printed report with a slow model (src/model.tests) on random
-inputs (src/worlds.tests). Those have every kind of declaration, prefixes, several bases, and objects
-as arguments and results. Each example call is read back and tried in the model. The tests also
-shuffle the listing's classes, bases and functions and the table's rows, and run an engine of 102,000
-functions, which takes about a second. The readers get random declarations, whole and damaged
-(src/readers.tests).
+inputs (src/worlds.tests). Those have every kind of declaration, prefixes, several bases, `using`,
+twins, references, and objects as arguments and results. Each example call is read back and tried in
+the model. The tests also shuffle the listing's classes, bases and functions and the table's rows, and
+run an engine of 102,000 functions, which takes about a second. The readers get random declarations,
+whole and damaged (src/readers.tests).
 
 Each declaration is compared with each overload of its name, so 3,000 of both under one name take
-about 2 s and 700 MB.
+about 2 s and 700 MB. A method's name that's in several classes needs a search for what shadows it, so
+an engine in which every name is takes about twice as long.
