@@ -1,14 +1,14 @@
 # Notes
 
 ## Open questions
-- **Should an `extends` be checked against the base's own bases too?** Here only the base that it names
-  is. So if a row lets `Handle extends Node` pass, `Grip extends Handle` can be clean with no row that
-  takes a Grip to a Node.
-- **Can a static method be a `const` method's twin?** Here it can't, since no call could go to it in the
-  other's place, and rule 2 would break. Nor are free functions twins. C++ allows neither pair.
+- **Should a row for `A | B` also cover `(A | B)`, `B | A` or the `A | B` in `(A | B) | null`?** Here it
+  doesn't. Only a declared type that's spelled just like the row is kept whole.
+- **Should a row such as `void <- Error` let a `void` member take an Error?** Here it doesn't, since a
+  `void` member takes only a `void` result. The row still applies to a plain `void`.
 
 ## Rules that must always hold
-1. A declaration is paired only if it works for every argument count that it allows.
+1. A declaration is paired only if it works for every choice of members, at every argument count
+   that it allows.
 2. A call goes to the cheapest engine function that can take it.
 3. Twins aside, two equally good engine functions are reported as ambiguous, whatever their order in
    the file.
@@ -17,14 +17,17 @@
 6. A call that loses information is always reported, whether it loses it by a row, by a writable
    reference or by cutting an object down to its base.
 7. No call goes to a method that's shadowed in its class.
+8. A call goes to the function that it would go to if its members had been declared alone.
+9. An argument's member that works never hides another's loss, tie or failure.
 
 ## Other rules
 - Calls are ranked by their declared types. A script that passes a subclass may reach another overload.
-- Each argument count is resolved by itself, so one declaration may pair with several overloads:
+- Each call is resolved by itself, so one declaration may pair with several overloads:
   `play(name, speed?)` with both `Play(name)` and `Play(name, speed)`.
 - An overload is wrong only in the three ways that README.md's table of findings gives.
 - Defaults and results add no cost, and a nearer class has no advantage. So `F(int)` ties with
   `F(int, int = 0)`, until one is marked hidden.
+- Only methods that aren't static are twins. Any other two that differ just in `const` are ambiguous.
 - An ignored `const` twin is named in no finding, and its reason is its twin even if no declaration
   leads to either. If it has several twins, one that isn't hidden is enough.
 - Methods, static methods, constructors and free functions only match their own kind.
@@ -39,8 +42,8 @@
   One that's shadowed doesn't.
 - A tag is part of a type's spelling, so `class Node*` needs a row, where `Node*` doesn't.
 - A property's getter and setter are paired separately, so one can be bound without the other.
-- An `extends` is met by any conversion, even a lossy one. It isn't checked if the base matches no
-  engine class.
+- An `extends` is met by any conversion, even a lossy one. It's checked only against the base that it
+  names, and not at all if that matches no engine class.
 - A reference that's left to its default loses nothing. Nor does a script class's object that's passed
   to a writable reference, unless that's to a pointer, even if no engine class matches its class.
 - A lossy or wrongly picked function is still bound.
@@ -49,6 +52,21 @@
 - A script class that matches several engine classes takes the one that's spelled exactly like it.
   Without one, the input is refused.
 - A repeated class, an undeclared base, an inheritance cycle and a repeated conversion are refused.
-- Argument counts with the same problem share a finding. Its example and costs are the longest call's.
-- Findings follow the script's lines, and those about an `extends` come first on theirs. Each list of
-  engine functions is sorted by signature.
+- A union may have just one member, as `| number` does. An empty one, as in `A | | B`, is skipped.
+  Parentheses stay on a type that's neither a union nor a member, so `(number)` needs its own row.
+- Members are compared by spelling, so `"add"` and `'add'` are two.
+- A row for `null` or a quoted type overrides only the conversion to or from the engine type that it
+  names. A quoted type that uses a lossy row of `string` is lossy too.
+- `null` is no result without a row, so `Sprite | null` can't take a `Node*`.
+- A property's getter and setter each have their own 10,000 calls. The first declaration with more is
+  refused, even if no engine function has its name.
+- Calls are ordered by count, then by members as written, with the first argument changing slowest.
+- Calls with the same problem share a finding, whatever their counts and members. Its subject names the
+  counts at which any call has the problem, unless that's all of them. Its example and details are its
+  first longest call's. But a lossy finding gives every loss of all its calls, once each, by argument
+  and then by member, with the result last.
+- A finding has an `only when` line for each union parameter of which its calls pass some members but
+  not all. The line ends with `or left out` if one of those calls omits the parameter.
+- If a shorter call is moved away from several functions, the finding names the first full call's.
+- Findings follow the script's lines, and those about an `extends` come first on theirs. A declaration's
+  are in the order of their first calls. Each list of engine functions is sorted by signature.
