@@ -86,12 +86,13 @@ An argument is also lossy in two ways that change no cost:
 - **An engine method shadows** every inherited one that's spelled exactly like it, as in C++, even if
   it's static or hidden. What a subclass also inherits by an unshadowed path stays. `using A::F;` brings
   back every F that A has, and shadows any inherited F that no `using` in that class brings back.
-- **Twins** have the same class, kind, name, parameter types and number of defaults, and just one is
-  `const`. Unless either is hidden, calls ignore the `const` one, which is then unreachable. A `const`
-  twin's signature ends in ` const`, and no other does.
+- **Twins** are two methods that aren't static, with the same class, name, parameter types and number
+  of defaults, of which just one is `const`. Unless either is hidden, calls ignore the `const` one, which
+  is then unreachable. A `const` twin's signature ends in ` const`, and no other does.
 - **An `extends`** has to hold in the engine. If the base matches an engine class, the subclass must
   convert, as an argument, to that class or a pointer to it. Otherwise it's missing, which unbinds
-  nothing.
+  nothing. Only the base that it names is checked, and not that base's own. So if a row lets
+  `Handle extends Node` pass, `Grip extends Handle` can be clean though no Grip converts to a Node.
 - **Each argument count** that a declaration allows is one call, which goes to the overload whose
   argument conversions cost least in total. The declaration is paired only if all its calls work.
 

@@ -118,7 +118,7 @@ fn fit_of(world: World, id: Int, declared: Member, count: Int) -> Fit? {
 
 // The twins of a `const` function. One that isn't `const` gives none.
 fn non_const_twins(world: World, function: Member) -> List<Member> {
-  if not function.is_const or function.kind == :free { return [] }
+  if not function.is_const or function.kind != :method { return [] }
   world.engine.members.filter(other => {
     not other.is_const
       and (other.kind, other.owner, other.engine_name())

@@ -1,4 +1,4 @@
-// Finds the `const` functions that have a twin that isn't `const`.
+// Finds the `const` methods that have a twin that isn't `const`. A static method has none.
 import ./engine { Constness, Function, Kind }
 
 // What twins share.
@@ -40,7 +40,7 @@ fn non_const_shapes(functions: [Function], is_hidden: Bool) -> Set<Shape> {
 
   var shapes = Set<Shape>()
   for function in functions {
-    if function.kind != :free
+    if function.kind == :method
         and function.constness == :non_const
         and function.is_hidden == is_hidden {
       shapes.add(shape_of(function))
@@ -68,7 +68,7 @@ spec fn is_right(constness: Constness, function: Function, functions: [Function]
 
 // Whether it has a twin that isn't `const`, and that's hidden or not as given.
 spec fn has_twin(function: Function, functions: [Function], is_hidden: Bool) -> Bool {
-  function.kind != :free and any twin in functions {
+  function.kind == :method and any twin in functions {
     twin.constness == :non_const
       and twin.is_hidden == is_hidden
       and twin.kind == function.kind

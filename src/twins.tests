@@ -24,3 +24,13 @@ test "a `const` twin is kept only if all its twins are hidden" {
   expect beside("hidden void F(int);") == :kept_twin
   expect beside("hidden void F(int); void F(int);") == :ignored_twin
 }
+
+test "only methods that aren't static are twins" {
+  listing = each(
+    `class A { static void F(); static void F() const; }`,
+    `class A { A(); A() const; }`,
+    "void F(); void F() const;",
+  )
+  expect engine.parse(listing).functions.map(function => function.constness)
+    == [:non_const, :lone_const]
+}
