@@ -61,9 +61,15 @@ double quotes.
     number  ->  int  2 lossy 0.5
 
 Types are compared by spelling, ignoring spacing and the engine's `const` and `&`. So an array or a
-union needs its own row, and conversions don't chain. Three need no row, though a row overrides them:
-a type spelled the same on both sides costs 0, an object or a pointer to one costs 1 for each step up
-to a base class, and a `void` declaration may ignore any result.
+union needs its own row, and conversions don't chain. Five need no row, though a row overrides them:
+
+- A type that's spelled the same on both sides costs 0.
+- An object, or a pointer to one, costs 1 for each step up to a base class.
+- A `void` declaration may ignore any result.
+- A `null` argument converts to any pointer at cost 0.
+- A quoted type, such as `"add"`, converts as `string` does, both ways.
+
+In example calls, `null` and quoted types always stand for themselves.
 
 An argument is also lossy in two ways that change no cost:
 

@@ -69,30 +69,48 @@ pub data Conversions {
 }
 
 // Returns none if the conversion isn't allowed. A row of the table overrides the built-in rules.
+// A quoted type without one converts as `string` does.
 pub fn Conversions.find(
   self,
   direction: Direction,
   script_type: Str,
   engine_type: Str,
 ) -> Conversion? {
+  spec treated_as = if syntax.is_quoted(script_type) { "string" } else { script_type }
   spec listed = @listed.rows.get((direction, script_type, engine_type))
+    else @listed.rows.get((direction, treated_as, engine_type))
   claim if listed is not none { result == listed }
 
   // Without a row, just the built-in rules apply. They lose nothing by themselves, and cost as
   // little as they can.
   claim if listed is none and result is some(found) {
-    not found.is_lossy and @is_built_in(direction, script_type, engine_type, found.cost)
+    not found.is_lossy and @is_built_in(direction, treated_as, engine_type, found.cost)
   }
 
   claim every cost: Size {
-    if listed is none and @is_built_in(direction, script_type, engine_type, cost) {
+    if listed is none and @is_built_in(direction, treated_as, engine_type, cost) {
       result is some(found) and found.cost <= cost
     }
   }
 
   if @listed.rows.get((direction, script_type, engine_type)) is some(row) { return row }
-  is_ignored_result = direction == :to_script and script_type == "void"
-  if is_ignored_result or script_type == engine_type { return Conversion { cost: 0 } }
+  if not syntax.is_quoted(script_type) { return @built_in(direction, script_type, engine_type) }
+  if @listed.rows.get((direction, "string", engine_type)) is some(row) { return row }
+  @built_in(direction, "string", engine_type)
+}
+
+fn Conversions.built_in(
+  self,
+  direction: Direction,
+  script_type: Str,
+  engine_type: Str,
+) -> Conversion? {
+  is_free = script_type == engine_type or match direction {
+    :to_engine => script_type == "null" and syntax.is_pointer(engine_type)
+    :to_script => script_type == "void"
+  }
+
+  if is_free { return Conversion { cost: 0 } }
 
   // An object can be used as any of its bases, at a cost of 1 for each step up.
   paired = try @class_pairs.get(script_type)
@@ -138,6 +156,13 @@ spec fn Conversions.is_built_in(
 ) -> Bool {
   if cost == 0 and script_type == engine_type { return true }
   if cost == 0 and script_type == "void" and direction == :to_script { return true }
+  if cost == 0
+      and script_type == "null"
+      and direction == :to_engine
+      and syntax.is_pointer(engine_type) {
+    return true
+  }
+
   ours = @class_pairs.get(script_type) else return false
   theirs = engine_type.strip_suffix("*") else engine_type
   match direction {

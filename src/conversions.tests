@@ -63,6 +63,35 @@ test "the same spelling and an ignored result are free, unless a row says otherw
   expect rules.find(:to_script, "int", "void") is none
 }
 
+test "a null argument converts to any pointer for free, unless a row says otherwise" {
+  rules = with_rows("null -> Node* 4\nnull -> Variant 5")
+  pointer = each("UMesh*", "char**", "Vec<int>*", "float*__restrict", "int*volatile __restrict")
+  expect rules.find(:to_engine, "null", pointer) == Conversion { cost: 0 }
+  expect rules.find(:to_script, "null", pointer) is none
+  expect rules.find(:to_engine, "null", "Node*") == Conversion { cost: 4 }
+  expect rules.find(:to_engine, "null", "Variant") == Conversion { cost: 5 }
+  expect rules.find(:to_engine, "null", each("Node", "Vec<Node*>", "Vec<Node*>::Item")) is none
+}
+
+test "a quoted type converts as `string` does, unless a row says otherwise" {
+  rules = with_rows(`
+    string <-> String 1
+    string -> Name 2 lossy
+    "add" -> Name 0
+    `)
+  quoted = each(`"add"`, `'alpha'`, `""`, `"a\" | \"b"`)
+  expect rules.find(each(Direction.all), quoted, "String") == Conversion { cost: 1 }
+  expect rules.find(:to_engine, quoted, "string") == Conversion { cost: 0 }
+  expect rules.find(:to_script, quoted, "Name") is none
+  expect rules.find(:to_engine, `"add"`, "Name") == Conversion { cost: 0 }
+  expect rules.find(:to_engine, `'add'`, "Name") == Conversion { cost: 2, is_lossy: true }
+}
+
+test "a type that only begins with a string isn't quoted" {
+  other = each(`"add"[]`, `"add" | "alpha"`, `"\\" | "a"`)
+  expect with_rows("string -> String 0").find(:to_engine, other, "String") is none
+}
+
 test "`lossy` before the cost doesn't pass as part of the type" {
   expect refusal("float -> float lossy 1") == "1:16: expected a cost from 0 to 9223372036854775807"
 }

@@ -13,6 +13,8 @@ const rows = `
   string <-> String 0
   string -> Name 0
   string -> char 3 lossy
+  string -> Letter 3 lossy "ab"
+  null -> Id 1 lossy 0
   boolean <-> bool 0
   `
 

@@ -4,6 +4,7 @@ import ./lookup { Binding }
 import ./overloads { Api, Call, Mismatch, Resolution }
 import ./pairing { Pairing }
 import ./script { Extension, Parameter }
+import ./syntax
 
 pub data Message {
   category: Category,
@@ -85,7 +86,11 @@ fn example(binding: Binding, call: Call, losses: [Loss]) -> Text {
   declaration = binding.declaration
   var values = declaration.parameters[..call.arguments.size].map(plain_value)
   for loss in losses {
-    if loss.place is :argument(at) and loss.lost is :values(some(value)) { values[at] = value }
+    if loss.place is :argument(at)
+        and loss.lost is :values(some(value))
+        and not has_one_value(call.arguments[at]) {
+      values[at] = value
+    }
   }
 
   class = binding.receiver
@@ -110,8 +115,13 @@ fn plain_value(parameter: Parameter) -> Text {
     "number" => "1"
     "string" => `"text"`
     "boolean" => "true"
+    _ if has_one_value(parameter.type_name) => parameter.type_name
     else => parameter.name
   }
+}
+
+fn has_one_value(script_type: Str) -> Bool {
+  script_type == "null" or syntax.is_quoted(script_type)
 }
 
 fn details(api: Api, binding: Binding, problem: Problem, resolution: Resolution) -> List<Text> {

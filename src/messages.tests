@@ -71,3 +71,11 @@ test "counts that tie between the same functions share a finding, whatever they 
       "ambiguous: f | f(1, 1) | could be F(int, [int]) at cost 4 | could be F(int, [int]) at cost 4",
     ]
 }
+
+test "null and a quoted type stand for themselves, even where a row has an example" {
+  expect told(`function f(a: "add", b: null, c: null): void;`, "void F(Letter, Id, Node*&);") == [
+    `lossy: f | f("add", null, null) | picks F(Letter, Id, Node*) at cost 4`
+      + ` | a: "add" -> Letter can't keep "ab" | b: null -> Id can't keep 0`
+      + " | c: null -> Node*& can't keep what the engine writes",
+  ]
+}

@@ -17,6 +17,8 @@ fn engine_class(world: World, script_class: Str) -> Text? {
   if world.strips_prefixes and declared.has("U{script_class}") { "U{script_class}" } else { none }
 }
 
+fn is_quoted(script_type: Str) -> Bool { script_type is `"on"` | `'off'` }
+
 fn conversion(world: World, is_result: Bool, script_type: Str, engine_type: Str) -> Row? {
   for row in world.rows {
     if row.is_result == is_result
@@ -26,8 +28,13 @@ fn conversion(world: World, is_result: Bool, script_type: Str, engine_type: Str)
     }
   }
 
+  if is_quoted(script_type) {
+    return Row { ..(try conversion(world, is_result, "string", engine_type)), script_type }
+  }
+
   free = Row { is_result, script_type, engine_type, cost: 0 }
   if script_type == engine_type or (is_result and script_type == "void") { return free }
+  if not is_result and script_type == "null" and engine_type.ends_with("*") { return free }
   ours = try engine_class(world, script_type)
   theirs = engine_type.replace("*", "")
   steps = if is_result {
@@ -510,8 +517,10 @@ fn read_example(usage: Usage, example: Str) -> List<Text>? {
 
 // A value of the parameter's type. If the problem is a loss, it's one that would be lost.
 fn telling_value(usage: Usage, problem: Problem, at: Int) -> Text {
+  passed = usage.declared.types[at]
+  if passed == "null" or is_quoted(passed) { return passed }
   if problem.losses.first_where(loss => loss.at == at)?.row.example is some(value) { return value }
-  match usage.declared.types[at] {
+  match passed {
     "number" => "1"
     "string" => `"text"`
     "boolean" => "true"

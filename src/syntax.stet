@@ -194,6 +194,14 @@ fn is_word_or_string(token: Str) -> Bool {
   token.get(0) is some(first) and (word_bytes.has(first) or first is '"' | '\'')
 }
 
+// Whether the type is just one string, as `"add"` is, and `"add"[]` and `"add" | "alpha"` aren't.
+pub fn is_quoted(script_type: Str) -> Bool {
+  if script_type.get(0) is not some('"' | '\'') { return false }
+  var input = scanner(script_type)
+  skip_string(edit input) catch _ { return false }
+  input.offset() == script_type.size
+}
+
 // How a parameter of an engine type gets its argument.
 pub type Passing =
   | by_value
@@ -244,6 +252,11 @@ fn passing_of(tokens: [Text]) -> Passing {
     1 => reference
     else => :read_only
   }
+}
+
+// Qualifiers may follow the `*`, as in `float*__restrict`.
+pub fn is_pointer(engine_type: Str) -> Bool {
+  engine_type.cut_last('*').1 is some(rest) and rest.words().all(word => is_qualifier(word))
 }
 
 fn is_qualifier(token: Str) -> Bool { token is "const" | "volatile" | "__restrict" }

@@ -56,6 +56,7 @@ pub data Row {
 pub data World { script: Side, engine: Side, rows: List<Row>, strips_prefixes: Bool }
 
 const script_scalars: List<Text> = ["number", "string", "boolean"]
+const script_literals: List<Text> = ["null", `"on"`, `'off'`]
 const engine_scalars: List<Text> = ["int", "float", "String"]
 const class_names: List<Text> = ["Node", "Mesh", "Item", "Lamp"]
 
@@ -91,7 +92,14 @@ fn random_engine_classes(edit rng: Rng, prefix_share: F64) -> List<Class> {
 }
 
 // How often a world has each feature. With them all in every world, overloads would seldom compete.
-data Mix { kinds: List<Kind>, objects: F64, properties: F64, odd_names: F64, prefixes: F64 }
+data Mix {
+  kinds: List<Kind>,
+  objects: F64,
+  literals: F64,
+  properties: F64,
+  odd_names: F64,
+  prefixes: F64,
+}
 
 fn Mix.random(edit rng: Rng) -> Mix {
   Mix {
@@ -101,6 +109,7 @@ fn Mix.random(edit rng: Rng) -> Mix {
       else => [:method]
     },
     objects: pick(edit rng, [0.0, 0.0, 0.3, 1.0]),
+    literals: pick(edit rng, [0.0, 0.3]),
     properties: pick(edit rng, [0.0, 0.0, 0.4, 0.8]),
     odd_names: pick(edit rng, [0.0, 0.4]),
     prefixes: pick(edit rng, [0.0, 0.0, 0.3, 0.8]),
@@ -108,9 +117,10 @@ fn Mix.random(edit rng: Rng) -> Mix {
 }
 
 // What one side's members are drawn from.
-data Palette { mix: Mix, scalars: List<Text>, objects: List<Text> }
+data Palette { mix: Mix, scalars: List<Text>, objects: List<Text>, literals: List<Text> = [] }
 
 fn Palette.random_type(self, edit rng: Rng) -> Text {
+  if not @literals.is_empty() and rng.chance(@mix.literals) { return pick(edit rng, @literals) }
   pick(edit rng, if rng.chance(@mix.objects) { @objects } else { @scalars })
 }
 
@@ -219,7 +229,10 @@ fn Side.add_random_usings(edit self, edit rng: Rng) {
 // Most pairs of scalars have a row. A few other pairs do, which may override a built-in rule.
 fn random_rows(edit rng: Rng, script_types: Palette, engine_types: Palette) -> List<Row> {
   var rows = List<Row>()
-  for script_type in script_types.scalars + script_types.objects + ["void"] {
+  for script_type in script_types.scalars
+      + script_types.objects
+      + script_types.literals
+      + ["void"] {
     for engine_type in engine_types.scalars + engine_types.objects {
       are_scalars = script_scalars.has(script_type) and engine_scalars.has(engine_type)
       for is_result in [false, true] {
@@ -240,7 +253,13 @@ pub fn World.random(edit rng: Rng) -> World {
   mix = Mix.random(edit rng)
   script_classes = random_script_classes(edit rng)
   engine_classes = random_engine_classes(edit rng, mix.prefixes)
-  script_types = Palette { mix, scalars: script_scalars, objects: class_names + ["Vec"] }
+  script_types = Palette {
+    mix,
+    scalars: script_scalars,
+    objects: class_names + ["Vec"],
+    literals: script_literals,
+  }
+
   engine_types = Palette {
     mix,
     scalars: engine_scalars,
@@ -379,7 +398,7 @@ test "shuffling the listing and the table doesn't change the report" (seed: u64)
 
 test "the random worlds reach every kind of finding and of declaration" {
   var rng = random.new(1), text = ""
-  for _ in 0..300 { text.add(World.random(edit rng).report().text) }
+  for _ in 0..1000 { text.add(World.random(edit rng).report().text) }
   for words in [
     "is hidden",
     "could be",
@@ -403,6 +422,9 @@ test "the random worlds reach every kind of finding and of declaration" {
     "lossy: doIt",
     "no such static method",
     "the engine's UNode",
+    "null -> ",
+    `"on" -> `,
+    `'off' <- `,
   ] {
     expect text.contains(words)
   }
