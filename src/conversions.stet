@@ -28,7 +28,7 @@ pub fn parse(text: Str) -> Table {
 
 fn Table.read_row(edit self, edit input: Scanner) {
   start = input.offset()
-  script_type = syntax.read_script_type(edit input)
+  script_type = syntax.read_script_type(edit input).spelled
   directions = read_arrow(edit input)
   engine_type = syntax.read_engine_type(edit input).spelled
   cost = read_cost(edit input)

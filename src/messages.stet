@@ -111,11 +111,11 @@ fn example(binding: Binding, call: Call, losses: [Loss]) -> Text {
 fn instance_name(class: Str) -> Text { class[..1].lower_ascii() + class[1..] }
 
 fn plain_value(parameter: Parameter) -> Text {
-  match parameter.type_name {
+  match parameter.script_type.spelled {
     "number" => "1"
     "string" => `"text"`
     "boolean" => "true"
-    _ if has_one_value(parameter.type_name) => parameter.type_name
+    _ if has_one_value(parameter.script_type.spelled) => parameter.script_type.spelled
     else => parameter.name
   }
 }
@@ -193,11 +193,12 @@ table advantage_text(advantage: Advantage) -> Str {
 fn loss_text(api: Api, binding: Binding, id: Size, loss: Loss) -> Text {
   function = api.functions[id]
   :argument(at) = loss.place else {
-    returns = binding.declaration.returns
+    returns = binding.declaration.returns.spelled
     return "the result: {returns} <- {function.returns} can't keep {lost_text(loss.lost, returns)}"
   }
 
-  Parameter { name, type_name, .. } = binding.declaration.parameters[at]
+  Parameter { name, script_type, .. } = binding.declaration.parameters[at]
+  type_name = script_type.spelled
   engine_type = function.parameters[at] + if loss.lost == :writes { "&" } else { "" }
   "{name}: {type_name} -> {engine_type} can't keep {lost_text(loss.lost, type_name)}"
 }

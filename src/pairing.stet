@@ -33,8 +33,8 @@ fn call_with(declaration: Declaration, count: Size) -> Call {
   require count <= declaration.parameters.size
   claim is_call_of(result, declaration, count)
 
-  arguments = declaration.parameters[..count].map(parameter => copy parameter.type_name)
-  Call { arguments, returns: declaration.returns }
+  arguments = declaration.parameters[..count].map(parameter => copy parameter.script_type.spelled)
+  Call { arguments, returns: declaration.returns.spelled }
 }
 
 pub fn Pairing.is_complete(self) -> Bool { @calls.all(call => call.outcome is :works(_)) }
@@ -65,6 +65,8 @@ pub spec fn is_right(api: Api, pairing: Pairing) -> Bool {
 spec fn is_call_of(call: Call, declaration: Declaration, count: Int) -> Bool {
   call.arguments.size == count
     and count <= declaration.parameters.size
-    and call.returns == declaration.returns
-    and every at, argument in call.arguments { argument == declaration.parameters[at].type_name }
+    and call.returns == declaration.returns.spelled
+    and every at, argument in call.arguments {
+      argument == declaration.parameters[at].script_type.spelled
+    }
 }

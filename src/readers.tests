@@ -106,7 +106,7 @@ fn read_function(text: Str) -> List<Text>? {
 
 fn read_members(text: Str) -> List<Text>? {
   method = (script.parse("class A \{ {text} }") catch _ { return none }).declarations[0]
-  method.parameters.map(parameter => copy parameter.type_name) + [method.returns]
+  method.parameters.map(parameter => copy parameter.script_type.spelled) + [method.returns.spelled]
 }
 
 fn read_row(text: Str, script_type: Str, engine_type: Str) -> conversions.Conversion? {

@@ -2,11 +2,11 @@
 import scan { Scanner }
 import ./engine { Kind }
 import ./hierarchy { Hierarchy }
-import ./syntax
+import ./syntax { ScriptType }
 
 pub type Use = call | get | set
 
-pub data Parameter { name: Text, type_name: Text, is_optional: Bool = false }
+pub data Parameter { name: Text, script_type: ScriptType, is_optional: Bool = false }
 
 // One thing that a script may do. A property that can be assigned gives two, a get and a set.
 pub data Declaration {
@@ -16,7 +16,7 @@ pub data Declaration {
   name: Text,
   parameters: List<Parameter>,
   required: Size,  // how many arguments a call has to pass
-  returns: Text,
+  returns: ScriptType,
   line: Int,
 } where required <= parameters.size
 
@@ -64,7 +64,7 @@ pub fn parse(text: Str) -> Script {
 // What's known of a declaration once its name has been read.
 data Head { kind: Kind, owner: Text, name: Text, line: Int }
 
-fn Head.declare(self, use: Use, parameters: [Parameter], returns: Str) -> Declaration {
+fn Head.declare(self, use: Use, parameters: [Parameter], returns: ScriptType) -> Declaration {
   required = parameters.find_where(parameter => parameter.is_optional) else parameters.size
   Declaration {
     kind: @kind,
@@ -108,17 +108,19 @@ fn eat_modifier(edit input: Scanner, modifier: Str) -> Bool {
 }
 
 fn read_property(edit input: Scanner, head: Head, is_readonly: Bool) -> List<Declaration> {
-  type_name = read_annotation(edit input)
+  script_type = read_annotation(edit input)
   input.expect_token(";")
-  getter = head.declare(:get, [], type_name)
+  getter = head.declare(:get, [], script_type)
   if is_readonly { return [getter] }
-  [getter, head.declare(:set, [Parameter { name: "value", type_name }], "void")]
+  [getter, head.declare(:set, [Parameter { name: "value", script_type }], no_result())]
 }
+
+fn no_result() -> ScriptType { ScriptType { spelled: "void" } }
 
 fn read_function(edit input: Scanner, head: Head) -> Declaration {
   start = input.offset()
   parameters = syntax.read_list(edit input, read_parameter)
-  returns: Text = if head.kind == :constructor { "void" } else { read_annotation(edit input) }
+  returns = if head.kind == :constructor { no_result() } else { read_annotation(edit input) }
   input.expect_token(";")
   declaration = head.declare(:call, parameters, returns)
   if parameters[declaration.required..].any(parameter => not parameter.is_optional) {
@@ -134,10 +136,10 @@ fn read_parameter(edit input: Scanner) -> Parameter {
   if next == "this" { fail input.error("`this` parameters aren't supported") }
   name = syntax.read_name(edit input)
   is_optional = input.eat_token("?")
-  Parameter { name, type_name: read_annotation(edit input), is_optional }
+  Parameter { name, script_type: read_annotation(edit input), is_optional }
 }
 
-fn read_annotation(edit input: Scanner) -> Text {
+fn read_annotation(edit input: Scanner) -> ScriptType {
   input.expect_token(":")
   syntax.read_script_type(edit input)
 }

@@ -1,7 +1,7 @@
 fn described(text: Str) -> List<Text> {
   parse(text).declarations.map(it => {
-    types = it.parameters.map(parameter => parameter.type_name).join(", ")
-    "{it.line}: {it.use.name} {it.kind.name} {it.owner}.{it.name}({types}) {it.required} {it.returns}"
+    types = it.parameters.map(parameter => parameter.script_type.spelled).join(", ")
+    "{it.line}: {it.use.name} {it.kind.name} {it.owner}.{it.name}({types}) {it.required} {it.returns.spelled}"
   })
 }
 

@@ -1,6 +1,7 @@
 // What the three input formats share: names, types and expressions. A type is kept as text, with
 // its spacing made regular, so that it's spelled the same whichever file it came from.
 import scan { Scanner }
+import ./unions
 
 const word_bytes = ascii_set_where(c => c is 'a'..='z' | 'A'..='Z' | '0'..='9' | '_' | '$')
 
@@ -170,8 +171,11 @@ fn is_in_angle_brackets(input: Scanner) -> Bool {
   true
 }
 
+// Only a union has members. Each is there once, in the order that they're first written.
+pub data ScriptType { spelled: Text, members: List<Text> = [] }
+
 // Reads just one type, and leaves any word that follows it.
-pub fn read_script_type(edit input: Scanner) -> Text {
+pub fn read_script_type(edit input: Scanner) -> ScriptType {
   var tokens = List<Text>()
   loop {
     while shift(edit input, edit tokens, is_type_operator) {}
@@ -180,10 +184,12 @@ pub fn read_script_type(edit input: Scanner) -> Text {
       or shift(edit input, edit tokens, is_word_or_string)
     if not has_operand { fail input.error("expected a type") }
     while shift_bracketed(edit input, edit tokens, ["<", "["]) {}
-    if not shift(edit input, edit tokens, token => token is "." | "|" | "=>" | "is") {
-      return spell(tokens)
-    }
+    if not shift(edit input, edit tokens, token => token is "." | "|" | "=>" | "is") { break }
   }
+
+  spelled = spell(tokens)
+  members = unions.members(tokens) else return ScriptType { spelled }
+  ScriptType { spelled, members: Set.of(members.map(member => spell(member))).keys() }
 }
 
 fn is_type_operator(token: Str) -> Bool {

@@ -1,6 +1,6 @@
 fn script_type(text: Str) -> Text {
   var input = scanner(text)
-  read_script_type(edit input)
+  read_script_type(edit input).spelled
 }
 
 fn engine_type(text: Str) -> Text {
