@@ -1,7 +1,7 @@
 // Which script types convert to and from which engine types, at what cost, and with what loss.
 import scan { Scanner }
 import ./hierarchy { Hierarchy }
-import ./syntax { Passing }
+import ./syntax { Passing, ScriptType }
 
 pub type Cost = Int where it >= 0
 
@@ -12,11 +12,18 @@ pub data Conversion { cost: Cost, is_lossy: Bool = false, example: Text? = none 
 pub type Direction = to_engine | to_script
 
 // The rows are found by direction, script type and engine type.
-pub type Table { rows: Map<(Direction, Text, Text), Conversion> }
+pub type Table {
+  rows: Map<(Direction, Text, Text), Conversion>,
+  script_types: Set<(Direction, Text)>,  // those that have a row
+}
+  claim every key, _ in @rows { @script_types.has((key.0, key.1)) }
+  claim every listed in @script_types {
+    any key, _ in @rows { (key.0, key.1) == listed }
+  }
 
 // Reads lines such as `number -> int 2 lossy 0.5`.
 pub fn parse(text: Str) -> Table {
-  var parsed = Table { rows: Map() }
+  var parsed = Table { rows: Map(), script_types: Set() }
   for index, line in text.lines() {
     var input = syntax.scanner(line)
     if input.skip_to_token() is none { continue }
@@ -44,6 +51,7 @@ fn Table.read_row(edit self, edit input: Scanner) {
     }
 
     @rows[key] = Conversion { cost, is_lossy, example }
+    @script_types.add((direction, script_type))
   }
 }
 
@@ -123,6 +131,42 @@ fn Conversions.built_in(
   Conversion { cost: try steps }
 }
 
+// Whether the type is a union whose members are checked separately. With a row, it's one type.
+pub fn Conversions.splits(self, direction: Direction, declared: ScriptType) -> Bool {
+  claim result
+    == (declared.members.size > 0
+      and not any key, _ in @listed.rows { key.0 == direction and key.1 == declared.spelled })
+
+  not declared.members.is_empty() and not @listed.script_types.has((direction, declared.spelled))
+}
+
+// The type that a script gets an engine's result as, which for a union is one of its members.
+pub data Received { script_type: Str, conversion: Conversion }
+
+// A union takes the first member that loses nothing, or else the first that converts at all.
+pub fn Conversions.receive(self, declared: ScriptType, engine_type: Str) -> Received? {
+  from declared
+
+  claim (result is not none) == @can_receive(declared, engine_type)
+  claim (result is some(received) and received.conversion.is_lossy)
+    == @loses_result(declared, engine_type)
+
+  if not @splits(:to_script, declared) {
+    conversion = try @find(:to_script, declared.spelled, engine_type)
+    return Received { script_type: declared.spelled, conversion }
+  }
+
+  var first_lossy: Received? = none
+  for member in declared.members {
+    if member == "void" and engine_type != "void" { continue }
+    conversion = @find(:to_script, member, engine_type) else continue
+    if not conversion.is_lossy { return Received { script_type: member, conversion } }
+    if first_lossy is none { first_lossy = Received { script_type: member, conversion } }
+  }
+
+  first_lossy
+}
+
 // Whether the engine may write to this argument, where the script won't see it.
 pub fn Conversions.drops_writes(self, script_type: Str, passing: Passing) -> Bool {
   match passing {
@@ -145,6 +189,34 @@ pub fn Conversions.slices(self, script_type: Str, engine_type: Str, passing: Pas
 pub fn Conversions.refuses_as(self, subclass: Str, base: Str) -> Bool {
   wanted = @class_pairs.get(base) else return false
   @find(:to_engine, subclass, wanted) is none and @find(:to_engine, subclass, "{wanted}*") is none
+}
+
+pub spec fn Conversions.can_receive(self, declared: ScriptType, engine_type: Str) -> Bool {
+  @has_result(declared, engine_type, is_lossy: false)
+    or @has_result(declared, engine_type, is_lossy: true)
+}
+
+// The result converts, but only with a loss.
+pub spec fn Conversions.loses_result(self, declared: ScriptType, engine_type: Str) -> Bool {
+  @has_result(declared, engine_type, is_lossy: true)
+    and not @has_result(declared, engine_type, is_lossy: false)
+}
+
+// Whether the result converts to the type or one of its members, with or without a loss as given.
+spec fn Conversions.has_result(
+  self,
+  declared: ScriptType,
+  engine_type: Str,
+  is_lossy: Bool,
+) -> Bool {
+  if not @splits(:to_script, declared) {
+    return @find(:to_script, declared.spelled, engine_type)?.is_lossy == is_lossy
+  }
+
+  any member in declared.members {
+    (member != "void" or engine_type == "void")
+      and @find(:to_script, member, engine_type)?.is_lossy == is_lossy
+  }
 }
 
 spec fn Conversions.is_built_in(

@@ -1,4 +1,5 @@
 import ./engine
+import ./script
 
 fn with_rows(rows: Str) -> Conversions {
   Conversions {
@@ -90,6 +91,31 @@ test "a quoted type converts as `string` does, unless a row says otherwise" {
 test "a type that only begins with a string isn't quoted" {
   other = each(`"add"[]`, `"add" | "alpha"`, `"\\" | "a"`)
   expect with_rows("string -> String 0").find(:to_engine, other, "String") is none
+}
+
+fn received(rows: Str, declared: Str, engine_type: Str) -> Text? {
+  returns = script.parse("function f(): {declared};").declarations[0].returns
+  copy (try with_rows(rows).receive(returns, engine_type)).script_type
+}
+
+test "a union result takes its first lossless member, or else its first lossy one" {
+  rows = "a <- T 0 lossy\nb <- T 0 lossy\nc <- T 9\nd <- T 0"
+  expect received(rows, "x | a | c | d", "T") == "c"
+  expect received(rows, "x | b | a", "T") == "b"
+  expect received(rows, "x | null", "T") is none
+}
+
+test "a `void` member takes only a `void` result" {
+  rows = each("", "void <- int 0")
+  expect received(rows, "number | void", "void") == "void"
+  expect received(rows, "number | void", "int") is none
+}
+
+test "a union is one type if it has any row, as it's spelled and in that direction" {
+  expect received("Node|null <- Handle 0", "Node | null", "Handle") == "Node | null"
+  expect received("Node|null <- Handle 0", "Node | null", "Node*") is none
+  row = each("Node|null -> Handle 0", "null|Node <- Handle 0", "(Node|null) <- Handle 0")
+  expect received(row, "Node | null", "Node*") == "Node"
 }
 
 test "`lossy` before the cost doesn't pass as part of the type" {

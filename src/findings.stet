@@ -1,4 +1,5 @@
 // Decides what's wrong with a pairing.
+import ./conversions { Received }
 import ./overloads { Api, Call, Mismatch, Resolution }
 import ./pairing { Pairing }
 import ./ranking { Offer }
@@ -130,8 +131,7 @@ fn wrong_overload(api: Api, paired: Pairing, resolution: Resolution) -> Problem?
   claim if deserves(api, paired, resolution, :wrong_overload) { result is not none }
 
   call = resolution.call
-  usable =
-    resolution.offers.filter(offer => api.result_conversion(offer.function, call) is not none)
+  usable = resolution.offers.filter(offer => api.receive(offer.function, call) is not none)
   match resolution.outcome {
     :no_match | :tie(_) => none
     :bad_result(picked) => :wrong_overload(picked, try first_cheapest(usable), :usable_result)
@@ -161,7 +161,8 @@ pub type Lost =
   | writes                  // what the engine writes to a reference
   | subclass_part           // what an object has beyond the base that it's copied as
 
-pub data Loss { place: Place, lost: Lost }
+// For a union, `script_type` is the member that has the loss.
+pub data Loss { place: Place, script_type: Text, lost: Lost }
 
 // Where information is lost if the call goes to this function, which has to be able to take it.
 pub fn losses(api: Api, function: Size, call: Call) -> List<Loss> {
@@ -171,20 +172,25 @@ pub fn losses(api: Api, function: Size, call: Call) -> List<Loss> {
   var found = List<Loss>()
   for at, argument in call.arguments {
     if api.argument_conversion(function, call, at) is some(conversion) and conversion.is_lossy {
-      found.push(Loss { place: :argument(at), lost: :values(conversion.example) })
+      found.push(Loss {
+        place: :argument(at),
+        script_type: argument,
+        lost: :values(conversion.example),
+      })
     }
 
     if api.conversions.drops_writes(argument, target.passing[at]) {
-      found.push(Loss { place: :argument(at), lost: :writes })
+      found.push(Loss { place: :argument(at), script_type: argument, lost: :writes })
     }
 
     if api.conversions.slices(argument, target.parameters[at], target.passing[at]) {
-      found.push(Loss { place: :argument(at), lost: :subclass_part })
+      found.push(Loss { place: :argument(at), script_type: argument, lost: :subclass_part })
     }
   }
 
-  if api.result_conversion(function, call) is some(conversion) and conversion.is_lossy {
-    found.push(Loss { place: :returned, lost: :values(conversion.example) })
+  if api.receive(function, call) is some(Received { script_type, conversion })
+      and conversion.is_lossy {
+    found.push(Loss { place: :returned, script_type, lost: :values(conversion.example) })
   }
 
   found
@@ -192,7 +198,7 @@ pub fn losses(api: Api, function: Size, call: Call) -> List<Loss> {
 
 spec fn loses_information(api: Api, function: Size, call: Call) -> Bool {
   target = api.functions.get(function) else return false
-  api.conversions.find(:to_script, call.returns, target.returns)?.is_lossy == true
+  api.conversions.loses_result(call.returns.value, target.returns)
     or any at, argument in call.arguments {
       at < target.parameters.size
         and (api.conversions.find(:to_engine, argument, target.parameters[at])?.is_lossy == true

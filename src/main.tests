@@ -409,3 +409,59 @@ test "a second row after a lossy example is refused" with scenarios {
       == refused("conversions.txt:1:34: an example can't have an arrow outside quotes")
   })
 }
+
+test "a union result takes a member that the engine's result converts to" with scenarios {
+  with_sample(() => {
+    write_file(
+      "game.d.ts",
+      `
+        declare class Node {}
+        declare class Sprite extends Node {}
+        declare function id(): number | string;
+        declare function size(): void | number;
+        declare function find(): Sprite | null;
+        `,
+    )
+    write_file(
+      "engine.h",
+      `
+        class Node {};
+        class Sprite : public Node {};
+        int64_t Id();
+        int64_t Size();
+        Node* Find();
+        `,
+    )
+    write_file(
+      "conversions.txt",
+      `
+        number <- int64_t 0 lossy 9007199254740993
+        string <- int64_t 3
+        `,
+    )
+    stdout = `
+      game.d.ts:4: lossy: size
+        example: size()
+        picks Size() at cost 0
+        the result: number <- int64_t can't keep 9007199254740993
+
+      game.d.ts:5: missing: find
+        example: find()
+        picks Find() at cost 0
+        its result, Node*, doesn't convert to Sprite | null
+
+      Bound (2)
+        engine.h:3  Id()    id
+        engine.h:4  Size()  size
+
+      Hidden (0)
+
+      Unreachable (1)
+        engine.h:5  Find()  picked by a declaration that doesn't work: find
+
+      1 missing, 0 ambiguous, 0 wrong overload, 1 lossy, 1 unreachable
+
+      `
+    expect run_command(operands) == CommandResult { exit_code: 1, stdout }
+  })
+}

@@ -132,7 +132,7 @@ fn details(api: Api, binding: Binding, problem: Problem, resolution: Resolution)
       reasons.map(((function, reason)) => mismatch_text(api, function, call, reason))
     :bad_result(function) => [
       "picks {offer_text(api, resolution, function)}",
-      "its result, {api.functions[function].returns}, doesn't convert to {call.returns}",
+      "its result, {api.functions[function].returns}, doesn't convert to {call.returns.spelled}",
     ]
     :tie(tied) => tied.map(function => "could be {offer_text(api, resolution, function)}")
     :wrong_overload(picked, better, advantage) => [
@@ -192,15 +192,16 @@ table advantage_text(advantage: Advantage) -> Str {
 
 fn loss_text(api: Api, binding: Binding, id: Size, loss: Loss) -> Text {
   function = api.functions[id]
-  :argument(at) = loss.place else {
-    returns = binding.declaration.returns.spelled
-    return "the result: {returns} <- {function.returns} can't keep {lost_text(loss.lost, returns)}"
+  Loss { place, script_type, lost } = loss
+  conversion = match place {
+    :returned => "the result: {script_type} <- {function.returns}"
+    :argument(at) => {
+      engine_type = function.parameters[at] + if lost == :writes { "&" } else { "" }
+      "{binding.declaration.parameters[at].name}: {script_type} -> {engine_type}"
+    }
   }
 
-  Parameter { name, script_type, .. } = binding.declaration.parameters[at]
-  type_name = script_type.spelled
-  engine_type = function.parameters[at] + if loss.lost == :writes { "&" } else { "" }
-  "{name}: {type_name} -> {engine_type} can't keep {lost_text(loss.lost, type_name)}"
+  "{conversion} can't keep {lost_text(lost, script_type)}"
 }
 
 fn lost_text(lost: Lost, script_type: Str) -> Text {

@@ -46,6 +46,21 @@ fn conversion(world: World, is_result: Bool, script_type: Str, engine_type: Str)
   Row { ..free, cost: try steps }
 }
 
+// A type's members, or none if it's one type.
+fn members(world: World, is_result: Bool, script_type: Str) -> List<Text>? {
+  has_row = world.rows.any(row => row.is_result == is_result and row.script_type == script_type)
+  if has_row { none } else { world.unions.get(script_type) }
+}
+
+fn result_row(world: World, script_type: Str, engine_type: Str) -> Row? {
+  all = members(world, true, script_type)
+    else return conversion(world, true, script_type, engine_type)
+  usable = all
+    .filter(member => member != "void" or engine_type == "void")
+    .filter_map(member => conversion(world, true, member, engine_type))
+  usable.first_where(row => not row.is_lossy) else usable.first()
+}
+
 // `at` is the argument's position, or none for the result.
 data Loss { at: Int?, row: Row, lost: Text }
 
@@ -103,7 +118,7 @@ fn objection(world: World, function: Member, declared: Member, count: Int) -> Te
 fn fit_of(world: World, id: Int, declared: Member, count: Int) -> Fit? {
   function = world.engine.members[id]
   if objection(world, function, declared, count) is not none { return none }
-  back = conversion(world, true, declared.returns, function.returns)
+  back = result_row(world, declared.returns, function.returns)
   var fit = Fit {
     id,
     function,

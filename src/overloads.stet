@@ -1,10 +1,12 @@
 // Works out which engine function one call from a script goes to.
-import ./conversions { Conversion, Conversions }
+import ./conversions { Conversion, Conversions, Received }
 import ./engine { Engine, Function }
 import ./ranking { Offer }
+import ./syntax { ScriptType }
 
-// The script types that a call passes, and the one that it expects back.
-pub data Call { arguments: List<Text>, returns: Text }
+// The script types that a call passes, and the one that it expects back, which all of a
+// declaration's calls share.
+pub data Call { arguments: List<Text>, returns: Frozen<ScriptType> }
 
 // What a script can call. Everywhere, a function is named by its position in `functions`.
 pub data Api { functions: List<Function>, usings: engine.Usings, conversions: Conversions }
@@ -43,8 +45,10 @@ pub fn Api.argument_conversion(self, function: Size, call: Call, at: Size) -> Co
   @conversions.find(:to_engine, call.arguments[at], @functions[function].parameters[at])
 }
 
-pub fn Api.result_conversion(self, function: Size, call: Call) -> Conversion? {
-  @conversions.find(:to_script, call.returns, @functions[function].returns)
+pub fn Api.receive(self, function: Size, call: Call) -> Received? {
+  from call
+
+  @conversions.receive(call.returns.value, @functions[function].returns)
 }
 
 pub fn Api.mismatch(self, function: Size, call: Call) -> Mismatch? {
@@ -98,7 +102,7 @@ pub fn Api.resolve(self, candidates: Set<Size>, call: Call) -> Resolution {
   best = ranking.cheapest(offers)
   outcome: Outcome = match best {
     [] => :no_match
-    [only] if @result_conversion(only.function, call) is none => :bad_result(only.function)
+    [only] if @receive(only.function, call) is none => :bad_result(only.function)
     [only] => :works(only.function)
     else => :tie(best)
   }
@@ -179,7 +183,7 @@ pub spec fn Api.can_take(self, function: Size, call: Call) -> Bool {
 
 pub spec fn Api.can_return(self, function: Size, call: Call) -> Bool {
   target = @functions.get(function) else return false
-  @conversions.find(:to_script, call.returns, target.returns) is not none
+  @conversions.can_receive(call.returns.value, target.returns)
 }
 
 // The cost of the first `count` arguments, for a function that can take the call.

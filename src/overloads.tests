@@ -10,7 +10,11 @@ fn outcome(listing: Str, count: Size, returns: Str = "void") -> Text {
   api = Api(engine.parse(listing), conversions.parse(rows), Set(), Map())
   var candidates = Set<Size>()
   for function in 0..api.functions.size { candidates.add(function) }
-  call = Call { arguments: List.filled_by(count, _ => copy "number"), returns }
+  call = Call {
+    arguments: List.filled_by(count, _ => copy "number"),
+    returns: Frozen.of(ScriptType { spelled: returns }),
+  }
+
   match api.resolve(candidates, call).outcome {
     :works(winner) => api.functions[winner].signature()
     :bad_result(winner) => "bad result from {api.functions[winner].signature()}"

@@ -2,6 +2,7 @@
 import ./lookup { Binding }
 import ./overloads { Api, Call, Resolution }
 import ./script { Declaration }
+import ./syntax { ScriptType }
 
 // `calls` has a call for each argument count, from the shortest to the longest.
 pub data Pairing { binding: Binding, calls: List<Resolution> }
@@ -21,20 +22,22 @@ pub fn pair(api: Api, binding: Binding) -> Pairing {
   }
 
   declaration = binding.declaration
+  returns = Frozen.of(declaration.returns)
   var calls = List<Resolution>()
   for count in declaration.required..declaration.parameters.size + 1 {
-    calls.push(api.resolve(binding.candidates, call_with(declaration, count)))
+    calls.push(api.resolve(binding.candidates, call_with(declaration, count, returns)))
   }
 
   Pairing { binding, calls }
 }
 
-fn call_with(declaration: Declaration, count: Size) -> Call {
+fn call_with(declaration: Declaration, count: Size, returns: Frozen<ScriptType>) -> Call {
+  proved require returns.value == declaration.returns
   require count <= declaration.parameters.size
   claim is_call_of(result, declaration, count)
 
   arguments = declaration.parameters[..count].map(parameter => copy parameter.script_type.spelled)
-  Call { arguments, returns: declaration.returns.spelled }
+  Call { arguments, returns }
 }
 
 pub fn Pairing.is_complete(self) -> Bool { @calls.all(call => call.outcome is :works(_)) }
@@ -65,7 +68,7 @@ pub spec fn is_right(api: Api, pairing: Pairing) -> Bool {
 spec fn is_call_of(call: Call, declaration: Declaration, count: Int) -> Bool {
   call.arguments.size == count
     and count <= declaration.parameters.size
-    and call.returns == declaration.returns.spelled
+    and call.returns.value == declaration.returns
     and every at, argument in call.arguments {
       argument == declaration.parameters[at].script_type.spelled
     }

@@ -53,7 +53,13 @@ pub data Row {
 }
 
 // Engine classes may begin with U, and functions with K2_, even if the command isn't told so.
-pub data World { script: Side, engine: Side, rows: List<Row>, strips_prefixes: Bool }
+pub data World {
+  script: Side,
+  engine: Side,
+  rows: List<Row>,
+  unions: Map<Text, List<Text>>,  // the members of each, so that the model needn't take one apart
+  strips_prefixes: Bool,
+}
 
 const script_scalars: List<Text> = ["number", "string", "boolean"]
 const script_literals: List<Text> = ["null", `"on"`, `'off'`]
@@ -96,6 +102,7 @@ data Mix {
   kinds: List<Kind>,
   objects: F64,
   literals: F64,
+  unions: F64,
   properties: F64,
   odd_names: F64,
   prefixes: F64,
@@ -110,6 +117,7 @@ fn Mix.random(edit rng: Rng) -> Mix {
     },
     objects: pick(edit rng, [0.0, 0.0, 0.3, 1.0]),
     literals: pick(edit rng, [0.0, 0.3]),
+    unions: pick(edit rng, [0.0, 0.3, 0.6]),
     properties: pick(edit rng, [0.0, 0.0, 0.4, 0.8]),
     odd_names: pick(edit rng, [0.0, 0.4]),
     prefixes: pick(edit rng, [0.0, 0.0, 0.3, 0.8]),
@@ -117,11 +125,35 @@ fn Mix.random(edit rng: Rng) -> Mix {
 }
 
 // What one side's members are drawn from.
-data Palette { mix: Mix, scalars: List<Text>, objects: List<Text>, literals: List<Text> = [] }
+data Palette {
+  mix: Mix,
+  scalars: List<Text>,
+  objects: List<Text>,
+  literals: List<Text> = [],
+  unions: List<Text> = [],
+}
 
 fn Palette.random_type(self, edit rng: Rng) -> Text {
   if not @literals.is_empty() and rng.chance(@mix.literals) { return pick(edit rng, @literals) }
   pick(edit rng, if rng.chance(@mix.objects) { @objects } else { @scalars })
+}
+
+// Returns how the union is spelled, and its members.
+fn Palette.random_union(self, edit rng: Rng) -> (Text, List<Text>) {
+  drawn = List.filled_by(2 + rng.below(2), _ => {
+    if rng.chance(0.1) { copy "void" } else { @random_type(edit rng) }
+  })
+
+  rest = drawn[1..].join(" | ")
+  spelled = pick(edit rng, [
+    "{drawn[0]} | {rest}",
+    "| {drawn[0]} | {rest}",
+    "({drawn[0]} | {rest})",
+    "({drawn[0]}) | ({rest})",
+  ])
+  var members = List<Text>()
+  for member in drawn { members.push_unique(member) }
+  (spelled, members)
 }
 
 fn Palette.random_member(self, edit rng: Rng, kind: Kind, owner: Str, style: Style) -> Member {
@@ -142,7 +174,8 @@ fn Palette.random_member(self, edit rng: Rng, kind: Kind, owner: Str, style: Sty
 }
 
 fn Palette.random_declaration(self, edit rng: Rng, kind: Kind, owner: Str) -> Member {
-  member = @random_member(edit rng, kind, owner, :camel)
+  var member = @random_member(edit rng, kind, owner, :camel)
+  if kind != :constructor and rng.chance(@mix.unions) { member.returns = pick(edit rng, @unions) }
   if kind is :free | :constructor or not rng.chance(@mix.properties) { return member }
   form: Form = if rng.chance(0.3) { :readonly_property } else { :property }
   Member { ..member, form, types: [], required: 0, returns: @random_type(edit rng) }
@@ -232,11 +265,14 @@ fn random_rows(edit rng: Rng, script_types: Palette, engine_types: Palette) -> L
   for script_type in script_types.scalars
       + script_types.objects
       + script_types.literals
+      + script_types.unions
       + ["void"] {
+    // A single row keeps a union whole.
+    other_share = if script_types.unions.has(script_type) { 0.02 } else { 0.1 }
     for engine_type in engine_types.scalars + engine_types.objects {
       are_scalars = script_scalars.has(script_type) and engine_scalars.has(engine_type)
       for is_result in [false, true] {
-        if not rng.chance(if are_scalars { 0.85 } else { 0.1 }) { continue }
+        if not rng.chance(if are_scalars { 0.85 } else { other_share }) { continue }
         cost = rng.below(3)
         is_lossy = rng.chance(0.25)
         example: Text? = if is_lossy and rng.chance(0.8) { "{rows.size}.5" } else { none }
@@ -253,13 +289,15 @@ pub fn World.random(edit rng: Rng) -> World {
   mix = Mix.random(edit rng)
   script_classes = random_script_classes(edit rng)
   engine_classes = random_engine_classes(edit rng, mix.prefixes)
-  script_types = Palette {
+  var script_types = Palette {
     mix,
     scalars: script_scalars,
     objects: class_names + ["Vec"],
     literals: script_literals,
   }
 
+  unions = Map.of_pairs(List.filled_by(3, _ => script_types.random_union(edit rng)))
+  script_types.unions = unions.keys()
   engine_types = Palette {
     mix,
     scalars: engine_scalars,
@@ -274,6 +312,7 @@ pub fn World.random(edit rng: Rng) -> World {
       engine_types.random_function(edit draws, kind, owner)
     }),
     rows: random_rows(edit rng, script_types, engine_types),
+    unions,
     strips_prefixes: rng.chance(0.85),
   }
 
