@@ -4,7 +4,7 @@ import ./overloads { Api, Call, Mismatch, Resolution }
 import ./pairing { Pairing }
 import ./ranking { Offer }
 
-// A problem holds no costs, so that it's equal for all the argument counts that have it.
+// A problem holds no costs and no members, so that it's equal for all the calls that have it.
 pub type Problem =
   | no_match(List<(Size, Mismatch)>)  // each candidate, and why it can't take the call
   | bad_result(Size)

@@ -15,6 +15,7 @@ const rows = `
   string -> char 3 lossy
   string -> Letter 3 lossy "ab"
   null -> Id 1 lossy 0
+  Key | Code -> Variant 5
   boolean <-> bool 0
   `
 

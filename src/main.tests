@@ -465,3 +465,54 @@ test "a union result takes a member that the engine's result converts to" with s
     expect run_command(operands) == CommandResult { exit_code: 1, stdout }
   })
 }
+
+test "each member of a union goes to its own overload, and null to a pointer" with scenarios {
+  with_sample(() => {
+    write_file(
+      "game.d.ts",
+      `
+        declare class Node {
+          parent: Node | null;
+          getChild(key: | number | (string | number)): Node | null;
+        }
+        declare function onTick(run: (() => void) | null): void;
+        `,
+    )
+    write_file(
+      "engine.h",
+      `
+        class Node {
+          Node* GetParent() const;
+          void SetParent(Node* parent);
+          Node* GetChild(double index) const;
+          Node* GetChild(const String& name) const;
+        };
+        void OnTick(Callback* run);
+        `,
+    )
+    write_file(
+      "conversions.txt",
+      `
+        number <-> double 0
+        string <-> String 0
+        () => void -> Callback* 1
+        `,
+    )
+    stdout = `
+      Bound (5)
+        engine.h:5  Node::GetChild(String)  Node.getChild
+        engine.h:4  Node::GetChild(double)  Node.getChild
+        engine.h:2  Node::GetParent()       get Node.parent
+        engine.h:3  Node::SetParent(Node*)  set Node.parent
+        engine.h:7  OnTick(Callback*)       onTick
+
+      Hidden (0)
+
+      Unreachable (0)
+
+      0 missing, 0 ambiguous, 0 wrong overload, 0 lossy, 0 unreachable
+
+      `
+    expect run_command(operands) == CommandResult { exit_code: 0, stdout }
+  })
+}

@@ -3,7 +3,7 @@ import ./findings { Advantage, Category, Loss, Lost, Problem }
 import ./lookup { Binding }
 import ./overloads { Api, Call, Mismatch, Resolution }
 import ./pairing { Pairing }
-import ./script { Extension, Parameter }
+import ./script { Declaration, Extension, Parameter }
 import ./syntax
 
 pub data Message {
@@ -29,8 +29,8 @@ pub fn of(api: Api, paired: Pairing) -> List<Message> {
 fn message_of(api: Api, paired: Pairing, problem: Problem, calls: [Size]) -> Message {
   claim result.category == problem.category() and is_about(result, paired.binding)
 
-  // The longest call shows every loss that the shorter ones have.
-  longest = paired.calls[calls[calls.size - 1]]
+  having: List<read Resolution> = calls.map(at => paired.calls[at])
+  longest = first_longest(having)
   losses: List<Loss> = if problem is :lossy(function)
       | :wrong_overload(function, _, :loses_nothing) {
     findings.losses(api, function, longest.call)
@@ -42,10 +42,15 @@ fn message_of(api: Api, paired: Pairing, problem: Problem, calls: [Size]) -> Mes
   Message {
     category: problem.category(),
     line: binding.declaration.line,
-    subject: script_name(binding) + argument_counts(paired, calls),
+    subject: script_name(binding) + argument_counts(binding.declaration, having),
     example: example(binding, longest.call, losses),
     details: details(api, binding, problem, longest),
   }
+}
+
+fn first_longest(having: [read Resolution]) -> read Resolution {
+  count = having[having.size - 1].call.arguments.size
+  having.first_where(other => other.call.arguments.size == count) else panic("the last is so long")
 }
 
 pub fn of_missing_base(api: Api, extension: Extension) -> Message {
@@ -76,15 +81,20 @@ pub fn script_name(binding: Binding) -> Text {
   }
 }
 
-fn argument_counts(paired: Pairing, calls: [Size]) -> Text {
-  if calls.size == paired.calls.size { return "" }
-  counts = calls.map(at => "{paired.calls[at].call.arguments.size}").join(" or ")
+fn argument_counts(declaration: Declaration, having: [read Resolution]) -> Text {
+  var sizes = having.map(resolution => resolution.call.arguments.size)
+  sizes.dedup()
+  if sizes.size == declaration.parameters.size - declaration.required + 1 { return "" }
+  counts = sizes.map(size => "{size}").join(" or ")
   if counts == "1" { " with 1 argument" } else { " with {counts} arguments" }
 }
 
 fn example(binding: Binding, call: Call, losses: [Loss]) -> Text {
   declaration = binding.declaration
-  var values = declaration.parameters[..call.arguments.size].map(plain_value)
+  var values = List.filled_by(
+    call.arguments.size,
+    at => plain_value(declaration.parameters[at], call.arguments[at]),
+  )
   for loss in losses {
     if loss.place is :argument(at)
         and loss.lost is :values(some(value))
@@ -110,12 +120,12 @@ fn example(binding: Binding, call: Call, losses: [Loss]) -> Text {
 
 fn instance_name(class: Str) -> Text { class[..1].lower_ascii() + class[1..] }
 
-fn plain_value(parameter: Parameter) -> Text {
-  match parameter.script_type.spelled {
+fn plain_value(parameter: Parameter, script_type: Str) -> Text {
+  match script_type {
     "number" => "1"
     "string" => `"text"`
     "boolean" => "true"
-    _ if has_one_value(parameter.script_type.spelled) => parameter.script_type.spelled
+    _ if has_one_value(script_type) => script_type
     else => parameter.name
   }
 }

@@ -1,10 +1,9 @@
-// Pairs a declaration with engine functions, for every argument count that it allows.
+// Pairs a declaration with engine functions, for every call that it allows.
+import ./calls
 import ./lookup { Binding }
 import ./overloads { Api, Call, Resolution }
-import ./script { Declaration }
-import ./syntax { ScriptType }
 
-// `calls` has a call for each argument count, from the shortest to the longest.
+// `calls` has each argument count with each choice of members, from the shortest to the longest.
 pub data Pairing { binding: Binding, calls: List<Resolution> }
 
 pub fn pair(api: Api, binding: Binding) -> Pairing {
@@ -12,37 +11,31 @@ pub fn pair(api: Api, binding: Binding) -> Pairing {
 
   // An author who follows a paired declaration never makes a call that the engine can't take.
   claim if result.is_complete() {
-    every count in binding.declaration.required..binding.declaration.parameters.size + 1 {
-      resolution = result.calls[count - binding.declaration.required]
-      is_call_of(resolution.call, binding.declaration, count)
-        and resolution.outcome is :works(function)
-        and api.can_take(function, resolution.call)
-        and api.can_return(function, resolution.call)
+    every arguments: List<Text> {
+      if calls.allows(api.conversions, binding.declaration, arguments) {
+        any resolution in result.calls {
+          resolution.call.arguments == arguments
+            and resolution.call.returns.value == binding.declaration.returns
+            and resolution.outcome is :works(function)
+            and api.can_take(function, resolution.call)
+            and api.can_return(function, resolution.call)
+        }
+      }
     }
   }
 
-  declaration = binding.declaration
-  returns = Frozen.of(declaration.returns)
-  var calls = List<Resolution>()
-  for count in declaration.required..declaration.parameters.size + 1 {
-    calls.push(api.resolve(binding.candidates, call_with(declaration, count, returns)))
+  returns = Frozen.of(binding.declaration.returns)
+  var resolved = List<Resolution>()
+  for arguments in take calls.argument_lists(api.conversions, binding.declaration) {
+    resolved.push(api.resolve(binding.candidates, Call { arguments, returns }))
   }
 
-  Pairing { binding, calls }
-}
-
-fn call_with(declaration: Declaration, count: Size, returns: Frozen<ScriptType>) -> Call {
-  proved require returns.value == declaration.returns
-  require count <= declaration.parameters.size
-  claim is_call_of(result, declaration, count)
-
-  arguments = declaration.parameters[..count].map(parameter => copy parameter.script_type.spelled)
-  Call { arguments, returns }
+  Pairing { binding, calls: resolved }
 }
 
 pub fn Pairing.is_complete(self) -> Bool { @calls.all(call => call.outcome is :works(_)) }
 
-// The functions that the declaration is bound to, which is none of them if any count fails.
+// The functions that the declaration is bound to, which is none of them if any call fails.
 pub fn Pairing.targets(self) -> List<Size> {
   claim every function: Size { result.has(function) == @binds(function) }
 
@@ -55,21 +48,23 @@ pub spec fn Pairing.binds(self, function: Size) -> Bool {
     and any call in @calls { call.outcome is :works(winner) and winner == function }
 }
 
+// The calls are just those that the declaration allows. Each is resolved by the types that it
+// passes, as if they had been declared alone.
 pub spec fn is_right(api: Api, pairing: Pairing) -> Bool {
   declaration = pairing.binding.declaration
-  pairing.calls.size == declaration.parameters.size - declaration.required + 1
-    and every at, resolution in pairing.calls {
-      is_call_of(resolution.call, declaration, declaration.required + at)
-        and api.is_right(resolution.outcome, pairing.binding.candidates, resolution.call)
-        and api.are_offers(resolution.offers, pairing.binding.candidates, resolution.call)
-    }
+  has_every_call(api, pairing) and every resolution in pairing.calls {
+    calls.allows(api.conversions, declaration, resolution.call.arguments)
+      and resolution.call.returns.value == declaration.returns
+      and api.is_right(resolution.outcome, pairing.binding.candidates, resolution.call)
+      and api.are_offers(resolution.offers, pairing.binding.candidates, resolution.call)
+  }
 }
 
-spec fn is_call_of(call: Call, declaration: Declaration, count: Int) -> Bool {
-  call.arguments.size == count
-    and count <= declaration.parameters.size
-    and call.returns.value == declaration.returns
-    and every at, argument in call.arguments {
-      argument == declaration.parameters[at].script_type.spelled
+spec fn has_every_call(api: Api, pairing: Pairing) -> Bool {
+  opaque
+  every arguments: List<Text> {
+    if calls.allows(api.conversions, pairing.binding.declaration, arguments) {
+      any resolution in pairing.calls { resolution.call.arguments == arguments }
     }
+  }
 }

@@ -25,3 +25,23 @@ test "nothing is bound if the first, a middle or the last count fails" {
 test "nothing is bound if one count is ambiguous" {
   expect targets("void F(Name); void F(String, double = 0, bool = true);").is_empty()
 }
+
+fn union_targets(listing: Str) -> List<Text> {
+  found = helpers.analyzed("function f(a: number | string, b?: boolean | null): void;", listing)
+  found.pairings[0].targets().map(function => found.api.functions[function].signature())
+}
+
+test "members may go to different overloads, which are bound only if every call works" {
+  most = "void F(double, bool = true); void F(double, Id); void F(String, bool = true);"
+  expect union_targets("{most} void F(Name, Node*);") == [
+    "F(double, [bool])",
+    "F(String, [bool])",
+    "F(double, [bool])",
+    "F(double, Id)",
+    "F(String, [bool])",
+    "F(Name, Node*)",
+  ]
+
+  expect union_targets(most).is_empty()
+  expect union_targets("{most} void F(Name, Node*); void F(Name, Sound*);").is_empty()
+}
