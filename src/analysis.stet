@@ -1,4 +1,5 @@
 // Pairs all the declarations with the engine's functions.
+import ./calls
 import ./conversions
 import ./engine { Engine }
 import ./inheritance
@@ -15,6 +16,8 @@ pub type Analysis {
   pub readonly missing_bases: List<Extension>,  // each `extends` that the engine lacks
 }
   claim every paired in @pairings { pairing.is_right(@api, paired) }
+
+pub data TooManyCalls { name: Text, line: Int }
 
 pub fn analyze(
   declared: Script,
@@ -86,6 +89,12 @@ pub fn analyze(
   script_classes = declared.classes.classes()
   class_pairs = habits.pair_classes(script_classes, listing.classes.classes())
   api = Api(listing, listed, Set.of(script_classes), class_pairs)
+  for declaration in declared.declarations {
+    if calls.are_too_many(api.conversions, declaration) {
+      fail TooManyCalls { name: declaration.name, line: declaration.line }
+    }
+  }
+
   bindings = lookup.bindings(declared, api, habits)
   var pairings = List<Pairing>()
   for at, binding in bindings {

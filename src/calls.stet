@@ -2,6 +2,8 @@
 import ./conversions { Conversions }
 import ./script { Declaration, Parameter }
 
+pub const most_allowed = 10_000
+
 // The types that a parameter may be passed as, which are its members or else just its own.
 pub fn choices(rules: Conversions, parameter: Parameter) -> List<Str> {
   from parameter
@@ -12,6 +14,18 @@ pub fn choices(rules: Conversions, parameter: Parameter) -> List<Str> {
   declared = parameter.script_type
   if not rules.splits(:to_engine, declared) { return [declared.spelled] }
   declared.members.map(member => member[..])
+}
+
+// Counts the calls without making them, and stops as soon as they're over the limit.
+pub fn are_too_many(rules: Conversions, declaration: Declaration) -> Bool {
+  var shorter = 0, longest = 1
+  for count, parameter in declaration.parameters {
+    if count >= declaration.required { shorter += longest }
+    longest *= choices(rules, parameter).size
+    if shorter + longest > most_allowed { return true }
+  }
+
+  false
 }
 
 // Each call's argument types. They're in the order of their counts, and then of the members as

@@ -1,3 +1,4 @@
+import ./analysis { TooManyCalls }
 import ./helpers
 
 fn calls_of(parameters: Str) -> List<Text> {
@@ -14,4 +15,21 @@ test "calls are ordered by count, and then by members, with the first changing s
 test "a union that has a row for arguments is passed whole" {
   expect calls_of("a: Key | Code") == ["Key | Code"]
   expect calls_of("a: Code | Key") == ["Code", "Key"]
+}
+
+fn union_of(size: Size) -> Text { List.filled_by(size, at => "T{at}").join(" | ") }
+
+test "the limit is on the calls of all the counts together" {
+  expect calls_of("a: {union_of(100)}, b?: {union_of(99)}").size == 10_000
+  expect calls_of("a?: {union_of(100)}, b?: {union_of(99)}") fails TooManyCalls { .. }
+}
+
+test "a repeat, a union with a row and a result add no calls" {
+  expect calls_of("a: {union_of(100)}, b: {union_of(100)} | T0, c: Key | Code").size == 10_000
+  expect helpers.analyzed("class A \{ readonly x: {union_of(10_001)}; }", "").pairings.size == 1
+}
+
+test "a setter is refused too, and so are more calls than an Int can count" {
+  member = each("x: {union_of(10_001)}", "x({"a: A | B, ".repeat(100)}): void")
+  expect helpers.analyzed("class A \{\n{member}; }", "") fails TooManyCalls { name: "x", line: 2 }
 }

@@ -5,6 +5,7 @@ import printf
 import scan
 import system
 import ./analysis
+import ./calls
 import ./conversions
 import ./engine
 import ./names { Habits }
@@ -57,7 +58,14 @@ fn check(options: Options) -> Report {
   found = analysis.analyze(declared, listing, listed, Habits {
     prefixes: options.prefixes,
   }) catch e {
-    fail BadInput { message: "the script class {e.name} could be {e.matches.join(" or ")}" }
+    message = match e {
+      names.UnclearClass(class) =>
+        "the script class {class.name} could be {class.matches.join(" or ")}"
+      analysis.TooManyCalls(declaration) => "{shown(options.script_file)}:{declaration.line}: "
+        + "{declaration.name} has more than {calls.most_allowed.with_commas()} calls"
+    }
+
+    fail BadInput { message }
   }
 
   Report.of(found, shown(options.script_file), shown(options.engine_file))

@@ -516,3 +516,23 @@ test "each member of a union goes to its own overload, and null to a pointer" wi
     expect run_command(operands) == CommandResult { exit_code: 0, stdout }
   })
 }
+
+test "a declaration with over 10,000 calls is refused" with scenarios {
+  digit = `"0" | "1" | "2" | "3" | "4" | "5" | "6" | "7" | "8" | "9"`
+  with_sample(() => {
+    write_file(
+      "game.d.ts",
+      "declare function fits(a: {digit}, b: {digit}, c: {digit}, d: {digit}): void;\n"
+        + "declare function over(a: {digit}, b: {digit}, c: {digit}, d?: {digit}): void;\n",
+    )
+    write_file(
+      "engine.h",
+      `
+        void Fits(String a, String b, String c, String d);
+        void Over(String a, String b, String c, String d = "");
+        `,
+    )
+    write_file("conversions.txt", `string -> String 0`)
+    expect run_command(operands) == refused("game.d.ts:2: over has more than 10,000 calls")
+  })
+}
