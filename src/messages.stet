@@ -23,13 +23,13 @@ pub fn of(api: Api, paired: Pairing) -> List<Message> {
       == findings.has_problem(api, paired, category)
   }
 
-  findings.of(api, paired).map((problem, calls) => message_of(api, paired, problem, calls))
+  findings.of(api, paired).map((problem, positions) => message_of(api, paired, problem, positions))
 }
 
-fn message_of(api: Api, paired: Pairing, problem: Problem, calls: [Size]) -> Message {
+fn message_of(api: Api, paired: Pairing, problem: Problem, positions: [Size]) -> Message {
   claim result.category == problem.category() and is_about(result, paired.binding)
 
-  having: List<read Resolution> = calls.map(at => paired.calls[at])
+  having: List<read Resolution> = positions.map(at => paired.calls[at])
   longest = first_longest(having)
   losses: List<Loss> = if problem is :lossy(function)
       | :wrong_overload(function, _, :loses_nothing) {
@@ -44,7 +44,8 @@ fn message_of(api: Api, paired: Pairing, problem: Problem, calls: [Size]) -> Mes
     line: binding.declaration.line,
     subject: script_name(binding) + argument_counts(binding.declaration, having),
     example: example(binding, longest.call, losses),
-    details: details(api, binding, problem, longest),
+    details: member_lines(api, binding.declaration, having)
+      + details(api, binding, problem, longest),
   }
 }
 
@@ -132,6 +133,31 @@ fn plain_value(parameter: Parameter, script_type: Str) -> Text {
 
 fn has_one_value(script_type: Str) -> Bool {
   script_type == "null" or syntax.is_quoted(script_type)
+}
+
+// A line for each parameter of which the calls pass some members, but not all.
+fn member_lines(api: Api, declaration: Declaration, having: [read Resolution]) -> List<Text> {
+  var lines = List<Text>()
+  for at, parameter in declaration.parameters {
+    if not api.conversions.splits(:to_engine, parameter.script_type) { continue }
+    members = parameter.script_type.members
+    var passed = Set<Str>(), is_left_out = false
+    for resolution in having {
+      if resolution.call.arguments.get(at) is some(member) {
+        passed.add(member)
+      } else {
+        is_left_out = true
+      }
+    }
+
+    if passed.is_empty() or passed.size == members.size { continue }
+    named = members.filter(member => passed.has(member)).join(" or ")
+    lines.push(
+      "only when {parameter.name} is {named}{if is_left_out { " or left out" } else { "" }}"
+    )
+  }
+
+  lines
 }
 
 fn details(api: Api, binding: Binding, problem: Problem, resolution: Resolution) -> List<Text> {

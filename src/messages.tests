@@ -79,3 +79,24 @@ test "null and a quoted type stand for themselves, even where a row has an examp
       + " | c: null -> Node*& can't keep what the engine writes",
   ]
 }
+
+test "members are named in the order that they're written, and only if some are passed" {
+  expect told(
+    "function f(a: X | Y | Z | number, b?: X | number): void;",
+    "void F(double, double = 0);",
+  )
+    == [
+      "missing: f | f(a, b) | only when a is X or Y or Z | F(double, [double]) can't take X as argument 1",
+      "missing: f with 2 arguments | f(1, b) | only when a is number | only when b is X"
+        + " | F(double, [double]) can't take X as argument 2",
+    ]
+  expect told("function f(a?: number | string): void;", "void F(double); void F(String);") == [
+    "missing: f with 0 arguments | f() | F(String) can't take 0 arguments | F(double) can't take 0 arguments",
+  ]
+}
+
+test "a setter's parameter is called value" {
+  expect told(`class A { x: number | null; }`, `class A { double GetX(); void SetX(double); }`) == [
+    "missing: set A.x | a.x = null | only when value is null | A::SetX(double) can't take null as argument 1",
+  ]
+}
