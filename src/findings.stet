@@ -1,7 +1,7 @@
 // Decides what's wrong with a pairing.
 import ./conversions { Received }
 import ./overloads { Api, Call, Mismatch, Resolution }
-import ./pairing { Pairing }
+import ./pairing { FullTargets, Pairing }
 import ./ranking { Offer }
 
 // A problem holds no costs and no members, so that it's equal for all the calls that have it.
@@ -51,6 +51,7 @@ pub fn of(api: Api, paired: Pairing) -> Findings {
       == any problem, _ in result { problem.category() == category }
   }
 
+  full_targets = paired.full_targets()
   var found = Findings()
   for at, resolution in paired.calls {
     invariant are_true(api, paired, found)
@@ -62,7 +63,10 @@ pub fn of(api: Api, paired: Pairing) -> Findings {
       }
     }
 
-    if wrong_overload(api, paired, resolution) is some(problem) { add(edit found, problem, at) }
+    if wrong_overload(api, paired, full_targets, resolution) is some(problem) {
+      add(edit found, problem, at)
+    }
+
     if fault(api, paired, resolution) is some(problem) { add(edit found, problem, at) }
   }
 
@@ -116,7 +120,13 @@ fn fault(api: Api, paired: Pairing, resolution: Resolution) -> Problem? {
   }
 }
 
-fn wrong_overload(api: Api, paired: Pairing, resolution: Resolution) -> Problem? {
+fn wrong_overload(
+  api: Api,
+  paired: Pairing,
+  full_targets: FullTargets,
+  resolution: Resolution,
+) -> Problem? {
+  proved require paired.are_full_targets(full_targets) and paired.calls.has(resolution)
   proved require api.are_offers(resolution.offers, paired.binding.candidates, resolution.call)
   proved require if resolution.outcome is :works(picked) {
     paired.binding.candidates.has(picked)
@@ -141,8 +151,9 @@ fn wrong_overload(api: Api, paired: Pairing, resolution: Resolution) -> Problem?
         return :wrong_overload(picked, better, :loses_nothing)
       }
 
-      :works(full) = (try paired.calls.last()).outcome else return none
-      if full == picked or not is_offered(full, usable) { return none }
+      functions = try full_targets.get(call.arguments)
+      if functions.has(picked) { return none }
+      full = try functions.first_where(function => is_offered(function, usable))
       :wrong_overload(picked, full, :takes_full_call)
     }
   }
@@ -249,8 +260,8 @@ spec fn is_better(
         and loses_information(api, picked, call)
         and not loses_information(api, better, call)
       :takes_full_call => resolution.outcome is :works(picked)
-        and picked != better
-        and paired.calls.last()?.outcome == :works(better)
+        and not paired.has_full_call(call.arguments, picked)
+        and paired.has_full_call(call.arguments, better)
     }
 }
 

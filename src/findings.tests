@@ -54,6 +54,22 @@ test "an overload is wrong if it takes a shorter call from the full call's funct
   expect problems(declaration, "void F(double); void F(Variant, bool);").is_empty()
 }
 
+test "a call is compared only with the full calls that begin with its members" {
+  declaration = "f(a: number | string, b?: boolean): void"
+  expect problems(declaration, "void F(double, bool = true); void F(Name, bool = true);").is_empty()
+  expect problems(
+    declaration,
+    "void F(double); void F(Variant, bool = true); void F(Name, bool = true);",
+  ) == ["F(double) but F(Variant, [bool]) takes_full_call [1]"]
+}
+
+test "the better function is the first full call's that could take the shorter call" {
+  expect problems(
+    "f(a: number, b?: Ghost | boolean | string | number): void",
+    "void F(double); void F(double, bool); void F(Variant, Name = x); void F(float, double = 0);",
+  )[0] == "F(double) but F(Variant, [Name]) takes_full_call [1]"
+}
+
 test "counts that fail in the same way share a finding" {
   declaration = "f(a?: string, b?: string, c?: string): void"
   expect problems(declaration, "") == ["no match [] [0, 1, 2, 3]"]

@@ -703,3 +703,67 @@ test "a union with a row or in an array is one type, and each problem has its ow
     expect run_command(operands) == CommandResult { exit_code: 1, stdout }
   })
 }
+
+test "a shorter call is moved only if none of its full calls works by its function" with scenarios {
+  with_sample(() => {
+    write_file(
+      "game.d.ts",
+      `
+        declare function play(clip: string, how?: boolean | number): void;
+        declare function stop(clip: string, how?: boolean | number): void;
+        declare function fade(to: number, how?: boolean | number): void;
+        `,
+    )
+    write_file(
+      "engine.h",
+      `
+        void Play(Name clip);
+        void Play(String clip, double speed = 1);
+        void Play(String clip, bool loop);
+        void Stop(Name clip, double seconds = 0);
+        void Stop(String clip, bool now = true);
+        void Fade(int to, double seconds = 0);
+        void Fade(double to, bool now);
+        `,
+    )
+    write_file(
+      "conversions.txt",
+      `
+        string -> Name 0
+        string -> String 1
+        boolean -> bool 0
+        number -> double 0
+        number -> int 2 lossy 0.5
+        `,
+    )
+    stdout = `
+      game.d.ts:1: wrong overload: play with 1 argument
+        example: play("text")
+        picks Play(Name) at cost 0
+        over Play(String, [double]) at cost 1, which the full call goes to
+
+      game.d.ts:3: lossy: fade
+        example: fade(0.5, 1)
+        only when how is number or left out
+        picks Fade(int, [double]) at cost 2
+        to: number -> int can't keep 0.5
+
+      Bound (7)
+        engine.h:7  Fade(double, bool)      fade
+        engine.h:6  Fade(int, [double])     fade
+        engine.h:1  Play(Name)              play
+        engine.h:2  Play(String, [double])  play
+        engine.h:3  Play(String, bool)      play
+        engine.h:4  Stop(Name, [double])    stop
+        engine.h:5  Stop(String, [bool])    stop
+
+      Hidden (0)
+
+      Unreachable (0)
+
+      0 missing, 0 ambiguous, 1 wrong overload, 1 lossy, 0 unreachable
+
+      `
+    expect run_command(operands) == CommandResult { exit_code: 1, stdout }
+  })
+}

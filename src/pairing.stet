@@ -43,6 +43,51 @@ pub fn Pairing.targets(self) -> List<Size> {
   @calls.filter_map(call => if call.outcome is :works(function) { function } else { none })
 }
 
+// For each shorter call's arguments, the functions that its full calls work by, in their order.
+pub type FullTargets = Map<[Text], List<Size>>
+
+pub fn Pairing.full_targets(self) -> FullTargets {
+  claim @are_full_targets(result)
+
+  declaration = @binding.declaration
+  var found = FullTargets()
+  for resolution in @calls {
+    arguments = resolution.call.arguments
+    if arguments.size != declaration.parameters.size { continue }
+    :works(function) = resolution.outcome else continue
+    for count in reverse declaration.required..arguments.size {
+      edit functions = found.get_or_insert(arguments[..count], [])
+
+      // Then it was added for the shorter counts too.
+      if functions.has(function) { break }
+      functions.push(function)
+    }
+  }
+
+  found
+}
+
+pub spec fn Pairing.are_full_targets(self, found: FullTargets) -> Bool {
+  declaration = @binding.declaration
+  every resolution in @calls {
+    every function: Size {
+      arguments = resolution.call.arguments
+      (found.get(arguments) is some(functions) and functions.has(function))
+        == (arguments.size < declaration.parameters.size and @has_full_call(arguments, function))
+    }
+  }
+}
+
+// Whether one of the longest calls begins with these arguments, and works by this function.
+pub spec fn Pairing.has_full_call(self, arguments: [Text], function: Size) -> Bool {
+  any full in @calls {
+    full.call.arguments.size == @binding.declaration.parameters.size
+      and arguments.size <= full.call.arguments.size
+      and full.call.arguments[..arguments.size] == arguments
+      and full.outcome == :works(function)
+  }
+}
+
 pub spec fn Pairing.binds(self, function: Size) -> Bool {
   (every call in @calls { call.outcome is :works(_) })
     and any call in @calls { call.outcome is :works(winner) and winner == function }
