@@ -3,6 +3,7 @@ import ./conversions { Received }
 import ./overloads { Api, Call, Mismatch, Resolution }
 import ./pairing { FullTargets, Pairing }
 import ./ranking { Offer }
+import ./script { Parameter }
 
 // A problem holds no costs and no members, so that it's equal for all the calls that have it.
 pub type Problem =
@@ -205,6 +206,32 @@ pub fn losses(api: Api, function: Size, call: Call) -> List<Loss> {
   }
 
   found
+}
+
+// Every loss of these calls, once each, by argument and then by member, with the result last.
+pub fn all_losses(
+  api: Api,
+  function: Size,
+  parameters: [Parameter],
+  having: [read Resolution],
+) -> List<Loss> {
+  claim every resolution in having {
+    every loss in losses(api, function, resolution.call) { result.has(loss) }
+  }
+
+  var found = Set<Loss>()
+  for resolution in having { found.extend(losses(api, function, resolution.call)) }
+
+  // A type that isn't a member has no rank, and needs none.
+  var ranks = Map<(Size, Str), Size>()
+  for at, parameter in parameters {
+    for rank, member in parameter.script_type.members { ranks[(at, member)] = rank }
+  }
+
+  found.keys().sorted_by(loss => match loss.place {
+    :argument(at) => (at, ranks.get((at, loss.script_type)) else 0)
+    :returned => (parameters.size, 0)
+  })
 }
 
 spec fn loses_information(api: Api, function: Size, call: Call) -> Bool {

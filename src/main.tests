@@ -767,3 +767,80 @@ test "a shorter call is moved only if none of its full calls works by its functi
     expect run_command(operands) == CommandResult { exit_code: 1, stdout }
   })
 }
+
+test "each member's losses are reported" with scenarios {
+  with_sample(() => {
+    write_file(
+      "game.d.ts",
+      `
+        declare class Node {}
+        declare class Sprite extends Node {}
+        declare function setVar(key: string, value: string | number | boolean): void;
+        declare function seek(to: number | bigint): void;
+        declare function save(target: Node | Sprite): void;
+        `,
+    )
+    write_file(
+      "engine.h",
+      `
+        class Node {};
+        class Sprite : public Node {};
+        void SetVar(const String& key, int value);
+        void SetVar(const String& key, Variant value);
+        void SetVar(const String& key, const String& value);
+        void Seek(int to);
+        void Save(Node target);
+        `,
+    )
+    write_file(
+      "conversions.txt",
+      `
+        string -> String 0
+        number -> int 2 lossy 0.5
+        bigint -> int 1 lossy 4294967296n
+        number -> Variant 5
+        boolean -> Variant 5
+        `,
+    )
+    stdout = `
+      game.d.ts:3: wrong overload: setVar
+        example: setVar("text", 0.5)
+        only when value is number
+        picks SetVar(String, int) at cost 2
+        over SetVar(String, Variant) at cost 5, which loses nothing
+
+      game.d.ts:3: lossy: setVar
+        example: setVar("text", 0.5)
+        only when value is number
+        picks SetVar(String, int) at cost 2
+        value: number -> int can't keep 0.5
+
+      game.d.ts:4: lossy: seek
+        example: seek(0.5)
+        picks Seek(int) at cost 2
+        to: number -> int can't keep 0.5
+        to: bigint -> int can't keep 4294967296n
+
+      game.d.ts:5: lossy: save
+        example: save(target)
+        only when target is Sprite
+        picks Save(Node) at cost 1
+        target: Sprite -> Node can't keep what Sprite adds
+
+      Bound (5)
+        engine.h:7  Save(Node)               save
+        engine.h:6  Seek(int)                seek
+        engine.h:5  SetVar(String, String)   setVar
+        engine.h:4  SetVar(String, Variant)  setVar
+        engine.h:3  SetVar(String, int)      setVar
+
+      Hidden (0)
+
+      Unreachable (0)
+
+      0 missing, 0 ambiguous, 1 wrong overload, 3 lossy, 0 unreachable
+
+      `
+    expect run_command(operands) == CommandResult { exit_code: 1, stdout }
+  })
+}

@@ -45,7 +45,7 @@ fn message_of(api: Api, paired: Pairing, problem: Problem, positions: [Size]) ->
     subject: script_name(binding) + argument_counts(binding.declaration, having),
     example: example(binding, longest.call, losses),
     details: member_lines(api, binding.declaration, having)
-      + details(api, binding, problem, longest),
+      + details(api, binding, problem, having),
   }
 }
 
@@ -160,7 +160,8 @@ fn member_lines(api: Api, declaration: Declaration, having: [read Resolution]) -
   lines
 }
 
-fn details(api: Api, binding: Binding, problem: Problem, resolution: Resolution) -> List<Text> {
+fn details(api: Api, binding: Binding, problem: Problem, having: [read Resolution]) -> List<Text> {
+  resolution = first_longest(having)
   call = resolution.call
   match problem {
     :no_match(reasons) if reasons.is_empty() => [no_candidates(api, binding)]
@@ -177,7 +178,7 @@ fn details(api: Api, binding: Binding, problem: Problem, resolution: Resolution)
     ]
     :lossy(function) => {
       var lines: List<Text> = ["picks {offer_text(api, resolution, function)}"]
-      for loss in findings.losses(api, function, call) {
+      for loss in findings.all_losses(api, function, binding.declaration.parameters, having) {
         lines.push(loss_text(api, binding, function, loss))
       }
 

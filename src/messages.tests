@@ -100,3 +100,33 @@ test "a setter's parameter is called value" {
     "missing: set A.x | a.x = null | only when value is null | A::SetX(double) can't take null as argument 1",
   ]
 }
+
+test "a lossy finding gives each loss of its calls once, by argument and then by member" {
+  expect told(
+    `function f(a: "x" | string, b?: number | null): number | null;`,
+    "int64 F(char&, int = 0); double F(String, Node*);",
+  )
+    == [
+      `lossy: f | f("x", 2.5) | only when b is number or left out`
+        + " | picks F(char, [int]) at cost 5"
+        + ` | a: "x" -> char can't keep every value`
+        + ` | a: "x" -> char& can't keep what the engine writes`
+        + " | a: string -> char can't keep every value"
+        + " | a: string -> char& can't keep what the engine writes"
+        + " | b: number -> int can't keep 2.5"
+        + " | the result: number <- int64 can't keep 9007199254740993",
+    ]
+}
+
+// The first call that goes to F(T, T) passes Y as b, and only a later one passes X.
+test "losses follow the members as they're written, and not as they're first passed" {
+  expect told(
+    `class X {} class Y {} function f(a: X | Y, b: X | Y): void;`,
+    `class T {} class X : T {} class Y : T {} void F(X*, X*); void F(T, T);`,
+  )
+    == [
+      "lossy: f | f(a, b) | picks F(T, T) at cost 2"
+        + " | a: X -> T can't keep what X adds | a: Y -> T can't keep what Y adds"
+        + " | b: X -> T can't keep what X adds | b: Y -> T can't keep what Y adds",
+    ]
+}
