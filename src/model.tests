@@ -100,24 +100,25 @@ data Fit {
 }
 
 // Returns why a function can't take a call, or none if it can.
-fn objection(world: World, function: Member, declared: Member, count: Int) -> Text? {
+fn objection(world: World, function: Member, arguments: [Text]) -> Text? {
+  count = arguments.size
   if function.is_hidden { return "is hidden" }
   if count < function.required or count > function.types.size {
     return "can't take {count} argument{if count == 1 { "" } else { "s" }}"
   }
 
   for at in 0..count {
-    if conversion(world, false, declared.types[at], function.types[at]) is none {
-      return "can't take {declared.types[at]} as argument {at + 1}"
+    if conversion(world, false, arguments[at], function.types[at]) is none {
+      return "can't take {arguments[at]} as argument {at + 1}"
     }
   }
 
   none
 }
 
-fn fit_of(world: World, id: Int, declared: Member, count: Int) -> Fit? {
+fn fit_of(world: World, id: Int, declared: Member, arguments: [Text]) -> Fit? {
   function = world.engine.members[id]
-  if objection(world, function, declared, count) is not none { return none }
+  if objection(world, function, arguments) is not none { return none }
   back = result_row(world, declared.returns, function.returns)
   var fit = Fit {
     id,
@@ -128,8 +129,8 @@ fn fit_of(world: World, id: Int, declared: Member, count: Int) -> Fit? {
     losses: [],
   }
 
-  for at in 0..count {
-    row = try conversion(world, false, declared.types[at], function.types[at])
+  for at, argument in arguments {
+    row = try conversion(world, false, argument, function.types[at])
     fit.cost += row.cost
     fit.losses.append(argument_losses(world, at, row, function.marks[at]))
   }
@@ -287,39 +288,82 @@ fn Usage.counts(self) -> List<Int> {
   List.filled_by(@declared.types.size - @declared.required + 1, at => @declared.required + at)
 }
 
-// In the order of their signatures, as the report has them.
-fn fits(world: World, usage: Usage, count: Int) -> List<Fit> {
-  candidates(world, usage)
-    .filter_map(id => fit_of(world, id, usage.declared, count))
-    .sorted_by(fit => fit.signature[..])
+fn Usage.choices(self, world: World, at: Int) -> List<Text> {
+  members(world, false, @declared.types[at]) else [@declared.types[at]]
+}
+
+// Each choice of members for the first `count` arguments, with the first changing slowest.
+fn Usage.calls_with(self, world: World, count: Int) -> List<List<Text>> {
+  if count == 0 { return [[]] }
+  @calls_with(world, count - 1)
+    .flat_map(start => { @choices(world, count - 1).map(member => start + [member]) })
+}
+
+fn Usage.calls(self, world: World) -> List<List<Text>> {
+  @counts().flat_map(count => @calls_with(world, count))
+}
+
+// By signature, as the report has them, and then by whatever else a call could tell apart.
+fn sorted_candidates(world: World, usage: Usage) -> List<Int> {
+  candidates(world, usage).sorted_by(id => {
+    function = world.engine.members[id]
+    passing = List.filled_by(function.types.size, at => match function.marks[at] {
+      :bare | :constant => 0
+      :const_before if function.types[at].ends_with("*") => 2
+      :const_before | :const_after | :rvalue => 1
+      :reference => 2
+    })
+
+    (signature(world, function), function.returns[..], function.is_hidden, passing)
+  })
+}
+
+fn fits(world: World, usage: Usage, arguments: [Text]) -> List<Fit> {
+  sorted_candidates(world, usage).filter_map(id => fit_of(world, id, usage.declared, arguments))
 }
 
 fn cheapest(all: [Fit]) -> List<Fit> { all.filter(fit => all.all(other => fit.cost <= other.cost)) }
 
 // The function that a call goes to, if the call works.
-fn target(world: World, usage: Usage, count: Int) -> Int? {
-  if cheapest(fits(world, usage, count)) is [only] and only.returns { only.id } else { none }
+fn target(world: World, usage: Usage, arguments: [Text]) -> Int? {
+  if cheapest(fits(world, usage, arguments)) is [only] and only.returns { only.id } else { none }
 }
 
-// What's wrong with one call. `losses` are those that its example has to show.
-data Problem { category: Text, details: List<Text>, losses: List<Loss> = [] }
+// What's wrong with one call. `losses` are those that its example has to show, and `ids` are the
+// functions that it picks and that it should.
+data Problem {
+  arguments: List<Text> = [],
+  category: Text,
+  details: List<Text>,
+  losses: List<Loss> = [],
+  ids: List<Int> = [],
+}
 
-fn problems(world: World, usage: Usage, count: Int) -> List<Problem> {
-  all = fits(world, usage, count)
-  match cheapest(all) {
-    [] => [Problem { category: "missing", details: why_missing(world, usage, count) }]
-    [picked] => [wrong_overload(world, usage, picked, all), fault(usage, picked)].filter_map(
-      problem => copy problem
-    )
-    best => [Problem { category: "ambiguous", details: best.map(fit => "could be {fit.text()}") }]
+fn problems(world: World, usage: Usage, arguments: [Text]) -> List<Problem> {
+  all = fits(world, usage, arguments)
+  found: List<Problem> = match cheapest(all) {
+    [] => [Problem { category: "missing", details: why_missing(world, usage, arguments) }]
+    [picked] => [
+      wrong_overload(world, usage, arguments, picked, all),
+      fault(usage, picked),
+    ].filter_map(problem => copy problem)
+    best => [
+      Problem {
+        category: "ambiguous",
+        details: best.map(fit => "could be {fit.text()}"),
+        ids: best.map(fit => fit.id),
+      },
+    ]
   }
+
+  found.map(problem => Problem { ..problem, arguments })
 }
 
-fn why_missing(world: World, usage: Usage, count: Int) -> List<Text> {
-  functions = candidates(world, usage).map(id => copy world.engine.members[id])
+fn why_missing(world: World, usage: Usage, arguments: [Text]) -> List<Text> {
+  functions = sorted_candidates(world, usage).map(id => copy world.engine.members[id])
   if not functions.is_empty() {
     return functions.map(function => {
-      "{signature(world, function)} {objection(world, function, usage.declared, count) else "can take it"}"
+      "{signature(world, function)} {objection(world, function, arguments) else "can take it"}"
     })
   }
 
@@ -344,25 +388,35 @@ fn fault(usage: Usage, picked: Fit) -> Problem? {
     details.push(
       "its result, {picked.function.returns}, doesn't convert to {usage.declared.returns}"
     )
-    return Problem { category: "missing", details }
+    return Problem { category: "missing", details, ids: [picked.id] }
   }
 
   if picked.losses.is_empty() { return none }
-  for loss in picked.losses {
-    row = loss.row
-    what: Text = match loss.at {
-      none => "the result: {row.script_type} <-"
-      some(_) if usage.use == :set => "value: {row.script_type} ->"
-      some(at) => "p{at}: {row.script_type} ->"
-    }
-
-    details.push("{what} {row.engine_type} can't keep {loss.lost}")
-  }
-
-  Problem { category: "lossy", details, losses: picked.losses }
+  details.append(picked.losses.map(loss => usage.loss_text(loss)))
+  Problem { category: "lossy", details, losses: picked.losses, ids: [picked.id] }
 }
 
-fn wrong_overload(world: World, usage: Usage, picked: Fit, all: [Fit]) -> Problem? {
+fn Usage.parameter(self, at: Int) -> Text {
+  if @use == :set { "value" } else { "p{at}" }
+}
+
+fn Usage.loss_text(self, loss: Loss) -> Text {
+  row = loss.row
+  what = match loss.at {
+    none => "the result: {row.script_type} <-"
+    some(at) => "{@parameter(at)}: {row.script_type} ->"
+  }
+
+  "{what} {row.engine_type} can't keep {loss.lost}"
+}
+
+fn wrong_overload(
+  world: World,
+  usage: Usage,
+  arguments: [Text],
+  picked: Fit,
+  all: [Fit],
+) -> Problem? {
   if not picked.returns {
     better = cheapest(all.filter(fit => fit.returns))
     return passed_over(picked, try better.first(), "whose result the script can take")
@@ -373,8 +427,11 @@ fn wrong_overload(world: World, usage: Usage, picked: Fit, all: [Fit]) -> Proble
     return Problem { ..passed_over(picked, better, "which loses nothing"), losses: picked.losses }
   }
 
-  full = try target(world, usage, usage.declared.types.size)
-  robbed = try all.first_where(fit => fit.id == full and fit.id != picked.id)
+  full = usage.calls_with(world, usage.declared.types.size)
+    .filter(call => call[..arguments.size] == arguments)
+    .filter_map(call => target(world, usage, call))
+  if full.has(picked.id) { return none }
+  robbed = try full.flat_map(id => all.filter(fit => fit.id == id)).first()
   passed_over(picked, robbed, "which the full call goes to")
 }
 
@@ -382,6 +439,7 @@ fn passed_over(picked: Fit, better: Fit, why: Str) -> Problem {
   Problem {
     category: "wrong overload",
     details: ["picks {picked.text()}", "over {better.text()}, {why}"],
+    ids: [picked.id, better.id],
   }
 }
 
@@ -419,9 +477,9 @@ data Mention { id: Int, standing: Standing, subject: Text }
 
 // How each of a declaration's candidates fares in each of its calls.
 fn mentions(world: World, usage: Usage) -> List<Mention> {
-  is_paired = usage.counts().all(count => target(world, usage, count) is not none)
-  usage.counts().flat_map(count => {
-    able = fits(world, usage, count)
+  is_paired = usage.calls(world).all(call => target(world, usage, call) is not none)
+  usage.calls(world).flat_map(call => {
+    able = fits(world, usage, call)
     best = cheapest(able)
     candidates(world, usage).map(id => {
       standing = standing_of(
@@ -532,14 +590,14 @@ fn read_example(usage: Usage, example: Str) -> List<Text>? {
 
 // A value of the parameter's type. If the problem is a loss, it's one that would be lost.
 fn telling_value(usage: Usage, problem: Problem, at: Int) -> Text {
-  passed = usage.declared.types[at]
+  passed = problem.arguments[at]
   if passed == "null" or is_quoted(passed) { return passed }
   if problem.losses.first_where(loss => loss.at == at)?.row.example is some(value) { return value }
   match passed {
     "number" => "1"
     "string" => `"text"`
     "boolean" => "true"
-    else => if usage.use == :set { "value" } else { "p{at}" }
+    else => usage.parameter(at)
   }
 }
 
@@ -578,8 +636,8 @@ test "each problem of each call is reported once, and nothing else is" (seed: u6
     finding.counts.map(count => finding.usage.label(finding.category, count))
   })
 
-  expected = usages(world).flat_map(usage => usage.counts().flat_map(count => {
-    problems(world, usage, count).map(problem => usage.label(problem.category, count))
+  expected = usages(world).flat_map(usage => groups(world, usage).flat_map(group => {
+    counts_of(group).map(count => usage.label(group[0].category, count))
   }))
 
   expect reported.sorted() == expected.sorted()
@@ -601,37 +659,69 @@ test "each `extends` that the engine lacks is reported once, first on its class'
   expect places.is_sorted()
 }
 
-test "a finding's example has its problem, with the functions and costs that it names" (seed: u64) {
+// The finding's own details follow these.
+fn member_lines(world: World, usage: Usage, group: [Problem]) -> List<Text> {
+  var lines = List<Text>()
+  for at in 0..usage.declared.types.size {
+    all = usage.choices(world, at)
+    passed = all.filter(member => group.any(problem => problem.arguments.get(at) == member))
+    if passed.is_empty() or passed == all { continue }
+    ending = if group.any(problem => problem.arguments.size <= at) { " or left out" } else { "" }
+    lines.push("only when {usage.parameter(at)} is {passed.join(" or ")}{ending}")
+  }
+
+  lines
+}
+
+fn loss_lines(world: World, usage: Usage, group: [Problem]) -> List<Text> {
+  all = group.flat_map(problem => copy problem.losses)
+  var ordered = List<Loss>()
+  for at in 0..usage.declared.types.size {
+    for member in usage.choices(world, at) {
+      ordered.append(all.filter(loss => loss.at == at and loss.row.script_type == member))
+    }
+  }
+
+  var lines = List<Text>()
+  for loss in ordered + all.filter(loss => loss.at is none) {
+    lines.push_unique(usage.loss_text(loss))
+  }
+
+  lines
+}
+
+test "a finding shows its first longest call, its members, and all its calls' losses" (seed: u64) {
   var rng = random.new(seed)
   world = World.random(edit rng)
-  for finding in read_findings(world, world.report().text) {
-    values = read_example(finding.usage, finding.example) else panic("bad call: {finding.example}")
-    expect finding.counts.has(values.size)
-    shown = problems(world, finding.usage, values.size)
-    problem = shown.first_where(problem => problem.category == finding.category)
-      else panic("{finding.example} isn't {finding.category}")
-    expect finding.details.sorted() == problem.details.sorted()
-    expect values == List.filled_by(values.size, at => telling_value(finding.usage, problem, at))
-
-    // One example stands for several calls, so it mustn't leave out a loss that another has.
-    for count in finding.counts {
-      for other in problems(world, finding.usage, count) {
-        if other.category != finding.category { continue }
-        expect other.losses.all(loss => problem.losses.has(loss))
+  findings = read_findings(world, world.report().text)
+  for usage in usages(world) {
+    printed = findings.filter(finding => finding.usage == usage)
+    for at, group in groups(world, usage) {
+      finding = printed[at]
+      shown = group.first_where(problem => problem.arguments.size == counts_of(group).max())
+        else panic("a group has a call")
+      expect read_example(usage, finding.example)
+        == List.filled_by(shown.arguments.size, place => telling_value(usage, shown, place))
+      details: List<Text> = if shown.category == "lossy" {
+        [shown.details[0]] + loss_lines(world, usage, group)
+      } else {
+        shown.details
       }
+
+      expect finding.details == member_lines(world, usage, group) + details
     }
   }
 }
 
-// What a problem says, without the costs, counts and losses that grow with a call's length.
+// What a problem says, without the costs, counts, members and losses that differ between calls.
 fn gist(problem: Problem) -> List<Text> {
-  var lines: List<Text> = [problem.category]
+  var lines: List<Text> = [problem.category, "{problem.ids}"]
   for detail in problem.details {
     if detail.contains(" can't keep ") { continue }
     if detail.cut_text(" at cost ") is (function, some(rest)) {
       lines.push(function + (rest.cut(',').1 else ""))
-    } else if detail.ends_with(" argument") or detail.ends_with(" arguments") {
-      lines.push(detail.cut_text(" can't take ").0)
+    } else if detail.cut_text(" can't take ") is (function, some(rest)) {
+      lines.push(function + (rest.cut_text(" as argument").1 else ""))
     } else {
       lines.push(detail)
     }
@@ -640,20 +730,25 @@ fn gist(problem: Problem) -> List<Text> {
   lines
 }
 
-test "a declaration's calls share a finding just when they have the same problem" (seed: u64) {
+// The problems of a declaration's calls, grouped by the finding that they should share.
+fn groups(world: World, usage: Usage) -> List<List<Problem>> {
+  usage.calls(world).flat_map(call => problems(world, usage, call)).group_by(gist).values()
+}
+
+fn counts_of(group: [Problem]) -> List<Int> {
+  Set.of(group.map(problem => Int(problem.arguments.size))).keys()
+}
+
+test "calls share a finding just when they have the same problem, in the order of the first" (
+  seed: u64,
+) {
   var rng = random.new(seed)
   world = World.random(edit rng)
   findings = read_findings(world, world.report().text)
   for usage in usages(world) {
-    var expected = Map<List<Text>, List<Int>>()
-    for count in usage.counts() {
-      for problem in problems(world, usage, count) {
-        expected.get_or_insert(gist(problem), []).push(count)
-      }
-    }
-
-    printed = findings.filter(finding => finding.usage == usage).map(finding => copy finding.counts)
-    expect printed.sorted() == expected.values().sorted()
+    printed = findings.filter(finding => finding.usage == usage)
+    expect printed.map(finding => (copy finding.category, copy finding.counts))
+      == groups(world, usage).map(group => (copy group[0].category, counts_of(group)))
   }
 }
 

@@ -4,6 +4,7 @@ import random { Rng }
 import ./conversions
 import ./engine
 import ./script
+import ./syntax
 
 // How a type is written, with a space between its pieces, and how it's spelled once it's read.
 data Sample { written: Text, spelled: Text }
@@ -109,6 +110,10 @@ fn read_members(text: Str) -> List<Text>? {
   method.parameters.map(parameter => copy parameter.script_type.spelled) + [method.returns.spelled]
 }
 
+fn read_result(text: Str) -> syntax.ScriptType {
+  script.parse("function f(): {text};").declarations[0].returns
+}
+
 fn read_row(text: Str, script_type: Str, engine_type: Str) -> conversions.Conversion? {
   rules = conversions.Conversions {
     listed: conversions.parse(text) catch _ { return none },
@@ -192,6 +197,20 @@ test "a script member's types are read as they were written, or it's damaged and
   drawn = random_members(edit rng)
   expect read_members(drawn.text) == drawn.types
   for text in damaged(drawn.text) { expect (text, read_members(text)) == (text, none) }
+}
+
+test "a union has the members that its parts would have if each were declared alone" (seed: u64) {
+  var rng = random.new(seed)
+  parts = List.filled_by(2 + rng.below(4), _ => pick(edit rng, script_types))
+  var expected = List<Text>()
+  for part in parts {
+    alone = read_result(part.written).members
+    for member in if alone.is_empty() { [part.spelled] } else { alone } {
+      expected.push_unique(member)
+    }
+  }
+
+  expect read_result(parts.map(part => "({part.written})").join(" | ")).members == expected
 }
 
 test "a row's types are read as they were written, or it's damaged and refused" (seed: u64) {

@@ -134,6 +134,7 @@ data Palette {
 }
 
 fn Palette.random_type(self, edit rng: Rng) -> Text {
+  if not @unions.is_empty() and rng.chance(@mix.unions) { return pick(edit rng, @unions) }
   if not @literals.is_empty() and rng.chance(@mix.literals) { return pick(edit rng, @literals) }
   pick(edit rng, if rng.chance(@mix.objects) { @objects } else { @scalars })
 }
@@ -174,8 +175,7 @@ fn Palette.random_member(self, edit rng: Rng, kind: Kind, owner: Str, style: Sty
 }
 
 fn Palette.random_declaration(self, edit rng: Rng, kind: Kind, owner: Str) -> Member {
-  var member = @random_member(edit rng, kind, owner, :camel)
-  if kind != :constructor and rng.chance(@mix.unions) { member.returns = pick(edit rng, @unions) }
+  member = @random_member(edit rng, kind, owner, :camel)
   if kind is :free | :constructor or not rng.chance(@mix.properties) { return member }
   form: Form = if rng.chance(0.3) { :readonly_property } else { :property }
   Member { ..member, form, types: [], required: 0, returns: @random_type(edit rng) }
@@ -267,8 +267,13 @@ fn random_rows(edit rng: Rng, script_types: Palette, engine_types: Palette) -> L
       + script_types.literals
       + script_types.unions
       + ["void"] {
-    // A single row keeps a union whole.
-    other_share = if script_types.unions.has(script_type) { 0.02 } else { 0.1 }
+    // A single row keeps a union whole, so most have none.
+    other_share = if script_types.unions.has(script_type) {
+      pick(edit rng, [0.0, 0.0, 0.0, 0.3])
+    } else {
+      0.1
+    }
+
     for engine_type in engine_types.scalars + engine_types.objects {
       are_scalars = script_scalars.has(script_type) and engine_scalars.has(engine_type)
       for is_result in [false, true] {
@@ -464,6 +469,10 @@ test "the random worlds reach every kind of finding and of declaration" {
     "null -> ",
     `"on" -> `,
     `'off' <- `,
+    "only when p1 is null",
+    "only when value is ",
+    " or left out",
+    " | string -> ",
   ] {
     expect text.contains(words)
   }
