@@ -57,3 +57,24 @@ for n in $(seq 100); do
   echo "class L$n : D$((n - 1)) {} class R$n : D$((n - 1)) {} class D$n : L$n, R$n {}"
 done >> engine
 expect_line diamonds 'Bound (1)'
+
+# The next three are at the limit of 10,000 calls.
+echo 'string -> String 0' > table
+{ echo 'function f(a:'; repeat 10000 '| "#"'; echo '):'; repeat 10000 '| "#"'; echo ';'; } > script
+echo 'string F(String&);' > engine
+expect_line 'lossy members' '  a: "10000" -> String& can'"'"'t keep what the engine writes'
+
+for n in $(seq 50); do
+  echo "function f(a:"; repeat 5000 '| "#"'; echo ', b?: string): void;'
+done > script
+printf 'string -> String 0\nstring -> Name 1\n' > table
+echo 'void F(string); void F(Name, String = "");' > engine
+expect_line 'shorter calls' '0 missing, 0 ambiguous, 50 wrong overload, 0 lossy, 0 unreachable'
+
+{ echo 'function f('; repeat 500 'a#?: string,'; echo 'b?:'; repeat 9499 '| "#"'; echo '): void;'; } > script
+{ echo 'void F('; repeat 500 'String = "",'; echo 'String = "");'; } > engine
+expect_line 'optional parameters before a union' 'Bound (1)'
+
+{ echo 'function f(a:'; repeat 100000 '(null | '; echo null; repeat 100000 ')'; echo '): void;'; } > script
+echo 'void F(Node*);' > engine
+expect_line 'nested unions' 'Bound (1)'
