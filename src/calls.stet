@@ -37,6 +37,15 @@ pub fn argument_lists(rules: Conversions, declaration: Declaration) -> List<List
 
   var found = List<List<Text>>(), longest: List<List<Text>> = [[]]
   for count, parameter in declaration.parameters {
+    invariant every arguments: List<Text> {
+      longest.has(arguments)
+        == (arguments.size == count and begins_call(rules, declaration, arguments))
+    }
+
+    invariant every arguments: List<Text> {
+      found.has(arguments) == (arguments.size < count and allows(rules, declaration, arguments))
+    }
+
     if count >= declaration.required { found.extend(longest) }
     longest = followed_by(longest, choices(rules, parameter))
   }
@@ -46,6 +55,13 @@ pub fn argument_lists(rules: Conversions, declaration: Declaration) -> List<List
 
 // Each of the lists, followed by each of the choices in turn.
 fn followed_by(take lists: List<List<Text>>, last_choices: [Str]) -> List<List<Text>> {
+  claim every longer: List<Text> {
+    result.has(longer)
+      == (longer.size > 0
+        and (old lists).has(longer[..longer.size - 1])
+        and last_choices.has(longer[longer.size - 1]))
+  }
+
   // Copying here would take time by the square of the number of parameters.
   if last_choices is [only] {
     for edit list in lists { list.push(only) }
@@ -56,7 +72,11 @@ fn followed_by(take lists: List<List<Text>>, last_choices: [Str]) -> List<List<T
 }
 
 pub spec fn allows(rules: Conversions, declaration: Declaration, arguments: [Text]) -> Bool {
-  declaration.required <= arguments.size <= declaration.parameters.size
+  declaration.required <= arguments.size and begins_call(rules, declaration, arguments)
+}
+
+spec fn begins_call(rules: Conversions, declaration: Declaration, arguments: [Text]) -> Bool {
+  arguments.size <= declaration.parameters.size
     and every at, argument in arguments { may_pass(rules, declaration.parameters[at], argument) }
 }
 

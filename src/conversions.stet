@@ -157,7 +157,15 @@ pub fn Conversions.receive(self, declared: ScriptType, engine_type: Str) -> Rece
   }
 
   var first_lossy: Received? = none
-  for member in declared.members {
+  for at, member in declared.members {
+    invariant every done in declared.members[..at] {
+      not @member_takes(done, engine_type, is_lossy: false)
+    }
+
+    invariant (first_lossy is not none)
+      == any done in declared.members[..at] { @member_takes(done, engine_type, is_lossy: true) }
+    invariant if first_lossy is some(received) { received.conversion.is_lossy }
+
     if member == "void" and engine_type != "void" { continue }
     conversion = @find(:to_script, member, engine_type) else continue
     if not conversion.is_lossy { return Received { script_type: member, conversion } }
@@ -213,10 +221,12 @@ spec fn Conversions.has_result(
     return @find(:to_script, declared.spelled, engine_type)?.is_lossy == is_lossy
   }
 
-  any member in declared.members {
-    (member != "void" or engine_type == "void")
-      and @find(:to_script, member, engine_type)?.is_lossy == is_lossy
-  }
+  any member in declared.members { @member_takes(member, engine_type, is_lossy) }
+}
+
+spec fn Conversions.member_takes(self, member: Str, engine_type: Str, is_lossy: Bool) -> Bool {
+  (member != "void" or engine_type == "void")
+    and @find(:to_script, member, engine_type)?.is_lossy == is_lossy
 }
 
 spec fn Conversions.is_built_in(

@@ -1,5 +1,6 @@
 // Decides what's wrong with a pairing.
 import ./conversions { Received }
+import ./engine { Function }
 import ./overloads { Api, Call, Mismatch, Resolution }
 import ./pairing { FullTargets, Pairing }
 import ./ranking { Offer }
@@ -129,12 +130,7 @@ fn wrong_overload(
 ) -> Problem? {
   proved require paired.are_full_targets(full_targets) and paired.calls.has(resolution)
   proved require api.are_offers(resolution.offers, paired.binding.candidates, resolution.call)
-  proved require if resolution.outcome is :works(picked) {
-    paired.binding.candidates.has(picked)
-      and api.can_take(picked, resolution.call)
-      and api.can_return(picked, resolution.call)
-  }
-
+  proved require paired.binding.declaration.required <= resolution.call.arguments.size
   claim if result is some(problem) {
     problem.category() == :wrong_overload and is_true(api, paired, resolution, problem)
   }
@@ -142,22 +138,70 @@ fn wrong_overload(
   claim if deserves(api, paired, resolution, :wrong_overload) { result is not none }
 
   call = resolution.call
-  usable = resolution.offers.filter(offer => api.receive(offer.function, call) is not none)
+  usable = usable_offers(api, paired, resolution)
   match resolution.outcome {
     :no_match | :tie(_) => none
     :bad_result(picked) => :wrong_overload(picked, try first_cheapest(usable), :usable_result)
     :works(picked) => {
-      lossless = usable.filter(offer => losses(api, offer.function, call).is_empty())
-      if not is_offered(picked, lossless) and first_cheapest(lossless) is some(better) {
+      if lossless_rival(api, call, picked, usable) is some(better) {
         return :wrong_overload(picked, better, :loses_nothing)
       }
 
-      functions = try full_targets.get(call.arguments)
-      if functions.has(picked) { return none }
-      full = try functions.first_where(function => is_offered(function, usable))
+      full = try full_call_rival(paired, full_targets, resolution, picked, usable)
       :wrong_overload(picked, full, :takes_full_call)
     }
   }
+}
+
+// The offers whose results the script can take.
+fn usable_offers(api: Api, paired: Pairing, resolution: Resolution) -> List<Offer> {
+  proved require api.are_offers(resolution.offers, paired.binding.candidates, resolution.call)
+  claim every function: Size {
+    is_offered(function, result) == would_work(api, paired, resolution.call, function)
+  }
+
+  resolution.offers.filter(offer => api.receive(offer.function, resolution.call) is not none)
+}
+
+// The cheapest function that would lose nothing, if the picked one loses something.
+fn lossless_rival(api: Api, call: Call, picked: Size, usable: [Offer]) -> Size? {
+  claim if result is some(better) {
+    is_offered(better, usable)
+      and loses_information(api, picked, call)
+      and not loses_information(api, better, call)
+  }
+
+  claim if result is none and loses_information(api, picked, call) {
+    every offer in usable { loses_information(api, offer.function, call) }
+  }
+
+  if losses(api, picked, call).is_empty() { return none }
+  first_cheapest(usable.filter(offer => losses(api, offer.function, call).is_empty()))
+}
+
+// The first function of a full call that could take this call, unless one works by the picked one.
+fn full_call_rival(
+  paired: Pairing,
+  full_targets: FullTargets,
+  resolution: Resolution,
+  picked: Size,
+  usable: [Offer],
+) -> Size? {
+  proved require paired.are_full_targets(full_targets) and paired.calls.has(resolution)
+  proved require paired.binding.declaration.required <= resolution.call.arguments.size
+  claim if result is some(better) {
+    is_offered(better, usable) and is_moved(paired, resolution.call, picked, better)
+  }
+
+  claim if result is none {
+    every offer in usable {
+      not is_moved(paired, resolution.call, picked, offer.function)
+    }
+  }
+
+  functions = try full_targets.get(resolution.call.arguments)
+  if functions.has(picked) { return none }
+  functions.first_where(function => is_offered(function, usable))
 }
 
 fn first_cheapest(offers: [Offer]) -> Size? { ranking.cheapest(offers).first()?.function }
@@ -183,6 +227,8 @@ pub fn losses(api: Api, function: Size, call: Call) -> List<Loss> {
   target = api.functions[function]
   var found = List<Loss>()
   for at, argument in call.arguments {
+    invariant found.is_empty() == not any done in 0..at { loses_argument(api, target, call, done) }
+
     if api.argument_conversion(function, call, at) is some(conversion) and conversion.is_lossy {
       found.push(Loss {
         place: :argument(at),
@@ -237,12 +283,15 @@ pub fn all_losses(
 spec fn loses_information(api: Api, function: Size, call: Call) -> Bool {
   target = api.functions.get(function) else return false
   api.conversions.loses_result(call.returns.value, target.returns)
-    or any at, argument in call.arguments {
-      at < target.parameters.size
-        and (api.conversions.find(:to_engine, argument, target.parameters[at])?.is_lossy == true
-          or api.conversions.drops_writes(argument, target.passing[at])
-          or api.conversions.slices(argument, target.parameters[at], target.passing[at]))
-    }
+    or any at in 0..call.arguments.size { loses_argument(api, target, call, at) }
+}
+
+spec fn loses_argument(api: Api, target: Function, call: Call, at: Int) -> Bool {
+  argument = call.arguments.get(at) else return false
+  at < target.parameters.size
+    and (api.conversions.find(:to_engine, argument, target.parameters[at])?.is_lossy == true
+      or api.conversions.drops_writes(argument, target.passing[at])
+      or api.conversions.slices(argument, target.parameters[at], target.passing[at]))
 }
 
 // Whether any call that the declaration allows has a problem in this category.
@@ -278,18 +327,27 @@ spec fn is_better(
   why: Advantage,
 ) -> Bool {
   call = resolution.call
-  paired.binding.candidates.has(better)
-    and api.can_take(better, call)
-    and api.can_return(better, call)
-    and match why {
-      :usable_result => resolution.outcome is :bad_result(_)
-      :loses_nothing => resolution.outcome is :works(picked)
-        and loses_information(api, picked, call)
-        and not loses_information(api, better, call)
-      :takes_full_call => resolution.outcome is :works(picked)
-        and not paired.has_full_call(call.arguments, picked)
-        and paired.has_full_call(call.arguments, better)
-    }
+  would_work(api, paired, call, better) and match why {
+    :usable_result => resolution.outcome is :bad_result(_)
+    :loses_nothing => resolution.outcome is :works(picked)
+      and loses_information(api, picked, call)
+      and not loses_information(api, better, call)
+    :takes_full_call =>
+      resolution.outcome is :works(picked) and is_moved(paired, call, picked, better)
+  }
+}
+
+spec fn would_work(api: Api, paired: Pairing, call: Call, function: Size) -> Bool {
+  paired.binding.candidates.has(function)
+    and api.can_take(function, call)
+    and api.can_return(function, call)
+}
+
+// The call is a shorter one, and of its full calls, one works by `better` and none by `picked`.
+spec fn is_moved(paired: Pairing, call: Call, picked: Size, better: Size) -> Bool {
+  call.arguments.size < paired.binding.declaration.parameters.size
+    and paired.has_full_call(call.arguments, better)
+    and not paired.has_full_call(call.arguments, picked)
 }
 
 // All that the problem says holds of this call.

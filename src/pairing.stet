@@ -51,11 +51,30 @@ pub fn Pairing.full_targets(self) -> FullTargets {
 
   declaration = @binding.declaration
   var found = FullTargets()
-  for resolution in @calls {
+  for at, resolution in @calls {
+    invariant every start: List<Text> {
+      every target: Size {
+        is_listed(found, start, target)
+          == (declaration.required <= start.size < declaration.parameters.size
+            and any full in @calls[..at] { @is_full_call(full, start, target) })
+      }
+    }
+
     arguments = resolution.call.arguments
     if arguments.size != declaration.parameters.size { continue }
     :works(function) = resolution.outcome else continue
+    spec before = found
     for count in reverse declaration.required..arguments.size {
+      invariant every start: List<Text> {
+        every target: Size {
+          is_listed(found, start, target)
+            == (is_listed(before, start, target)
+              or (target == function
+                and count <= start.size < arguments.size
+                and begins_with(arguments, start)))
+        }
+      }
+
       edit functions = found.get_or_insert(arguments[..count], [])
 
       // Then it was added for the shorter counts too.
@@ -72,20 +91,30 @@ pub spec fn Pairing.are_full_targets(self, found: FullTargets) -> Bool {
   every resolution in @calls {
     every function: Size {
       arguments = resolution.call.arguments
-      (found.get(arguments) is some(functions) and functions.has(function))
-        == (arguments.size < declaration.parameters.size and @has_full_call(arguments, function))
+      is_listed(found, arguments, function)
+        == (declaration.required <= arguments.size < declaration.parameters.size
+          and @has_full_call(arguments, function))
     }
   }
 }
 
 // Whether one of the longest calls begins with these arguments, and works by this function.
 pub spec fn Pairing.has_full_call(self, arguments: [Text], function: Size) -> Bool {
-  any full in @calls {
-    full.call.arguments.size == @binding.declaration.parameters.size
-      and arguments.size <= full.call.arguments.size
-      and full.call.arguments[..arguments.size] == arguments
-      and full.outcome == :works(function)
-  }
+  any full in @calls { @is_full_call(full, arguments, function) }
+}
+
+spec fn Pairing.is_full_call(self, full: Resolution, arguments: [Text], function: Size) -> Bool {
+  full.call.arguments.size == @binding.declaration.parameters.size
+    and begins_with(full.call.arguments, arguments)
+    and full.outcome == :works(function)
+}
+
+spec fn begins_with(arguments: [Text], start: [Text]) -> Bool {
+  start.size <= arguments.size and every at, argument in start { arguments[at] == argument }
+}
+
+spec fn is_listed(found: FullTargets, arguments: [Text], function: Size) -> Bool {
+  found.get(arguments) is some(functions) and functions.has(function)
 }
 
 pub spec fn Pairing.binds(self, function: Size) -> Bool {
