@@ -22,7 +22,8 @@ command line or input, and 3 if the report couldn't be written.
 ## The three inputs
 
 They're UTF-8, with ASCII names, and may have `//` comments. Lines end with LF, CR LF or CR. Text that
-can't be read is refused with its line and column, and a file that isn't UTF-8 with just its name.
+can't be read is refused with its line and column, and a file that isn't UTF-8 with just its name. A
+declaration with over 10,000 calls is refused with its line.
 
 **The script declarations** are a part of TypeScript's .d.ts format: functions, and classes with
 `extends`, constructors, methods and properties. Members may be `static`, properties `readonly` and
@@ -60,8 +61,8 @@ double quotes.
     boolean <-> bool 0
     number  ->  int  2 lossy 0.5
 
-Types are compared by spelling, ignoring spacing and the engine's `const` and `&`. So an array or a
-union needs its own row, and conversions don't chain. Five need no row, though a row overrides them:
+Types are compared by spelling, ignoring spacing and the engine's `const` and `&`. So an array needs its
+own row, and conversions don't chain. Five need no row, though a row overrides them:
 
 - A type that's spelled the same on both sides costs 0.
 - An object, or a pointer to one, costs 1 for each step up to a base class.
@@ -99,15 +100,34 @@ An argument is also lossy in two ways that change no cost:
   convert, as an argument, to that class or a pointer to it. Otherwise it's missing, which unbinds
   nothing. Only the base that it names is checked, and not that base's own. So if a row lets
   `Handle extends Node` pass, `Grip extends Handle` can be clean though no Grip converts to a Node.
-- **Each argument count** that a declaration allows is one call, which goes to the overload whose
-  argument conversions cost least in total. The declaration is paired only if all its calls work.
+- **Each argument count** that a declaration allows, with each choice of union members for the
+  arguments passed, is one call. It goes to the overload whose argument conversions cost least in total.
+  The declaration is paired only if all its calls work.
 
 | Finding | Meaning |
 |-|-|
 | missing | No function can take the call, or the script can't take the cheapest one's result. Or the engine lacks an `extends`. |
 | ambiguous | Two or more functions share the lowest cost. |
 | lossy | An argument or the result goes through a lossy conversion, the engine may write where the script won't see it, or an object is cut down to its base. |
-| wrong overload | The cheapest function is lossy where another is lossless, or has an unusable result where another has a usable one. Or leaving out an optional argument moves the call away from a function that could still take it. |
+| wrong overload | The cheapest function is lossy where another is lossless, or has an unusable result where another has a usable one. Or leaving out an optional argument moves the call: none of the longest calls that begin with its members works by its function, and one works by a function that could still take it. |
+
+## Unions
+
+A type with `|` outside brackets, and no `=>` or `is` outside them, is a union, and each member is
+checked separately. A leading `|` and the parentheses around a union or a member are dropped, nested
+unions are flattened, and a repeat counts once. `(Node | null)[]` is one type. So is a union that has
+any row in the table, as it's spelled and in that direction.
+
+An argument's members, or a setter's, may go to different overloads. An object is still ranked by its
+declared class. If only some members have a problem, the finding says which:
+
+    game.d.ts:3: missing: follow
+      example: follow(null, 1)
+      only when target is null
+      Follow(Node, [double]) can't take null as argument 1
+
+A result takes the first member that the engine's result converts to without loss, or else the first
+that it converts to at all. A `void` member takes only a `void` result.
 
 ## What's proved, and what's tested
 
@@ -125,17 +145,23 @@ declared types: passing a subclass in place of one isn't checked.
   with the fallbacks for properties. So no call goes to a method that's shadowed in its class. A script
   class stands for the engine class that's spelled like it, or else for the only one that matches.
 - **A function is ignored as a twin** just when it's `const`, has a twin, and neither is hidden.
-- **Only allowed conversions are used.** A row always decides. Without one, just the three built-in
-  rules apply, which lose nothing but in the two ways above. An object converts only to its own class
-  or a base, at the cost of the shortest path.
-- **A paired declaration works for every argument count** that it allows: the function isn't hidden,
-  it takes that many arguments, and each argument and the result convert.
+- **Only allowed conversions are used.** A row always decides, and for a quoted type without one, the
+  row of `string` does. Otherwise just the built-in rules apply, which lose nothing but in the two ways
+  above. An object converts only to its own class or a base, at the cost of the shortest path.
+- **Every choice of members is checked, at every argument count,** and no other call is. A union is kept
+  whole just when the table has a row for it in that direction. Each call is resolved by the types that
+  it passes, as if they had been declared alone.
+- **A paired declaration works for all those calls:** the function isn't hidden, it takes that many
+  arguments, and each argument and the result convert.
+- **A union result is usable just when a member can take it,** and lossy just when all that can are
+  lossy. A `void` member takes only `void`.
 - **A call goes to a function only if it's strictly cheaper** than every other that can take the call.
   If several share the lowest cost, the call is ambiguous between all of them, whatever their order.
   A call has no match only if no candidate can take it.
 - **A call gets a finding just when it's missing, ambiguous, lossy or goes to the wrong overload.** The
   finding is of that kind, and the overload that it prefers really has the advantage that it gives.
-  Writable references and objects that are cut down count as losses, in both kinds of finding.
+  Writable references and objects that are cut down count as losses, in both kinds of finding. So an
+  argument's member that works never hides that another is lossy, ties or fails.
 - **Every `extends` is checked,** and just those that fail the check are missing.
 - **Every engine function is put in exactly one of the three lists,** once. It's hidden just when it's
   marked so, and otherwise bound just when a paired declaration has a call that goes to it.
@@ -147,14 +173,18 @@ declared types: passing a subclass in place of one isn't checked.
 
 **Only tested**
 
-- Reading the three files, which includes spelling types and splitting a property into its getter and
-  setter. Also that good input isn't refused, and that bad input is.
+- Reading the three files, which includes spelling types, and splitting a union into its members and a
+  property into its getter and setter. Also that good input isn't refused, and that bad input is, such
+  as a declaration with too many calls.
+- Which types are quoted, and which are pointers that take `null`. The proofs of the conversions use the
+  program's own answers to that.
 - When two names are the same, and where a prefix or Get, Is or Set comes off. The proofs of the
   candidates use the program's own answers to that.
 - Which arguments lose what the engine writes, which are cut down, and which `extends` the engine
   lacks. The proofs of the findings use the program's own answers to that.
-- The wording of a finding: its subject, its example call, and the functions, costs and losses in its
-  details. Also which argument counts share one, and that it prefers the cheapest better overload.
+- The wording of a finding: its subject, its example call, its `only when` lines, and the functions,
+  costs, members and losses in its details. Also which calls share one, and that it prefers the cheapest
+  better overload, or the first full call's.
 - Signatures, the reason beside each listed function, the tables' layout, the totals, the findings'
   order, and that the report has nothing more in it.
 - That the whole report is the same for any order of the listing and the table, but for line numbers.
@@ -162,11 +192,15 @@ declared types: passing a subclass in place of one isn't checked.
 
 Besides examples, the tests compare the printed report with a slow model (src/model.tests) on random
 inputs (src/worlds.tests). Those have every kind of declaration, prefixes, several bases, `using`,
-twins, references, and objects as arguments and results. Each example call is read back and tried in
-the model. The tests also shuffle the listing's classes, bases and functions and the table's rows, and
-run an engine of 102,000 functions, which takes about a second. The readers get random declarations,
-whole and damaged (src/readers.tests).
+twins, references, and objects, unions, `null` and quoted types as arguments and results. Each example
+call is read back and compared with the model's. The tests also shuffle the listing's classes, bases and
+functions and the table's rows, and run an engine of 102,000 functions, which takes about a second. The
+readers get random declarations, whole and damaged (src/readers.tests).
 
 Each declaration is compared with each overload of its name, so 3,000 of both under one name take
 about 2 s and 700 MB. A method's name that's in several classes needs a search for what shadows it, so
 an engine in which every name is takes about twice as long.
+
+A declaration with 10,000 calls takes about 15 ms and 4 MB. A union result's members are tried again for
+each call, as far as the first that loses nothing. So 10,000 calls whose result has 10,000 members, all
+of them lossy, take about 40 s.

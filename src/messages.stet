@@ -49,9 +49,11 @@ fn message_of(api: Api, paired: Pairing, problem: Problem, positions: [Size]) ->
   }
 }
 
+// The calls are in their order, so the last is one of the longest.
 fn first_longest(having: [read Resolution]) -> read Resolution {
   count = having[having.size - 1].call.arguments.size
-  having.first_where(other => other.call.arguments.size == count) else panic("the last is so long")
+  having.first_where(other => other.call.arguments.size == count)
+    else panic("the last has that many")
 }
 
 pub fn of_missing_base(api: Api, extension: Extension) -> Message {
