@@ -1,10 +1,12 @@
 # Notes
 
 ## Open questions
-- **Should a row for `A | B` also cover `(A | B)`, `B | A` or the `A | B` in `(A | B) | null`?** Here it
-  doesn't. Only a declared type that's spelled just like the row is kept whole.
-- **Should a row such as `void <- Error` let a `void` member take an Error?** Here it doesn't, since a
-  `void` member takes only a `void` result. The row still applies to a plain `void`.
+- **Should an `undefined` before an argument that's given take the engine's default?** Here it doesn't.
+  `play("text", undefined, 1)` has no shorter spelling, and C++ can't skip an argument. So that
+  `undefined` is still an ordinary type, and the call is missing (rules 1 and 5). This means that
+  `play(clip: string, loop?: boolean | undefined, speed?: number | undefined)` still has a finding, even
+  against `Play(String, bool = false, double = 1)`, and that 14 such parameters are over 10,000 calls.
+  If the real bindings fill such a gap, the owner should say so, and how its count and example read.
 
 ## Rules that must always hold
 1. A declaration is paired only if it works for every choice of members, at every argument count
@@ -19,6 +21,8 @@
 7. No call goes to a method that's shadowed in its class.
 8. A call goes to the function that it would go to if its members had been declared alone.
 9. An argument's member that works never hides another's loss, tie or failure.
+10. Leaving an argument out by `undefined` goes to the same function as leaving it out by writing nothing.
+11. The rules for `undefined` change nothing for a declaration that doesn't mention it.
 
 ## Other rules
 - Calls are ranked by their declared types. A script that passes a subclass may reach another overload.
@@ -55,9 +59,19 @@
 - A union may have just one member, as `| number` does. An empty one, as in `A | | B`, is skipped.
   Parentheses stay on a type that's neither a union nor a member, so `(number)` needs its own row.
 - Members are compared by spelling, so `"add"` and `'add'` are two.
+- A row keeps only its very spelling of a union whole. One for `A | B` doesn't cover `(A | B)`, `B | A`
+  or the `A | B` in `(A | B) | null`.
+- No row lets a `void` member take another result. `void <- Error` applies only to a plain `void`.
 - A row for `null` or a quoted type overrides only the conversion to or from the engine type that it
   names. A quoted type that uses a lossy row of `string` is lossy too.
 - `null` is no result without a row, so `Sprite | null` can't take a `Node*`.
+- In a call of a function, method or constructor, each `undefined` after the last argument that's given
+  is left out, with or without a `?`. It isn't in the count or the example, and a call that can be made
+  both ways is one call, also for the limit of 10,000.
+- `undefined` is an ordinary type in a property or a result, and everywhere if the table has any row for
+  it as an argument. A row for it as a result doesn't count, and a union with its own row is one type.
+- A parameter whose whole type is `undefined` is left out in the same way, so no call ends with it. The
+  full calls are the longest that remain.
 - A property's getter and setter each have their own 10,000 calls. The first declaration with more is
   refused, even if no engine function has its name.
 - Calls are ordered by count, then by members as written, with the first argument changing slowest.
@@ -66,7 +80,8 @@
   first longest call's. But a lossy finding gives every loss of all its calls, once each, by argument
   and then by member, with the result last.
 - A finding has an `only when` line for each union parameter of which its calls pass some members but
-  not all. The line ends with `or left out` if one of those calls omits the parameter.
+  not all. The line ends with `or left out` if one of those calls omits the parameter. An `undefined`
+  that can leave the argument out is a member only if one of those calls gives a later argument.
 - If a shorter call is moved away from several functions, the finding names the first full call's.
 - Findings follow the script's lines, and those about an `extends` come first on theirs. A declaration's
   are in the order of their first calls. Each list of engine functions is sorted by signature.
