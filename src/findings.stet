@@ -130,7 +130,6 @@ fn wrong_overload(
 ) -> Problem? {
   proved require paired.are_full_targets(full_targets) and paired.calls.has(resolution)
   proved require api.are_offers(resolution.offers, paired.binding.candidates, resolution.call)
-  proved require paired.binding.declaration.required <= resolution.call.arguments.size
   claim if result is some(problem) {
     problem.category() == :wrong_overload and is_true(api, paired, resolution, problem)
   }
@@ -188,7 +187,6 @@ fn full_call_rival(
   usable: [Offer],
 ) -> Size? {
   proved require paired.are_full_targets(full_targets) and paired.calls.has(resolution)
-  proved require paired.binding.declaration.required <= resolution.call.arguments.size
   claim if result is some(better) {
     is_offered(better, usable) and is_moved(paired, resolution.call, picked, better)
   }
@@ -345,7 +343,7 @@ spec fn would_work(api: Api, paired: Pairing, call: Call, function: Size) -> Boo
 
 // The call is a shorter one, and of its full calls, one works by `better` and none by `picked`.
 spec fn is_moved(paired: Pairing, call: Call, picked: Size, better: Size) -> Bool {
-  call.arguments.size < paired.binding.declaration.parameters.size
+  call.arguments.size < paired.full_count()
     and paired.has_full_call(call.arguments, better)
     and not paired.has_full_call(call.arguments, picked)
 }

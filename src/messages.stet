@@ -23,10 +23,18 @@ pub fn of(api: Api, paired: Pairing) -> List<Message> {
       == findings.has_problem(api, paired, category)
   }
 
-  findings.of(api, paired).map((problem, positions) => message_of(api, paired, problem, positions))
+  counts = paired.counts()
+  findings.of(api, paired)
+    .map((problem, positions) => message_of(api, paired, counts, problem, positions))
 }
 
-fn message_of(api: Api, paired: Pairing, problem: Problem, positions: [Size]) -> Message {
+fn message_of(
+  api: Api,
+  paired: Pairing,
+  counts: Set<Size>,
+  problem: Problem,
+  positions: [Size],
+) -> Message {
   claim result.category == problem.category() and is_about(result, paired.binding)
 
   having: List<read Resolution> = positions.map(at => paired.calls[at])
@@ -42,7 +50,7 @@ fn message_of(api: Api, paired: Pairing, problem: Problem, positions: [Size]) ->
   Message {
     category: problem.category(),
     line: binding.declaration.line,
-    subject: script_name(binding) + argument_counts(binding.declaration, having),
+    subject: script_name(binding) + argument_counts(counts, having),
     example: example(binding, longest.call, losses),
     details: member_lines(api, binding.declaration, having)
       + details(api, binding, problem, having),
@@ -84,10 +92,10 @@ pub fn script_name(binding: Binding) -> Text {
   }
 }
 
-fn argument_counts(declaration: Declaration, having: [read Resolution]) -> Text {
+fn argument_counts(all_counts: Set<Size>, having: [read Resolution]) -> Text {
   var sizes = having.map(resolution => resolution.call.arguments.size)
   sizes.dedup()
-  if sizes.size == declaration.parameters.size - declaration.required + 1 { return "" }
+  if sizes.size == all_counts.size { return "" }
   counts = sizes.map(size => "{size}").join(" or ")
   if counts == "1" { " with 1 argument" } else { " with {counts} arguments" }
 }

@@ -43,38 +43,61 @@ pub fn Pairing.targets(self) -> List<Size> {
   @calls.filter_map(call => if call.outcome is :works(function) { function } else { none })
 }
 
+// How many arguments its calls pass.
+pub fn Pairing.counts(self) -> Set<Size> {
+  claim every count: Size {
+    result.has(count) == any resolution in @calls { resolution.call.arguments.size == count }
+  }
+
+  var counts = Set<Size>()
+  for resolution in @calls { counts.add(resolution.call.arguments.size) }
+  counts
+}
+
+// How many arguments its longest calls pass.
+pub fn Pairing.full_count(self) -> Size {
+  claim every resolution in @calls { resolution.call.arguments.size <= result }
+  claim any resolution in @calls { resolution.call.arguments.size == result }
+
+  @calls.map(resolution => resolution.call.arguments.size).max() else panic("there's always a call")
+}
+
 // For each shorter call's arguments, the functions that its full calls work by, in their order.
 pub type FullTargets = Map<[Text], List<Size>>
 
 pub fn Pairing.full_targets(self) -> FullTargets {
   claim @are_full_targets(result)
 
-  declaration = @binding.declaration
+  counts = @counts()
+  full_count = @full_count()
   var found = FullTargets()
   for at, resolution in @calls {
     invariant every start: List<Text> {
       every target: Size {
         is_listed(found, start, target)
-          == (declaration.required <= start.size < declaration.parameters.size
+          == (counts.has(start.size)
+            and start.size < full_count
             and any full in @calls[..at] { @is_full_call(full, start, target) })
       }
     }
 
     arguments = resolution.call.arguments
-    if arguments.size != declaration.parameters.size { continue }
+    if arguments.size != full_count { continue }
     :works(function) = resolution.outcome else continue
     spec before = found
-    for count in reverse declaration.required..arguments.size {
+    for count in reverse 0..full_count {
       invariant every start: List<Text> {
         every target: Size {
           is_listed(found, start, target)
             == (is_listed(before, start, target)
               or (target == function
-                and count <= start.size < arguments.size
+                and counts.has(start.size)
+                and count <= start.size < full_count
                 and begins_with(arguments, start)))
         }
       }
 
+      if not counts.has(count) { continue }
       edit functions = found.get_or_insert(arguments[..count], [])
 
       // Then it was added for the shorter counts too.
@@ -87,13 +110,11 @@ pub fn Pairing.full_targets(self) -> FullTargets {
 }
 
 pub spec fn Pairing.are_full_targets(self, found: FullTargets) -> Bool {
-  declaration = @binding.declaration
   every resolution in @calls {
     every function: Size {
       arguments = resolution.call.arguments
       is_listed(found, arguments, function)
-        == (declaration.required <= arguments.size < declaration.parameters.size
-          and @has_full_call(arguments, function))
+        == (arguments.size < @full_count() and @has_full_call(arguments, function))
     }
   }
 }
@@ -104,7 +125,7 @@ pub spec fn Pairing.has_full_call(self, arguments: [Text], function: Size) -> Bo
 }
 
 spec fn Pairing.is_full_call(self, full: Resolution, arguments: [Text], function: Size) -> Bool {
-  full.call.arguments.size == @binding.declaration.parameters.size
+  full.call.arguments.size == @full_count()
     and begins_with(full.call.arguments, arguments)
     and full.outcome == :works(function)
 }

@@ -45,3 +45,9 @@ test "members may go to different overloads, which are bound only if every call 
   expect union_targets(most).is_empty()
   expect union_targets("{most} void F(Name, Node*); void F(Name, Sound*);").is_empty()
 }
+
+test "a pairing has each of its calls' counts once, and the full count is the highest" {
+  paired = helpers.analyzed("function f(a: A | B, b?: C, c?: D | E): void;", "").pairings[0]
+  expect paired.counts().keys() == [1, 2, 3]
+  expect paired.full_count() == 3
+}
