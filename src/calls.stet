@@ -1,4 +1,5 @@
 // The calls that a declaration allows: each argument count, with each choice of union members.
+// A call that ends with `undefined` is the same as the shorter one without it.
 import ./conversions { Conversions }
 import ./script { Declaration, Parameter }
 
@@ -16,13 +17,37 @@ pub fn choices(rules: Conversions, parameter: Parameter) -> List<Str> {
   declared.members.map(member => member[..])
 }
 
+// Whether passing this leaves the argument out, provided that no later one is given.
+pub fn leaves_out(rules: Conversions, declaration: Declaration, argument: Str) -> Bool {
+  argument == "undefined" and declaration.use == :call and not rules.has_row(:to_engine, argument)
+}
+
+fn ends_left_out(rules: Conversions, declaration: Declaration, arguments: [Text]) -> Bool {
+  arguments.last() is some(last) and leaves_out(rules, declaration, last)
+}
+
+// The last of the required arguments needn't be given either, if `undefined` can leave them out.
+fn fewest_arguments(rules: Conversions, declaration: Declaration) -> Size {
+  var count = declaration.required
+  while count > 0
+      and choices(rules, declaration.parameters[count - 1])
+        .any(choice => leaves_out(rules, declaration, choice)) {
+    count -= 1
+  }
+
+  count
+}
+
 // Counts the calls without making them, and stops as soon as they're over the limit.
 pub fn are_too_many(rules: Conversions, declaration: Declaration) -> Bool {
-  var shorter = 0, longest = 1
+  fewest = fewest_arguments(rules, declaration)
+  var shorter = 0, starts = 1, longest = 1
   for count, parameter in declaration.parameters {
-    if count >= declaration.required { shorter += longest }
-    longest *= choices(rules, parameter).size
+    if count >= fewest { shorter += longest }
+    all = choices(rules, parameter)
+    longest = starts * all.count(choice => not leaves_out(rules, declaration, choice))
     if shorter + longest > most_allowed { return true }
+    starts *= all.size
   }
 
   false
@@ -35,6 +60,7 @@ pub fn argument_lists(rules: Conversions, declaration: Declaration) -> List<List
     result.has(arguments) == allows(rules, declaration, arguments)
   }
 
+  fewest = fewest_arguments(rules, declaration)
   var found = List<List<Text>>(), longest: List<List<Text>> = [[]]
   for count, parameter in declaration.parameters {
     invariant every arguments: List<Text> {
@@ -46,10 +72,14 @@ pub fn argument_lists(rules: Conversions, declaration: Declaration) -> List<List
       found.has(arguments) == (arguments.size < count and allows(rules, declaration, arguments))
     }
 
-    if count >= declaration.required { found.extend(longest) }
+    if count >= fewest {
+      found.append(longest.filter(arguments => not ends_left_out(rules, declaration, arguments)))
+    }
+
     longest = followed_by(longest, choices(rules, parameter))
   }
 
+  longest.retain(arguments => not ends_left_out(rules, declaration, arguments))
   found + longest
 }
 
@@ -71,8 +101,23 @@ fn followed_by(take lists: List<List<Text>>, last_choices: [Str]) -> List<List<T
   lists.flat_map(list => last_choices.map(last => list + [copy last]))
 }
 
+// Any required arguments that the call lacks are left out by `undefined`, and its last one isn't.
 pub spec fn allows(rules: Conversions, declaration: Declaration, arguments: [Text]) -> Bool {
-  declaration.required <= arguments.size and begins_call(rules, declaration, arguments)
+  begins_call(rules, declaration, arguments)
+    and (every at in arguments.size..declaration.required { may_leave_out(rules, declaration, at) })
+    and not (arguments.size > 0 and is_nothing(rules, declaration, arguments[arguments.size - 1]))
+}
+
+spec fn may_leave_out(rules: Conversions, declaration: Declaration, at: Int) -> Bool {
+  is_nothing(rules, declaration, "undefined")
+    and declaration.parameters.get(at) is some(parameter)
+    and may_pass(rules, parameter, "undefined")
+}
+
+spec fn is_nothing(rules: Conversions, declaration: Declaration, argument: Str) -> Bool {
+  declaration.use == :call
+    and argument == "undefined"
+    and not rules.has_row(:to_engine, "undefined")
 }
 
 spec fn begins_call(rules: Conversions, declaration: Declaration, arguments: [Text]) -> Bool {

@@ -131,13 +131,20 @@ fn Conversions.built_in(
   Conversion { cost: try steps }
 }
 
+// Whether the table has any row for the type in this direction.
+pub fn Conversions.has_row(self, direction: Direction, script_type: Str) -> Bool {
+  claim result == any key, _ in @listed.rows { key.0 == direction and key.1 == script_type }
+
+  @listed.script_types.has((direction, script_type))
+}
+
 // Whether the type is a union whose members are checked separately. With a row, it's one type.
 pub fn Conversions.splits(self, direction: Direction, declared: ScriptType) -> Bool {
   claim result
     == (declared.members.size > 0
       and not any key, _ in @listed.rows { key.0 == direction and key.1 == declared.spelled })
 
-  not declared.members.is_empty() and not @listed.script_types.has((direction, declared.spelled))
+  not declared.members.is_empty() and not @has_row(direction, declared.spelled)
 }
 
 // The type that a script gets an engine's result as, which for a union is one of its members.
