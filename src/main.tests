@@ -1143,3 +1143,57 @@ test "undefined is an ordinary type in a property or a result" with scenarios {
     expect run_command(operands) == CommandResult { exit_code: 1, stdout }
   })
 }
+
+test "undefined isn't in a count, an example or an `only when` line" with scenarios {
+  with_sample(() => {
+    write_file(
+      "game.d.ts",
+      `
+        declare function zoom(steps?: number | undefined): void;
+        declare function seek(to: number | string | undefined): void;
+        `,
+    )
+    write_file(
+      "engine.h",
+      `
+        void Zoom(int steps = 1);
+        void Seek(int frame = 0);
+        void Seek(const String& marker);
+        `,
+    )
+    write_file(
+      "conversions.txt",
+      `
+        boolean <-> bool 0
+        number <-> double 0
+        number -> int 2 lossy 0.5
+        string <-> String 0
+        `,
+    )
+    stdout = `
+      game.d.ts:1: lossy: zoom with 1 argument
+        example: zoom(0.5)
+        picks Zoom([int]) at cost 2
+        steps: number -> int can't keep 0.5
+
+      game.d.ts:2: lossy: seek with 1 argument
+        example: seek(0.5)
+        only when to is number
+        picks Seek([int]) at cost 2
+        to: number -> int can't keep 0.5
+
+      Bound (3)
+        engine.h:3  Seek(String)  seek
+        engine.h:2  Seek([int])   seek
+        engine.h:1  Zoom([int])   zoom
+
+      Hidden (0)
+
+      Unreachable (0)
+
+      0 missing, 0 ambiguous, 0 wrong overload, 2 lossy, 0 unreachable
+
+      `
+    expect run_command(operands) == CommandResult { exit_code: 1, stdout }
+  })
+}

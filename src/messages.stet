@@ -1,4 +1,5 @@
 // Puts the findings into words, each with an example.
+import ./calls
 import ./findings { Advantage, Category, Loss, Lost, Problem }
 import ./lookup { Binding }
 import ./overloads { Api, Call, Mismatch, Resolution }
@@ -147,10 +148,16 @@ fn has_one_value(script_type: Str) -> Bool {
 
 // A line for each parameter of which the calls pass some members, but not all.
 fn member_lines(api: Api, declaration: Declaration, having: [read Resolution]) -> List<Text> {
+  count = first_longest(having).call.arguments.size
   var lines = List<Text>()
   for at, parameter in declaration.parameters {
     if not api.conversions.splits(:to_engine, parameter.script_type) { continue }
-    members = parameter.script_type.members
+
+    // `undefined` is only passed as a member before another argument.
+    members = calls.choices(api.conversions, parameter).filter(member => {
+      at + 1 < count or not calls.leaves_out(api.conversions, declaration, member)
+    })
+
     var passed = Set<Str>(), is_left_out = false
     for resolution in having {
       if resolution.call.arguments.get(at) is some(member) {

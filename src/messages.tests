@@ -130,3 +130,46 @@ test "losses follow the members as they're written, and not as they're first pas
         + " | b: X -> T can't keep what X adds | b: Y -> T can't keep what Y adds",
     ]
 }
+
+test "the ways to declare an argument that may be left out have the same findings" {
+  last = each(
+    "b?: number",
+    "b?: number | undefined",
+    "b: number | undefined",
+    "b?: number, c?: undefined",
+  )
+  declaration = "function f(a: string, {last}): void;"
+  expect told(declaration, "void F(String, int = 0);") == [
+    `lossy: f with 2 arguments | f("text", 2.5) | picks F(String, [int]) at cost 2`
+      + " | b: number -> int can't keep 2.5",
+  ]
+  expect told(declaration, "") == [`missing: f | f("text", 1) | the engine has no such function`]
+  expect told(declaration, "void F(String); void F(char, double = 0);")[0]
+    == `wrong overload: f with 1 argument | f("text") | picks F(String) at cost 0`
+      + " | over F(char, [double]) at cost 3, which the full call goes to"
+}
+
+test "undefined before a given argument is a member, which no default or shorter function takes" {
+  expect told(
+    "function f(a: number | undefined, b: string | undefined): void;",
+    "void F(double = 0, String = x); void F(Name);",
+  )
+    == [
+      `missing: f with 2 arguments | f(a, "text") | only when a is undefined`
+        + " | F(Name) can't take 2 arguments | F([double], [String]) can't take undefined as argument 1",
+    ]
+}
+
+test "undefined is a member only in a finding with a call that gives a later argument" {
+  declaration = "function f(a?: number | undefined, b?: string): void;"
+  expect told(declaration, "void F(); void F(int);")[0]
+    == "lossy: f with 1 argument | f(2.5) | picks F(int) at cost 2 | a: number -> int can't keep 2.5"
+  expect told(declaration, "void F(int = 0, String = x);")[0]
+    == `lossy: f with 1 or 2 arguments | f(2.5, "text") | only when a is number`
+      + " | picks F([int], [String]) at cost 2 | a: number -> int can't keep 2.5"
+}
+
+test "the subject has no counts if all that a call can have are in the finding" {
+  expect told("function f(a?: X, b?: undefined, c?: Y): void;", "")
+    == ["missing: f | f(a, b, c) | the engine has no such function"]
+}
