@@ -284,10 +284,6 @@ fn usages(world: World) -> List<Usage> {
   own + own.flat_map(usage => inherited_usages(world, usage))
 }
 
-fn Usage.counts(self) -> List<Int> {
-  List.filled_by(@declared.types.size - @declared.required + 1, at => @declared.required + at)
-}
-
 fn Usage.choices(self, world: World, at: Int) -> List<Text> {
   members(world, false, @declared.types[at]) else [@declared.types[at]]
 }
@@ -299,8 +295,26 @@ fn Usage.calls_with(self, world: World, count: Int) -> List<List<Text>> {
     .flat_map(start => { @choices(world, count - 1).map(member => start + [member]) })
 }
 
+fn Usage.drops_undefined(self, world: World) -> Bool {
+  @use == :call and not world.rows.any(row => not row.is_result and row.script_type == "undefined")
+}
+
+// Every call that a script can write, less the arguments that it leaves out by `undefined`.
 fn Usage.calls(self, world: World) -> List<List<Text>> {
-  @counts().flat_map(count => @calls_with(world, count))
+  var found = List<List<Text>>()
+  for count in @declared.required..=@declared.types.size {
+    for written in @calls_with(world, count) {
+      var call = copy written
+      while @drops_undefined(world) and call.last() == "undefined" { _ = call.pop() }
+      found.push_unique(call)
+    }
+  }
+
+  found.sorted_by(call => call.size)
+}
+
+fn Usage.counts(self, world: World) -> List<Int> {
+  Set.of(@calls(world).map(call => Int(call.size))).keys()
 }
 
 // By signature, as the report has them, and then by whatever else a call could tell apart.
@@ -427,8 +441,9 @@ fn wrong_overload(
     return Problem { ..passed_over(picked, better, "which loses nothing"), losses: picked.losses }
   }
 
-  full = usage.calls_with(world, usage.declared.types.size)
-    .filter(call => call[..arguments.size] == arguments)
+  most = usage.counts(world).max()
+  full = usage.calls(world)
+    .filter(call => call.size == most and call[..arguments.size] == arguments)
     .filter_map(call => target(world, usage, call))
   if full.has(picked.id) { return none }
   robbed = try full.flat_map(id => all.filter(fit => fit.id == id)).first()
@@ -561,7 +576,7 @@ fn read_findings(world: World, report: Str) -> List<Finding> {
       usage,
       category: category.trim(),
       counts: counts.map(words => words.words().filter_map(word => word.to_int()))
-        else usage.counts(),
+        else usage.counts(world),
       example: lines[1].strip_prefix("example: ") else panic("the example comes first"),
       details: lines[2..],
     }
@@ -663,7 +678,11 @@ test "each `extends` that the engine lacks is reported once, first on its class'
 fn member_lines(world: World, usage: Usage, group: [Problem]) -> List<Text> {
   var lines = List<Text>()
   for at in 0..usage.declared.types.size {
-    all = usage.choices(world, at)
+    var all = usage.choices(world, at)
+    if usage.drops_undefined(world) and group.all(problem => problem.arguments.size <= at + 1) {
+      all.retain(member => member != "undefined")
+    }
+
     passed = all.filter(member => group.any(problem => problem.arguments.get(at) == member))
     if passed.is_empty() or passed == all { continue }
     ending = if group.any(problem => problem.arguments.size <= at) { " or left out" } else { "" }

@@ -103,6 +103,7 @@ data Mix {
   objects: F64,
   literals: F64,
   unions: F64,
+  undefined: F64,
   properties: F64,
   odd_names: F64,
   prefixes: F64,
@@ -118,6 +119,7 @@ fn Mix.random(edit rng: Rng) -> Mix {
     objects: pick(edit rng, [0.0, 0.0, 0.3, 1.0]),
     literals: pick(edit rng, [0.0, 0.3]),
     unions: pick(edit rng, [0.0, 0.3, 0.6]),
+    undefined: pick(edit rng, [0.0, 0.0, 0.3]),
     properties: pick(edit rng, [0.0, 0.0, 0.4, 0.8]),
     odd_names: pick(edit rng, [0.0, 0.4]),
     prefixes: pick(edit rng, [0.0, 0.0, 0.3, 0.8]),
@@ -136,12 +138,14 @@ data Palette {
 fn Palette.random_type(self, edit rng: Rng) -> Text {
   if not @unions.is_empty() and rng.chance(@mix.unions) { return pick(edit rng, @unions) }
   if not @literals.is_empty() and rng.chance(@mix.literals) { return pick(edit rng, @literals) }
+  if not @literals.is_empty() and rng.chance(@mix.undefined / 3.0) { return "undefined" }
   pick(edit rng, if rng.chance(@mix.objects) { @objects } else { @scalars })
 }
 
 // Returns how the union is spelled, and its members.
 fn Palette.random_union(self, edit rng: Rng) -> (Text, List<Text>) {
   drawn = List.filled_by(2 + rng.below(2), _ => {
+    if rng.chance(@mix.undefined) { return copy "undefined" }
     if rng.chance(0.1) { copy "void" } else { @random_type(edit rng) }
   })
 
@@ -266,9 +270,9 @@ fn random_rows(edit rng: Rng, script_types: Palette, engine_types: Palette) -> L
       + script_types.objects
       + script_types.literals
       + script_types.unions
-      + ["void"] {
-    // A single row keeps a union whole, so most have none.
-    other_share = if script_types.unions.has(script_type) {
+      + ["void", "undefined"] {
+    // A single row keeps a union whole, or makes `undefined` an ordinary type, so most have none.
+    other_share = if script_types.unions.has(script_type) or script_type == "undefined" {
       pick(edit rng, [0.0, 0.0, 0.0, 0.3])
     } else {
       0.1
@@ -440,6 +444,40 @@ test "shuffling the listing and the table doesn't change the report" (seed: u64)
   expect world.report(" ") == before
 }
 
+// A world in which no declaration or row mentions `undefined`.
+fn World.without_undefined(edit rng: Rng) -> World {
+  var world = World.random(edit rng)
+  world.rows.retain(row => not row.script_type.contains("undefined"))
+  world.script.members.retain(member => not write_declaration(member).contains("undefined"))
+  world
+}
+
+test "a last parameter has the same report with `?`, with `| undefined` and with both" (seed: u64) {
+  var rng = random.new(seed)
+  var world = World.without_undefined(edit rng)
+  before = world.report()
+  for edit member in world.script.members {
+    last = member.types.size - 1
+    if member.required > last { continue }
+
+    // A union's row wouldn't cover the longer spelling.
+    spelled = copy member.types[last]
+    if world.unions.has(spelled) and world.rows.any(row => row.script_type == spelled) { continue }
+    member.types[last] = "{spelled} | undefined"
+    if member.required == last and rng.chance(0.5) { member.required += 1 }
+  }
+
+  expect world.report() == before
+}
+
+test "what `undefined` means changes nothing for declarations that don't mention it" (seed: u64) {
+  var rng = random.new(seed)
+  var world = World.without_undefined(edit rng)
+  before = world.report()
+  world.rows.push(Row { is_result: false, script_type: "undefined", engine_type: "int", cost: 0 })
+  expect world.report() == before
+}
+
 test "the random worlds reach every kind of finding and of declaration" {
   var rng = random.new(1), text = ""
   for _ in 0..1000 { text.add(World.random(edit rng).report().text) }
@@ -473,6 +511,10 @@ test "the random worlds reach every kind of finding and of declaration" {
     "only when value is ",
     " or left out",
     " | string -> ",
+    "only when p0 is undefined",
+    "only when value is undefined",
+    "undefined -> ",
+    "undefined <- ",
   ] {
     expect text.contains(words)
   }
