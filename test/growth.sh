@@ -78,3 +78,12 @@ expect_line 'optional parameters before a union' 'Bound (1)'
 { echo 'function f(a:'; repeat 100000 '(null | '; echo null; repeat 100000 ')'; echo '): void;'; } > script
 echo 'void F(Node*);' > engine
 expect_line 'nested unions' 'Bound (1)'
+
+# The last two are at the limit of 10,000 calls too, once undefined has left its arguments out.
+{ echo 'function f(a:'; repeat 5000 '| "#"'; echo ', b: string | undefined,'; repeat 500 'c#?: undefined,'; echo '): void;'; } > script
+echo 'void F(String, String = "");' > engine
+expect_line 'arguments left out by undefined' 'Bound (1)'
+
+{ echo 'function f(a:'; repeat 5000 '| "#"'; echo ','; repeat 500 'b#: undefined,'; echo 'c?: string): void;'; } > script
+{ echo 'void F(String,'; repeat 500 'undefined = 0,'; echo 'String = "");'; } > engine
+expect_line 'undefined arguments before a given one' 'Bound (1)'
