@@ -28,6 +28,11 @@ fn ends_left_out(rules: Conversions, declaration: Declaration, arguments: [Text]
 
 // The last of the required arguments needn't be given either, if `undefined` can leave them out.
 fn fewest_arguments(rules: Conversions, declaration: Declaration) -> Size {
+  claim every count: Size {
+    (result <= count)
+      == every at in count..declaration.required { may_leave_out(rules, declaration, at) }
+  }
+
   var count = declaration.required
   while count > 0
       and choices(rules, declaration.parameters[count - 1])
@@ -58,6 +63,24 @@ pub fn are_too_many(rules: Conversions, declaration: Declaration) -> Bool {
 pub fn argument_lists(rules: Conversions, declaration: Declaration) -> List<List<Text>> {
   claim every arguments: List<Text> {
     result.has(arguments) == allows(rules, declaration, arguments)
+  }
+
+  // No call that a script can write goes unchecked, and none loses an argument that it gives.
+  claim every written: List<Text> {
+    every count: Size {
+      if can_write(rules, declaration, written) and gives_just(rules, declaration, written, count) {
+        result.has(written[..count])
+      }
+    }
+  }
+
+  // A declaration that doesn't mention `undefined` has just the calls that are written.
+  claim if every parameter in declaration.parameters {
+    not may_pass(rules, parameter, "undefined")
+  } {
+    every arguments: List<Text> {
+      result.has(arguments) == can_write(rules, declaration, arguments)
+    }
   }
 
   fewest = fewest_arguments(rules, declaration)
@@ -106,6 +129,22 @@ pub spec fn allows(rules: Conversions, declaration: Declaration, arguments: [Tex
   begins_call(rules, declaration, arguments)
     and (every at in arguments.size..declaration.required { may_leave_out(rules, declaration, at) })
     and not (arguments.size > 0 and is_nothing(rules, declaration, arguments[arguments.size - 1]))
+}
+
+spec fn can_write(rules: Conversions, declaration: Declaration, written: [Text]) -> Bool {
+  declaration.required <= written.size and begins_call(rules, declaration, written)
+}
+
+// The last argument that's given is the one that makes up this count.
+spec fn gives_just(
+  rules: Conversions,
+  declaration: Declaration,
+  written: [Text],
+  count: Size,
+) -> Bool {
+  count <= written.size
+    and (count == 0 or not is_nothing(rules, declaration, written[count - 1]))
+    and every at in count..written.size { is_nothing(rules, declaration, written[at]) }
 }
 
 spec fn may_leave_out(rules: Conversions, declaration: Declaration, at: Int) -> Bool {
