@@ -144,7 +144,7 @@ pub fn Conversions.splits(self, direction: Direction, declared: ScriptType) -> B
     == (declared.members.size > 0
       and not any key, _ in @listed.rows { key.0 == direction and key.1 == declared.spelled })
 
-  not declared.members.is_empty() and not @has_row(direction, declared.spelled)
+  not declared.members.is_empty() and not @listed.script_types.has((direction, declared.spelled))
 }
 
 // The type that a script gets an engine's result as, which for a union is one of its members.
