@@ -129,6 +129,26 @@ declared class. If only some members have a problem, the finding says which:
 A result takes the first member that the engine's result converts to without loss, or else the first
 that it converts to at all. A `void` member takes only a `void` result.
 
+## Leaving an argument out by `undefined`
+
+A call that ends with `undefined` is checked as the shorter call without it, so these are the same:
+
+    play(clip: string, loop?: boolean): void;
+    play(clip: string, loop?: boolean | undefined): void;
+    play(clip: string, loop: boolean | undefined): void;
+
+A call that can be made both ways is one call, also for the limit of 10,000. The argument isn't in a
+finding's count or example, and `only when` lines treat it as left out.
+
+`undefined` is still an ordinary type:
+
+- in a property or a result
+- everywhere, if the table has any row for it as an argument
+- before an argument that's given, even where the engine has a default. So if `play` also took
+  `speed?: number`, the last two above would be missing `play("text", undefined, 1)`.
+
+A union with its own row, such as `number | undefined`, is still one type.
+
 ## What's proved, and what's tested
 
 The proofs start from what was read from the three files. They hold for every run that finishes:
@@ -151,6 +171,10 @@ declared types: passing a subclass in place of one isn't checked.
 - **Every choice of members is checked, at every argument count,** and no other call is. A union is kept
   whole just when the table has a row for it in that direction. Each call is resolved by the types that
   it passes, as if they had been declared alone.
+- **A call that ends with `undefined` is checked as the shorter call,** unless it's a setter's or the table
+  has a row for `undefined` as an argument. So it goes to the same function as if nothing had been
+  written there. No argument that's given is dropped or moved, and a declaration without `undefined`
+  has just the calls that are written.
 - **A paired declaration works for all those calls:** the function isn't hidden, it takes that many
   arguments, and each argument and the result convert.
 - **A union result is usable just when a member can take it,** and lossy just when all that can are
@@ -176,6 +200,8 @@ declared types: passing a subclass in place of one isn't checked.
 - Reading the three files, which includes spelling types, and splitting a union into its members and a
   property into its getter and setter. Also that good input isn't refused, and that bad input is, such
   as a declaration with too many calls.
+- That a call that can be made both with and without `undefined` is counted once, and that the whole
+  report is the same for each way to declare it.
 - Which types are quoted, and which are pointers that take `null`. The proofs of the conversions use the
   program's own answers to that.
 - When two names are the same, and where a prefix or Get, Is or Set comes off. The proofs of the
@@ -192,10 +218,10 @@ declared types: passing a subclass in place of one isn't checked.
 
 Besides examples, the tests compare the printed report with a slow model (src/model.tests) on random
 inputs (src/worlds.tests). Those have every kind of declaration, prefixes, several bases, `using`,
-twins, references, and objects, unions, `null` and quoted types as arguments and results. Each example
-call is read back and compared with the model's. The tests also shuffle the listing's classes, bases and
-functions and the table's rows, and run an engine of 102,000 functions, which takes about a second. The
-readers get random declarations, whole and damaged (src/readers.tests).
+twins, references, and objects, unions, `null`, `undefined` and quoted types as arguments and results.
+Each example call is read back and compared with the model's. The tests also shuffle the listing's
+classes, bases and functions and the table's rows, and run an engine of 102,000 functions, which takes
+about a second. The readers get random declarations, whole and damaged (src/readers.tests).
 
 Each declaration is compared with each overload of its name, so 3,000 of both under one name take
 about 2 s and 700 MB. A method's name that's in several classes needs a search for what shadows it, so
