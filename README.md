@@ -157,24 +157,27 @@ declared types: passing a subclass in place of one isn't checked.
 
 **Proved**
 
-- **Nothing is skipped.** Every declaration is checked on its own class. For each subclass that
-  inherits it, it's checked against just the functions that it could mean there, though perhaps under
-  a base's name. Nothing is checked that the script doesn't declare.
-- **No candidate is missed or made up.** They're just the functions of the right kind and name that
-  the engine class has or inherits, less the ignored twins, the shadowed and then the overridden ones,
-  with the fallbacks for properties. So no call goes to a method that's shadowed in its class. A script
-  class stands for the engine class that's spelled like it, or else for the only one that matches.
+- **Nothing is skipped.** Every declaration is checked on its own class, and on each subclass that
+  inherits it. Classes on which it reaches the same engine functions may share one check. Nothing is
+  checked that the script doesn't declare.
+- **A declaration is compared with just the functions that it could mean,** its candidates. They're
+  those of the right kind and name that the engine class has or inherits, except for ignored twins and
+  for shadowed or overridden methods. A property tries its second name, such as `X` in place of `GetX`,
+  only if the first finds nothing.
+- **A script class stands for the engine class that's spelled like it,** or else for the only one that
+  matches.
 - **A function is ignored as a twin** just when it's `const`, has a twin, and neither is hidden.
 - **Only allowed conversions are used.** A row always decides, and for a quoted type without one, the
-  row of `string` does. Otherwise just the built-in rules apply, which lose nothing but in the two ways
-  above. An object converts only to its own class or a base, at the cost of the shortest path.
+  row of `string` does. Otherwise just the built-in rules apply. They count as lossy only for a writable
+  reference or an object that's cut down. By them, an object converts only to its own class or a base,
+  at the cost of the shortest path.
 - **Every choice of members is checked, at every argument count,** and no other call is. A union is kept
-  whole just when the table has a row for it in that direction. Each call is resolved by the types that
-  it passes, as if they had been declared alone.
-- **A call that ends with `undefined` is checked as the shorter call,** unless it's a setter's or the table
-  has a row for `undefined` as an argument. So it goes to the same function as if nothing had been
-  written there. No argument that's given is dropped or moved, and a declaration without `undefined`
-  has just the calls that are written.
+  whole just when the table has a row for its very spelling, in that direction. Each call is resolved by
+  the types that it passes, as if they had been declared alone.
+- **A call that ends with `undefined` is checked as the shorter call,** so it goes to the same function
+  as if nothing had been written there. The exceptions are a setter, a union that's kept whole by its
+  own row, and a table that has a row for `undefined` as an argument. No argument that's given is
+  dropped or moved, and a declaration without `undefined` has just the calls that are written.
 - **A paired declaration works for all those calls:** the function isn't hidden, it takes that many
   arguments, and each argument and the result convert.
 - **A union result is usable just when a member can take it,** and lossy just when all that can are
@@ -190,7 +193,7 @@ declared types: passing a subclass in place of one isn't checked.
 - **Every engine function is put in exactly one of the three lists,** once. It's hidden just when it's
   marked so, and otherwise bound just when a paired declaration has a call that goes to it.
 - **Every finding is printed,** with its kind and its declaration's or class's line. So is each list,
-  under its title and count, as a table that's made from one row for each of its functions.
+  with its title, its count and a row for each of its functions.
 - **The exit code can stop a build.** Once the report is written, it's 0 just when no call has a problem,
   no `extends` is missing and every function is bound or hidden, and otherwise 1. A file that's refused
   gives 2, and no report. A write that fails gives 3, unless it's to a closed pipe.
@@ -202,15 +205,14 @@ declared types: passing a subclass in place of one isn't checked.
   as a declaration with too many calls.
 - That a call that can be made both with and without `undefined` is counted once, and that the whole
   report is the same for each way to declare it.
-- Which types are quoted, and which are pointers that take `null`. The proofs of the conversions use the
-  program's own answers to that.
-- When two names are the same, and where a prefix or Get, Is or Set comes off. The proofs of the
-  candidates use the program's own answers to that.
-- Which arguments lose what the engine writes, which are cut down, and which `extends` the engine
-  lacks. The proofs of the findings use the program's own answers to that.
+- These decisions, which the proofs take on trust, so that a mistake in one could still give a wrong report:
+  - which types are quoted, and which are pointers that take `null`
+  - when two names are the same, and where a prefix or Get, Is or Set comes off
+  - which arguments lose what the engine writes, and which objects are cut down
+  - whether the engine lacks an `extends`
 - The wording of a finding: its subject, its example call, its `only when` lines, and the functions,
-  costs, members and losses in its details. Also which calls share one, and that it prefers the cheapest
-  better overload, or the first full call's.
+  costs, members and losses in its details. Also which calls share a finding, and which overload it
+  names when several are better.
 - Signatures, the reason beside each listed function, the tables' layout, the totals, the findings'
   order, and that the report has nothing more in it.
 - That the whole report is the same for any order of the listing and the table, but for line numbers.
