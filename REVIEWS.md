@@ -84,3 +84,84 @@ These exit with 0, though a script could fail or lose information:
 - **An `extends` two steps up.** With `Handle -> Node* 1`, `Grip extends Handle` and `Handle extends Node`
   are clean, though no Grip converts to a Node.
 - **A forgotten comma.** `F(double a = kMax double b)` is read as having one parameter.
+
+## 2027-01-08, at 50b03f6
+
+A second review of the same code, which looked where the first didn't. Two small bugs, of which the
+first can give exit 0. The first review's bugs and gaps still stand, and aren't repeated.
+
+**Tried, with no fault found**
+
+- 1,500 random C++ parameter lists, against g++: which are writable references, and whether the first
+  takes `null`. Also 3,000 lists with random defaults that g++ accepts, for their number of parameters.
+- The 24 given cases, each with 100 other spacings and comments. The reports were the same.
+- Prefixes on accessors and static properties, the largest cost, and malformed costs.
+- Odd command lines, file names that aren't ASCII or UTF-8, and a closed standard output.
+- A chain of 1,000 classes (6 s), and 10,000 calls overridden in 300 subclasses (5 s and 700 MB).
+
+### Bugs, worst first
+
+**1. A function that's declared twice is taken for two, so it can be both bound and hidden.** With an
+empty table:
+
+    declare function quit(): void;
+
+    void Quit();
+    hidden void Quit();
+
+The listing has one function, since C++ lets a prototype be repeated. SPEC.md says that it's listed
+exactly once, and NOTES.md that no call is paired with a hidden function. So `quit` should be missing,
+or the listing refused, as it is for a repeated class. It exits with 0, and lists `Quit()` under both
+Bound and Hidden. A repeated method does the same. Without `hidden`, as when two headers are joined,
+`Quit()` is ambiguous with itself, and is listed twice as unreachable. A test in src/engine.tests
+expects the two entries, but neither README.md nor NOTES.md gives that rule.
+
+**2. A lossy row's value is changed if it's in backticks.**
+
+    declare function tag(name: string): void;
+
+    void Tag(Name name);
+
+    string -> Name 1 lossy ` padded `
+
+README.md says that the example calls use this value, and with double quotes they do. Here the finding
+has ``example: tag(`padded`)``, and says that Name can't keep that, though the spaces were the point.
+`` `https://example.com` `` gives ``tag(`https:)``, and `` `café` `` is refused with `unexpected
+character`. Outside backticks, `1 - -1` becomes `1--1`, and `a || b` becomes `a | | b`, which no script
+can write. The finding's kind and line are right.
+
+### Known gaps, for the owner to decide
+
+Each was seen. These exit with 0, though a call could fail, lose information or go astray:
+
+- **One more optional parameter hides a wrong overload.** With `string -> Name 0` and `string -> String 1`,
+  `play(clip: string, loop?: boolean)` is reported against `Play(Name)` and `Play(String, bool = false)`.
+  Add `speed?: number` and `Play(String, bool, double)`, and it's clean. `play("text")` still goes to
+  `Play(Name)`, but it's only compared with the longest call.
+- **An `extends` that's met too easily.** With `H extends Node`, `follow(n: Node)` is clean against
+  `Follow(Node*)` if H's only row is `H -> Node* 1 lossy`, or `H -> Node 1`, which `Follow` can't use.
+  If Node is no engine class, and has just the row `Node -> NodeId 0`, it's clean against
+  `Follow(NodeId)` with no row for H at all.
+- **Inheritance that C++ wouldn't allow the call through.** `class C : public A, public B` gets both
+  `A::F(double)` and `B::F(String)` as overloads, where g++ calls the name ambiguous without a `using`.
+  An object also converts to a base that it has twice, and to one that isn't marked `public`.
+- **A trailing underscore doesn't count,** though README.md only says that of inner ones. Beside
+  `hidden void Update();`, `update()` is bound to `Update_()`. Without `hidden`, the two tie.
+
+These report or refuse what may well work:
+
+- **A `using` doesn't bring back an overload that differs just in `const` or `&`.** If A has
+  `Set(const String&)`, and B has `using A::Set; hidden void Set(String&&);`, then `B.set` is missing.
+  In C++ the second doesn't override the first.
+- **A leading `|` defeats a union's row.** `"a" | "b" -> Mode 0` doesn't cover `| "a" | "b"`, which is how
+  a formatter wraps a long union. The call goes to `F(String)`, and `F(Mode)` is unreachable.
+- **Common syntax that's refused, and that README.md doesn't list as left out.** In the listing: `= default`,
+  `= delete`, a `final` class, a `virtual` base, `class A;`, `float m[16]`, a function pointer and
+  `Bits<1 << 8>`. In the script: `name?: string;`, `get x()`, `private constructor()`, `abstract` and
+  `f<T>()`. Each gives exit 2 and its line.
+
+And one is slow:
+
+- **Thousands of overloads that all tie.** 3,000 of `visit(n: T | null)` against 3,000 of `Visit(T*)`, each
+  with its own T, take 35 s and 2.3 GB, and print 300 MB. Without `| null` it's 3 s and 660 MB, about as
+  README.md says. 500 take 0.4 s.
