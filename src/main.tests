@@ -1197,3 +1197,108 @@ test "undefined isn't in a count, an example or an `only when` line" with scenar
     expect run_command(operands) == CommandResult { exit_code: 1, stdout }
   })
 }
+
+test "a function can't be both bound and hidden" with scenarios {
+  with_sample(() => {
+    write_file("game.d.ts", `declare function quit(): void;`)
+    write_file(
+      "engine.h",
+      `
+        void Quit();
+        hidden void Quit();
+        `,
+    )
+    write_file(
+      "conversions.txt",
+      `
+        boolean <-> bool 0
+        number <-> double 0
+        string <-> String 0
+        `,
+    )
+    expect run_command(operands) == refused("engine.h:2:8: function Quit is declared twice")
+  })
+}
+
+test "a repeat is refused, whatever its names, defaults and result" with scenarios {
+  with_sample(() => {
+    write_file(
+      "game.d.ts",
+      `
+        declare class Label {
+          show(text: string, seconds: number): void;
+        }
+        `,
+    )
+    write_file(
+      "engine.h",
+      `
+        class Label {
+          void Show(const String& text, double seconds);
+          void Show(const String& text);
+          bool Show(String const& s, const double t = 1);
+        };
+        `,
+    )
+    write_file(
+      "conversions.txt",
+      `
+        boolean <-> bool 0
+        number <-> double 0
+        string <-> String 0
+        `,
+    )
+    expect run_command(operands) == refused("engine.h:4:3: function Label::Show is declared twice")
+  })
+}
+
+test "overloads that differ in a reference or a `const` aren't repeats" with scenarios {
+  with_sample(() => {
+    write_file(
+      "game.d.ts",
+      `
+        declare class Label {
+          setText(text: string): void;
+          log(text: string): void;
+        }
+        `,
+    )
+    write_file(
+      "engine.h",
+      `
+        class Label {
+          void SetText(const String& text);
+          hidden void SetText(String&& text);
+          void Log(const char* text);
+          hidden void Log(char* text);
+          hidden void Log(const char* text) const;
+        };
+        `,
+    )
+    write_file(
+      "conversions.txt",
+      `
+        boolean <-> bool 0
+        number <-> double 0
+        string <-> String 0
+        string -> const char* 0
+        `,
+    )
+    stdout = `
+      Bound (2)
+        engine.h:4  Label::Log(char*)       Label.log
+        engine.h:2  Label::SetText(String)  Label.setText
+
+      Hidden (3)
+        engine.h:5  Label::Log(char*)
+        engine.h:6  Label::Log(char*) const
+        engine.h:3  Label::SetText(String)
+
+      Unreachable (0)
+
+      0 missing, 0 ambiguous, 0 wrong overload, 0 lossy, 0 unreachable
+
+      `
+    expect run_command(operands) == CommandResult { exit_code: 0, stdout }
+  })
+}
