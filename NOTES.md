@@ -14,7 +14,8 @@
 2. A call goes to the cheapest engine function that can take it.
 3. Twins aside, two equally good engine functions are reported as ambiguous, whatever their order in
    the file.
-4. Every engine function is listed exactly once, as bound, hidden or unreachable.
+4. Every engine function is listed exactly once, as bound, hidden or unreachable. None is both bound
+   and hidden.
 5. No call is paired with a hidden function, or through a conversion that isn't allowed.
 6. A call that loses information is always reported, whether it loses it by a row, by a writable
    reference or by cutting an object down to its base.
@@ -56,6 +57,9 @@
 - A script class that matches several engine classes takes the one that's spelled exactly like it.
   Without one, the input is refused.
 - A repeated class, an undeclared base, an inheritance cycle and a repeated conversion are refused.
+- Repeats are found by spelling, apart from `const`. So `unsigned` doesn't repeat `unsigned int`, nor
+  `struct Node*` `Node*`, nor `volatile int` `int`. A `const` in a template's arguments counts as it does
+  in C++. The first repeat in the file is refused, if nothing else is wrong with the listing.
 - A union may have just one member, as `| number` does. An empty one, as in `A | | B`, is skipped.
   Parentheses stay on a type that's neither a union nor a member, so `(number)` needs its own row.
 - Members are compared by spelling, so `"add"` and `'add'` are two.

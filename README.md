@@ -48,6 +48,11 @@ labels, friends, templates, aliases, namespace blocks or macros.
       hidden void Dump();
     };
 
+A listing that repeats a function is refused at the repeat's line. A repeat has the same class, kind,
+exact name, parameter types and trailing `const`, whatever its parameter names, defaults, result and
+`hidden`. As in C++, `const int` repeats `int`, `char* const` repeats `char*`, and `T const&` repeats
+`const T&`. But `T`, `T&`, `const T&` and `T&&` all differ, and so do `char*` and `const char*`.
+
 Defaults aren't parsed in full. Outside brackets, a number in one can't be followed by a separate word,
 other than an operator such as `and`, so `F(int a = 1 int b)` is refused. But a forgotten comma goes
 unnoticed if the default ends in anything else and the next parameter has none: `F(int a = kMax int b)`

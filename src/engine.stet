@@ -13,13 +13,15 @@ pub data Function {
   kind: Kind,
   owner: Text,  // the class, which is empty for a free function
   name: Text,
-  parameters: List<Text>,  // their types
-  passing: List<Passing>,  // how each gets its argument
-  required: Size,          // how many parameters have no default
+  parameters: List<Text>,   // their types
+  exact_types: List<Text>,  // the same, with their `const` and `&`
+  passing: List<Passing>,   // how each gets its argument
+  required: Size,           // how many parameters have no default
   returns: Text,
   is_hidden: Bool,
   constness: Constness,
   line: Int,
+  offset: Size,  // where it's declared, for error messages
 } where passing.size == parameters.size
 
 // For a class and a method's name, the bases that the class names in a `using` of it.
@@ -33,9 +35,12 @@ pub fn Function.signature(self) -> Text {
     if at < @required { "{@parameters[at]}" } else { "[{@parameters[at]}]" }
   })
 
-  scope = if @kind == :free { "" } else { "{@owner}::" }
   suffix = if @constness is :kept_twin | :ignored_twin { " const" } else { "" }
-  "{scope}{@name}({shown.join(", ")}){suffix}"
+  "{@full_name()}({shown.join(", ")}){suffix}"
+}
+
+fn Function.full_name(self) -> Text {
+  if @kind == :free { @name } else { "{@owner}::{@name}" }
 }
 
 // The class and the name of each method.
@@ -69,7 +74,9 @@ pub spec fn declares(functions: [Function], class: Str, name: Str) -> Bool {
 
 // The functions come out sorted, so that nothing later can depend on their order in the file.
 pub fn parse(text: Str) -> Engine {
-  claim if succeeds { twins.are_marked(result.functions) }
+  claim if succeeds {
+    twins.are_marked(result.functions) and are_distinct(result.functions)
+  }
 
   lines = scan.LineIndex(text)
   var input = syntax.scanner(text), classes = List<hierarchy.Class>(), functions = List<Function>()
@@ -95,14 +102,51 @@ pub fn parse(text: Str) -> Engine {
     }
   }
 
+  checked_classes = Hierarchy(classes, input)
+  checked_usings = check_usings(usings, checked_classes, functions, input)
+  refuse_repeats(functions, input)
   twins.mark(edit functions)
   functions.sort_by(function => {
     passing = function.passing.map(way => Int(way))
     (function.signature(), function.returns[..], Int(function.kind), function.is_hidden, passing)
   })
 
-  checked = Hierarchy(classes, input)
-  Engine { classes: checked, usings: check_usings(usings, checked, functions, input), functions }
+  Engine { classes: checked_classes, usings: checked_usings, functions }
+}
+
+// What a function shares with a repeat of it.
+data Identity { kind: Kind, owner: Str, name: Str, exact_types: [Text], is_const: Bool }
+
+fn refuse_repeats(functions: [Function], source: Scanner) {
+  claim succeeds == are_distinct(functions)
+
+  var seen = Set<Identity>()
+  for function in functions {
+    Function { kind, owner, name, exact_types, constness, offset, .. } = function
+    if not seen.add(Identity {
+      kind,
+      owner,
+      name,
+      exact_types,
+      is_const: constness != :non_const,
+    }) {
+      fail source.error_at(offset, "function {function.full_name()} is declared twice")
+    }
+  }
+}
+
+spec fn are_distinct(functions: [Function]) -> Bool {
+  every at, function in functions {
+    every earlier in functions[..at] { not repeats(function, earlier) }
+  }
+}
+
+spec fn repeats(function: Function, other: Function) -> Bool {
+  function.kind == other.kind
+    and function.owner == other.owner
+    and function.name == other.name
+    and function.exact_types == other.exact_types
+    and (function.constness == :non_const) == (other.constness == :non_const)
 }
 
 fn eat_one_of(edit input: Scanner, keywords: [Str]) -> Bool {
@@ -202,12 +246,14 @@ fn read_function(
     owner,
     name,
     parameters: parameters.map(parameter => parameter.type_name),
+    exact_types: parameters.map(parameter => parameter.exact),
     passing: parameters.map(parameter => parameter.passing),
     required,
     returns: if is_constructor { "void" } else { first },
     is_hidden: starts_hidden or modifiers.has("hidden"),
     constness,
     line: lines.line_at(start),
+    offset: start,
   }
 }
 
@@ -222,12 +268,12 @@ table kind_of(is_in_class: Bool, is_constructor: Bool, is_static: Bool) -> Kind 
   true  | false | false => :method
 }
 
-data Parameter { type_name: Text, passing: Passing, has_default: Bool }
+data Parameter { type_name: Text, exact: Text, passing: Passing, has_default: Bool }
 
 fn read_parameter(edit input: Scanner) -> Parameter {
-  syntax.EngineType { spelled, passing } = syntax.read_engine_type(edit input)
+  syntax.EngineType { spelled, exact, passing } = syntax.read_engine_type(edit input)
   if syntax.is_name(syntax.peek_token(edit input)) { _ = syntax.read_name(edit input) }
   has_default = input.eat_token("=")
   if has_default { syntax.skip_default(edit input) }
-  Parameter { type_name: spelled, passing, has_default }
+  Parameter { type_name: spelled, exact, passing, has_default }
 }

@@ -110,7 +110,13 @@ test "a `using` has to name a base with such a method" {
   expect refusal("class C : B \{\nusing {using}; } {bases}") == expected
 }
 
-test "functions that differ only in being hidden sort the same from either order" {
-  expect described(each("hidden void F(); void F();", "void F(); hidden void F();"))
+test "functions that read alike but for being hidden sort the same from either order" {
+  expect described(each("hidden void F() const; void F();", "void F(); hidden void F() const;"))
     == ["1: free F() -> void", "1: free F() -> void hidden"]
+}
+
+test "the first repeat in the file is refused, unless its whole class is repeated" {
+  expect refusal("void Z(); void A();\nvoid Z(); void A();") == "2:1: function Z is declared twice"
+  expect refusal("class A \{ A();\nexplicit A(void); }") == "2:1: function A::A is declared twice"
+  expect refusal("class A \{ A(); }\nclass A \{\nA(); }") == "2:1: class A is declared twice"
 }

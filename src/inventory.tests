@@ -3,7 +3,7 @@ import ./helpers
 test "each function is listed once, however many declarations reach it" {
   found = helpers.analyzed(
     "function a(x?: number): void; function A(): void; function b(): void; function d(): void;",
-    "void A(double = 0); hidden void B(); void C(); void D(); void D();",
+    "void A(double = 0); hidden void B(); void C(); void D(); void D(int = 0);",
   )
   expect Inventory.of(found) == Inventory { bound: [0], hidden: [1], unreachable: [2, 3, 4] }
 }

@@ -65,7 +65,7 @@ test "an unusable result is missing, and names an overload that would do" {
 test "counts that tie between the same functions share a finding, whatever they cost" {
   expect told(
     "function f(a: number, b?: number): void;",
-    "void F(int, int = 0); void F(int, int = 1);",
+    "void F(int, int = 0); void F(const int&, int = 1);",
   )
     == [
       "ambiguous: f | f(1, 1) | could be F(int, [int]) at cost 4 | could be F(int, [int]) at cost 4",

@@ -216,7 +216,8 @@ pub type Passing =
   | writable_pointer
 
 // `const` and `&` are left out of the spelling, since they don't change what a script can pass.
-pub data EngineType { spelled: Text, passing: Passing }
+// `exact` has them, as far as they tell one function's parameter from another's in C++.
+pub data EngineType { spelled: Text, exact: Text, passing: Passing }
 
 // Reads just one type, and leaves any name that follows it.
 pub fn read_engine_type(edit input: Scanner) -> EngineType {
@@ -234,9 +235,36 @@ pub fn read_engine_type(edit input: Scanner) -> EngineType {
   }
 
   while shift(edit input, edit tokens, token => token is "*" | "&" or is_qualifier(token)) {}
+  exact = exact_spelling(tokens)
   passing = passing_of(tokens)
   tokens.retain(token => token is not "const" | "&")
-  EngineType { spelled: spell(tokens), passing }
+  EngineType { spelled: spell(tokens), exact, passing }
+}
+
+// A bracket that's open, and whether the type that it's part of is `const`.
+data Bracket { opener: Str, is_const: Bool }
+
+// Puts a space between tokens, and each `const` after what it's about, as in `char const *`. One
+// that's about a parameter itself is dropped, also in `Callback<void(const int)>`.
+fn exact_spelling(tokens: [Text]) -> Text {
+  var exact = List<Str>(), open = List<Bracket>(), is_const = false
+  for token in tokens {
+    if token is "*" | "&" | "," | "(" | ")" | ">" {
+      ends_parameter = token is "," | ")" and open.last()?.opener == "("
+      if is_const and not ends_parameter { exact.push("const") }
+      is_const = false
+    }
+
+    if token != "const" { exact.push(token) }
+    match token {
+      "const" => is_const = true
+      "<" | "(" => open.push(Bracket { opener: token, is_const: replace(edit is_const, false) })
+      ">" | ")" => is_const = (open.pop() else panic("a type's brackets are balanced")).is_const
+      else => {}
+    }
+  }
+
+  exact.join(" ")
 }
 
 // A `const` before the last `*` is about what's pointed to, and a template's arguments don't count.

@@ -10,7 +10,7 @@ test "twins may differ in their results, and in `const` and `&` on their paramet
 
 test "a function that differs in anything else is no twin" {
   neighbor = each(
-    "void F(int) const;",
+    "void F(int&) const;",
     "void F(int = 0);",
     "void F(long);",
     "void f(int);",
@@ -22,7 +22,7 @@ test "a function that differs in anything else is no twin" {
 
 test "a `const` twin is kept only if all its twins are hidden" {
   expect beside("hidden void F(int);") == :kept_twin
-  expect beside("hidden void F(int); void F(int);") == :ignored_twin
+  expect beside("hidden void F(int); void F(int&&);") == :ignored_twin
 }
 
 test "only methods that aren't static are twins" {

@@ -243,6 +243,32 @@ fn Side.add_random_twins(edit self, edit rng: Rng) {
   }
 }
 
+// The marks, less a `const` that's about the parameter itself, with one way to write each type.
+fn Member.exact_marks(self, at: Int) -> Marks {
+  is_pointer = @types[at].ends_with("*")
+  match @marks[at] {
+    :constant if not is_pointer => :bare
+    :const_before if not is_pointer => :const_after
+    other => other
+  }
+}
+
+fn Member.repeats(self, other: Member) -> Bool {
+  (@kind, @owner, @engine_name(), @types, @is_const)
+      == (other.kind, other.owner, other.engine_name(), other.types, other.is_const)
+    and List.filled_by(@types.size, at => @exact_marks(at) == other.exact_marks(at)).all(it => it)
+}
+
+// A listing with a repeat is refused, which repeats.tests covers.
+fn Side.remove_repeats(edit self) {
+  var kept = List<Member>()
+  for member in @members {
+    if not kept.any(other => member.repeats(other)) { kept.push(member) }
+  }
+
+  @members = kept
+}
+
 // A class is repeated if several paths lead to it.
 fn Side.ancestors(self, name: Str) -> List<Text> {
   class = @classes.first_where(class => class.name == name) else panic("the class is declared")
@@ -326,6 +352,7 @@ pub fn World.random(edit rng: Rng) -> World {
   }
 
   world.engine.add_random_twins(edit rng)
+  world.engine.remove_repeats()
   world.engine.add_random_usings(edit rng)
   world
 }
