@@ -1,3 +1,4 @@
+import random { Rng }
 import ./helpers
 
 // Each problem of the declaration, followed by the argument counts that have it.
@@ -75,4 +76,48 @@ test "counts that fail in the same way share a finding" {
   expect problems(declaration, "") == ["no match [] [0, 1, 2, 3]"]
   expect problems(declaration, "void F(String); void F(Name, int = 0);")
     == ["no match [count, count] [0, 3]", "tie of 2 [1]", "no match [argument(1), count] [2]"]
+}
+
+// Overloads that compete for a number and then for booleans, each with its own number of defaults.
+fn random_overloads(edit rng: Rng) -> Text {
+  var listing = ""
+  for first in ["double", "float", "int", "Variant"] {
+    for count in 0..4 {
+      if rng.chance(0.6) { continue }
+      required = rng.below(count + 1)
+      rest = List.filled_by(count, at => {
+        ", {if rng.chance(0.8) { "bool" } else { "Node*" }}{if at < required { "" } else { " = 0" }}"
+      })
+
+      listing.add("void F({first}{rest.join("")});")
+    }
+  }
+
+  listing
+}
+
+// The arguments of each call that's reported for going to the wrong overload.
+fn wrong_calls(parameters: Str, listing: Str) -> List<List<Text>> {
+  found = helpers.analyzed("function f({parameters}): void;", listing)
+  paired = found.pairings[0]
+  var wrong = List<List<Text>>()
+  for problem, calls in of(found.api, paired) {
+    if problem.category() != :wrong_overload { continue }
+    for at in calls { wrong.push(paired.calls[at].call.arguments) }
+  }
+
+  wrong
+}
+
+test "another optional parameter never hides that a call goes to the wrong overload" (seed: u64) {
+  var rng = random.new(seed), parameters = "a: number"
+  listing = random_overloads(edit rng)
+  types: List<Text> = ["boolean", "boolean", "boolean | null", "boolean | undefined", "Ghost"]
+  for at in 0..4 {
+    before = wrong_calls(parameters, listing)
+    parameters.add(", p{at}?: {types[rng.below(types.size)]}")
+    after = wrong_calls(parameters, listing)
+    hidden = before.filter(call => not after.has(call))
+    expect (parameters, listing, hidden) == (parameters, listing, [])
+  }
 }

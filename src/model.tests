@@ -441,13 +441,23 @@ fn wrong_overload(
     return Problem { ..passed_over(picked, better, "which loses nothing"), losses: picked.losses }
   }
 
-  most = usage.counts(world).max()
-  full = usage.calls(world)
-    .filter(call => call.size == most and call[..arguments.size] == arguments)
-    .filter_map(call => target(world, usage, call))
-  if full.has(picked.id) { return none }
-  robbed = try full.flat_map(id => all.filter(fit => fit.id == id)).first()
-  passed_over(picked, robbed, "which the full call goes to")
+  counts = usage.counts(world)
+  for count in reverse counts.filter(count => count > arguments.size) {
+    longer = usage.calls(world)
+      .filter(call => call.size == count and call[..arguments.size] == arguments)
+      .filter_map(call => target(world, usage, call))
+    if longer.has(picked.id) { continue }
+    robbed = longer.flat_map(id => all.filter(fit => fit.id == id)).first() else continue
+    which: Text = if count == counts.max() {
+      "the full call"
+    } else {
+      "the call with {count} argument{if count == 1 { "" } else { "s" }}"
+    }
+
+    return passed_over(picked, robbed, "which {which} goes to")
+  }
+
+  none
 }
 
 fn passed_over(picked: Fit, better: Fit, why: Str) -> Problem {

@@ -319,6 +319,19 @@ fn random_rows(edit rng: Rng, script_types: Palette, engine_types: Palette) -> L
   rows
 }
 
+// Gives every function one name, and every declaration several counts. Nothing is lost by a row and
+// no result is used, so what's most often wrong is that a shorter call is moved.
+fn World.crowd(edit self, edit rng: Rng) {
+  name = Name { words: ["up"], style: :camel }
+  for edit row in @rows { row = Row { ..row, is_lossy: false, example: none } }
+  for edit member in @engine.members { member.name = name }
+  for edit member in @script.members {
+    if member.form != :function { continue }
+    while member.types.size < 3 { member.types.push(pick(edit rng, script_scalars)) }
+    member = Member { ..member, name, required: rng.below(2), returns: "void" }
+  }
+}
+
 // Vec is no class, so it only converts by being spelled the same on both sides.
 pub fn World.random(edit rng: Rng) -> World {
   mix = Mix.random(edit rng)
@@ -351,6 +364,7 @@ pub fn World.random(edit rng: Rng) -> World {
     strips_prefixes: rng.chance(0.85),
   }
 
+  if rng.chance(0.2) { world.crowd(edit rng) }
   world.engine.add_random_twins(edit rng)
   world.engine.remove_repeats()
   world.engine.add_random_usings(edit rng)
@@ -521,6 +535,7 @@ test "the random worlds reach every kind of finding and of declaration" {
     ") const at cost",
     "whose result",
     "full call",
+    "which the call with",
     "no engine class",
     "picks Mixin::",
     "*) at cost",
