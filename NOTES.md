@@ -24,6 +24,8 @@
 9. An argument's member that works never hides another's loss, tie or failure.
 10. Leaving an argument out by `undefined` goes to the same function as leaving it out by writing nothing.
 11. The rules for `undefined` change nothing for a declaration that doesn't mention it.
+12. Adding an optional parameter at the end of a declaration never hides that one of its calls goes to
+    the wrong overload.
 
 ## Other rules
 - Calls are ranked by their declared types. A script that passes a subclass may reach another overload.
@@ -86,6 +88,8 @@
 - A finding has an `only when` line for each union parameter of which its calls pass some members but
   not all. The line ends with `or left out` if one of those calls omits the parameter. An `undefined`
   that can leave the argument out is a member only if one of those calls gives a later argument.
-- If a shorter call is moved away from several functions, the finding names the first full call's.
+- A shorter call can be moved at one count even if a greater count's call goes to its own function. If
+  it's moved away from several functions at the greatest count that shows it, the finding names the first
+  call's. Calls that are moved at different counts don't share a finding.
 - Findings follow the script's lines, and those about an `extends` come first on theirs. A declaration's
   are in the order of their first calls. Each list of engine functions is sorted by signature.

@@ -114,7 +114,7 @@ An argument is also lossy in two ways that change no cost:
 | missing | No function can take the call, or the script can't take the cheapest one's result. Or the engine lacks an `extends`. |
 | ambiguous | Two or more functions share the lowest cost. |
 | lossy | An argument or the result goes through a lossy conversion, the engine may write where the script won't see it, or an object is cut down to its base. |
-| wrong overload | The cheapest function is lossy where another is lossless, or has an unusable result where another has a usable one. Or leaving out an optional argument moves the call: none of the longest calls that begin with its members works by its function, and one works by a function that could still take it. |
+| wrong overload | The cheapest function is lossy where another is lossless, or has an unusable result where another has a usable one. Or leaving out an optional argument moves the call: at some greater count, none of the calls that begin with its members works by its function, and one works by a function that could still take it. The finding is about the greatest such count. |
 
 ## Unions
 

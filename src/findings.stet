@@ -2,7 +2,7 @@
 import ./conversions { Received }
 import ./engine { Function }
 import ./overloads { Api, Call, Mismatch, Resolution }
-import ./pairing { FullTargets, Pairing }
+import ./pairing { LongerCalls, Pairing }
 import ./ranking { Offer }
 import ./script { Parameter }
 
@@ -15,7 +15,11 @@ pub type Problem =
   | wrong_overload(picked: Size, better: Size, Advantage)
 
 // What the better overload has over the one that's picked.
-pub type Advantage = loses_nothing | usable_result | takes_full_call
+pub type Advantage =
+  | loses_nothing
+  | usable_result
+  | takes_full_call
+  | takes_longer_call(count: Size)  // one that isn't the longest
 
 pub table Category | label: Str {
   missing          | "missing"
@@ -53,7 +57,8 @@ pub fn of(api: Api, paired: Pairing) -> Findings {
       == any problem, _ in result { problem.category() == category }
   }
 
-  full_targets = paired.full_targets()
+  longer_calls = paired.longer_calls()
+  full_count = paired.full_count()
   var found = Findings()
   for at, resolution in paired.calls {
     invariant are_true(api, paired, found)
@@ -65,7 +70,7 @@ pub fn of(api: Api, paired: Pairing) -> Findings {
       }
     }
 
-    if wrong_overload(api, paired, full_targets, resolution) is some(problem) {
+    if wrong_overload(api, paired, longer_calls, full_count, resolution) is some(problem) {
       add(edit found, problem, at)
     }
 
@@ -125,10 +130,12 @@ fn fault(api: Api, paired: Pairing, resolution: Resolution) -> Problem? {
 fn wrong_overload(
   api: Api,
   paired: Pairing,
-  full_targets: FullTargets,
+  longer_calls: LongerCalls,
+  full_count: Size,
   resolution: Resolution,
 ) -> Problem? {
-  proved require paired.are_full_targets(full_targets) and paired.calls.has(resolution)
+  proved require paired.are_longer_calls(longer_calls) and full_count == paired.full_count()
+  proved require paired.calls.has(resolution)
   proved require api.are_offers(resolution.offers, paired.binding.candidates, resolution.call)
   claim if result is some(problem) {
     problem.category() == :wrong_overload and is_true(api, paired, resolution, problem)
@@ -146,8 +153,15 @@ fn wrong_overload(
         return :wrong_overload(picked, better, :loses_nothing)
       }
 
-      full = try full_call_rival(paired, full_targets, resolution, picked, usable)
-      :wrong_overload(picked, full, :takes_full_call)
+      longer = longer_calls.than(call.arguments)
+      Target { count, function } = try longer_call_rival(paired, longer, call, picked, usable)
+      why: Advantage = if count == full_count {
+        :takes_full_call
+      } else {
+        :takes_longer_call(count)
+      }
+
+      :wrong_overload(picked, function, why)
     }
   }
 }
@@ -178,28 +192,48 @@ fn lossless_rival(api: Api, call: Call, picked: Size, usable: [Offer]) -> Size? 
   first_cheapest(usable.filter(offer => losses(api, offer.function, call).is_empty()))
 }
 
-// The first function of a full call that could take this call, unless one works by the picked one.
-fn full_call_rival(
+// A call with `count` arguments works by this function.
+data Target { count: Size, function: Size }
+
+// The first function of a longer call that could take this call, at the greatest count where
+// there's one and no call works by the picked one.
+fn longer_call_rival(
   paired: Pairing,
-  full_targets: FullTargets,
-  resolution: Resolution,
+  longer: [Size],
+  call: Call,
   picked: Size,
   usable: [Offer],
-) -> Size? {
-  proved require paired.are_full_targets(full_targets) and paired.calls.has(resolution)
-  claim if result is some(better) {
-    is_offered(better, usable) and is_moved(paired, resolution.call, picked, better)
+) -> Target? {
+  proved require paired.are_longer(longer, call.arguments)
+  claim if result is some(Target { count, function }) {
+    is_offered(function, usable) and is_moved(paired, call, count, picked, function)
   }
 
-  claim if result is none {
+  claim every count: Size {
     every offer in usable {
-      not is_moved(paired, resolution.call, picked, offer.function)
+      if is_moved(paired, call, count, picked, offer.function) {
+        result is some(rival) and count <= rival.count
+      }
     }
   }
 
-  functions = try full_targets.get(resolution.call.arguments)
-  if functions.has(picked) { return none }
-  functions.first_where(function => is_offered(function, usable))
+  targets = longer.filter_map(at => {
+    :works(function) = paired.calls[at].outcome else return none
+    Target { count: paired.calls[at].call.arguments.size, function }
+  })
+
+  prove every count: Size {
+    every function: Size {
+      targets.has(Target { count, function })
+        == paired.has_longer_call(call.arguments, count, function)
+    }
+  }
+
+  rivals =
+    targets.filter(target => target.function != picked and is_offered(target.function, usable))
+  if rivals.is_empty() { return none }
+  kept = Set.of(targets.filter(target => target.function == picked).map(target => target.count))
+  rivals.filter(rival => not kept.has(rival.count)).max_by(rival => rival.count)
 }
 
 fn first_cheapest(offers: [Offer]) -> Size? { ranking.cheapest(offers).first()?.function }
@@ -330,8 +364,11 @@ spec fn is_better(
     :loses_nothing => resolution.outcome is :works(picked)
       and loses_information(api, picked, call)
       and not loses_information(api, better, call)
-    :takes_full_call =>
-      resolution.outcome is :works(picked) and is_moved(paired, call, picked, better)
+    :takes_full_call => resolution.outcome is :works(picked)
+      and is_moved(paired, call, paired.full_count(), picked, better)
+    :takes_longer_call(count) => resolution.outcome is :works(picked)
+      and count < paired.full_count()
+      and is_moved(paired, call, count, picked, better)
   }
 }
 
@@ -341,11 +378,10 @@ spec fn would_work(api: Api, paired: Pairing, call: Call, function: Size) -> Boo
     and api.can_return(function, call)
 }
 
-// The call is a shorter one, and of its full calls, one works by `better` and none by `picked`.
-spec fn is_moved(paired: Pairing, call: Call, picked: Size, better: Size) -> Bool {
-  call.arguments.size < paired.full_count()
-    and paired.has_full_call(call.arguments, better)
-    and not paired.has_full_call(call.arguments, picked)
+// Of the call's longer calls with this count, one works by `better` and none by `picked`.
+spec fn is_moved(paired: Pairing, call: Call, count: Size, picked: Size, better: Size) -> Bool {
+  paired.has_longer_call(call.arguments, count, better)
+    and not paired.has_longer_call(call.arguments, count, picked)
 }
 
 // All that the problem says holds of this call.

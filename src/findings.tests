@@ -12,7 +12,7 @@ fn problems(declaration: Str, listing: Str) -> List<Text> {
       :bad_result(function) => "bad result {shown[function]}"
       :tie(best) => "tie of {best.size}"
       :lossy(function) => "lossy {shown[function]}"
-      :wrong_overload(picked, better, why) => "{shown[picked]} but {shown[better]} {why.name}"
+      :wrong_overload(picked, better, why) => "{shown[picked]} but {shown[better]} {why}"
     }
 
     "{what} {calls.map(at => paired.calls[at].call.arguments.size)}"
@@ -69,6 +69,28 @@ test "the better function is the first full call's that could take the shorter c
     "f(a: number, b?: Ghost | boolean | string | number): void",
     "void F(double); void F(double, bool); void F(Variant, Name = x); void F(float, double = 0);",
   )[0] == "F(double) but F(Variant, [Name]) takes_full_call [1]"
+}
+
+test "a call is moved at a count in between, even if the full call goes to its own function" {
+  expect problems(
+    "f(a: string, b?: number, c?: boolean): void",
+    "void F(String, Variant = 0, bool = true); void F(string_view, double = 0);",
+  )
+    == [
+      "F(String, [Variant], [bool]) but F(string_view, [double]) takes_longer_call(2) [1]",
+      "F(string_view, [double]) but F(String, [Variant], [bool]) takes_full_call [2]",
+    ]
+}
+
+test "members that are moved at different counts have different findings" {
+  expect problems(
+    `f(a: "x" | "y", b?: number, c?: boolean): void`,
+    "void F(String); void F(string_view, double = 0, bool = true); void F(Key, double, bool);",
+  )
+    == [
+      "F(String) but F(string_view, [double], [bool]) takes_full_call [1]",
+      "F(String) but F(string_view, [double], [bool]) takes_longer_call(2) [1]",
+    ]
 }
 
 test "counts that fail in the same way share a finding" {

@@ -12,6 +12,8 @@ const rows = `
   number <- int64 0 lossy 9007199254740993
   string <-> String 0
   string -> Name 0
+  string -> string_view 1
+  "y" -> Key 0
   string -> char 3 lossy
   string -> Letter 3 lossy "ab"
   null -> Id 1 lossy 0

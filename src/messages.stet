@@ -238,10 +238,14 @@ fn offer_text(api: Api, resolution: Resolution, function: Size) -> Text {
   "{api.functions[function].signature()} at cost {offer.cost}"
 }
 
-table advantage_text(advantage: Advantage) -> Str {
-  :loses_nothing   => "which loses nothing"
-  :usable_result   => "whose result the script can take"
-  :takes_full_call => "which the full call goes to"
+fn advantage_text(advantage: Advantage) -> Text {
+  match advantage {
+    :loses_nothing => "which loses nothing"
+    :usable_result => "whose result the script can take"
+    :takes_full_call => "which the full call goes to"
+    :takes_longer_call(count) =>
+      "which the call with {count.with_noun("argument", "arguments")} goes to"
+  }
 }
 
 fn loss_text(api: Api, binding: Binding, id: Size, loss: Loss) -> Text {

@@ -62,80 +62,114 @@ pub fn Pairing.full_count(self) -> Size {
   @calls.map(resolution => resolution.call.arguments.size).max() else panic("there's always a call")
 }
 
-// For each shorter call's arguments, the functions that its full calls work by, in their order.
-pub type FullTargets = Map<[Text], List<Size>>
+// For each call, where the longer ones that begin with its arguments are in `Pairing.calls`.
+pub type LongerCalls { positions: Positions, by_position: List<List<Size>> }
 
-pub fn Pairing.full_targets(self) -> FullTargets {
-  claim @are_full_targets(result)
+// Where the call with these arguments is.
+type Positions = Map<[Text], Size>
+
+// They're in rising order.
+pub fn LongerCalls.than(self, arguments: [Text]) -> [Size] {
+  from self
+
+  @by_position[@positions.get(arguments) else panic("the pairing has this call")]
+}
+
+// Each call is linked to the next shorter one, since looking up each of its beginnings would take
+// time by the cube of the number of parameters.
+pub fn Pairing.longer_calls(self) -> LongerCalls {
+  claim @are_longer_calls(result)
+
+  var positions = Positions()
+  for at, resolution in @calls {
+    invariant every start, position in positions {
+      position < at and @calls[position].call.arguments == start
+    }
+
+    invariant every done in @calls[..at] { positions.has(done.call.arguments) }
+
+    positions[resolution.call.arguments] = at
+  }
 
   counts = @counts()
-  full_count = @full_count()
-  var found = FullTargets()
-  for at, resolution in @calls {
-    invariant every start: List<Text> {
-      every target: Size {
-        is_listed(found, start, target)
-          == (counts.has(start.size)
-            and start.size < full_count
-            and any full in @calls[..at] { @is_full_call(full, start, target) })
+  links = @calls.map(resolution => next_shorter(resolution.call.arguments, positions, counts))
+  var by_position = List.filled(@calls.size, List<Size>())
+  for at in 0..@calls.size {
+    invariant by_position.size == @calls.size
+    invariant every start, position in positions {
+      every other: Size {
+        by_position[position].has(other)
+          == (other < at and goes_past(@calls[other].call.arguments, start))
       }
     }
 
-    arguments = resolution.call.arguments
-    if arguments.size != full_count { continue }
-    :works(function) = resolution.outcome else continue
-    spec before = found
-    for count in reverse 0..full_count {
-      invariant every start: List<Text> {
-        every target: Size {
-          is_listed(found, start, target)
-            == (is_listed(before, start, target)
-              or (target == function
-                and counts.has(start.size)
-                and count <= start.size < full_count
-                and begins_with(arguments, start)))
+    spec arguments = @calls[at].call.arguments
+    var reached = at
+    while links[reached] is some(shorter) {
+      invariant by_position.size == @calls.size and reached < @calls.size
+      invariant reached == at or goes_past(arguments, @calls[reached].call.arguments)
+      invariant every start, position in positions {
+        every other: Size {
+          by_position[position].has(other)
+            == ((other < at or (other == at and start.size >= @calls[reached].call.arguments.size))
+              and goes_past(@calls[other].call.arguments, start))
         }
       }
 
-      if not counts.has(count) { continue }
-      edit functions = found.get_or_insert(arguments[..count], [])
-
-      // Then it was added for the shorter counts too.
-      if functions.has(function) { break }
-      functions.push(function)
+      by_position[shorter].push(at)
+      reached = shorter
     }
   }
 
-  found
+  LongerCalls { positions, by_position }
 }
 
-pub spec fn Pairing.are_full_targets(self, found: FullTargets) -> Bool {
+// The longest of the other calls that these arguments begin with.
+fn next_shorter(arguments: [Text], positions: Positions, counts: Set<Size>) -> Size? {
+  claim if result is some(at) {
+    any start, position in positions { position == at and goes_past(arguments, start) }
+  }
+
+  claim every start, _ in positions {
+    if counts.has(start.size) and goes_past(arguments, start) {
+      result is some(at)
+        and any longest, position in positions { position == at and start.size <= longest.size }
+    }
+  }
+
+  for count in reverse 0..arguments.size {
+    if counts.has(count) and positions.get(arguments[..count]) is some(at) { return at }
+  }
+
+  none
+}
+
+pub spec fn Pairing.are_longer_calls(self, found: LongerCalls) -> Bool {
   every resolution in @calls {
-    every function: Size {
-      arguments = resolution.call.arguments
-      is_listed(found, arguments, function)
-        == (arguments.size < @full_count() and @has_full_call(arguments, function))
-    }
+    arguments = resolution.call.arguments
+    found.positions.get(arguments) is some(position)
+      and found.by_position.get(position) is some(longer)
+      and @are_longer(longer, arguments)
   }
 }
 
-// Whether one of the longest calls begins with these arguments, and works by this function.
-pub spec fn Pairing.has_full_call(self, arguments: [Text], function: Size) -> Bool {
-  any full in @calls { @is_full_call(full, arguments, function) }
+pub spec fn Pairing.are_longer(self, longer: [Size], start: [Text]) -> Bool {
+  every at: Size {
+    longer.has(at) == (at < @calls.size and goes_past(@calls[at].call.arguments, start))
+  }
 }
 
-spec fn Pairing.is_full_call(self, full: Resolution, arguments: [Text], function: Size) -> Bool {
-  full.call.arguments.size == @full_count()
-    and begins_with(full.call.arguments, arguments)
-    and full.outcome == :works(function)
+// Whether a longer call with this count begins with these arguments, and works by this function.
+pub spec fn Pairing.has_longer_call(self, start: [Text], count: Size, function: Size) -> Bool {
+  any longer in @calls {
+    longer.call.arguments.size == count
+      and goes_past(longer.call.arguments, start)
+      and longer.outcome == :works(function)
+  }
 }
 
-spec fn begins_with(arguments: [Text], start: [Text]) -> Bool {
-  start.size <= arguments.size and every at, argument in start { arguments[at] == argument }
-}
-
-spec fn is_listed(found: FullTargets, arguments: [Text], function: Size) -> Bool {
-  found.get(arguments) is some(functions) and functions.has(function)
+spec fn goes_past(arguments: [Text], start: [Text]) -> Bool {
+  start.size < arguments.size and arguments[..start.size] == start
 }
 
 pub spec fn Pairing.binds(self, function: Size) -> Bool {

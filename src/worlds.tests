@@ -299,7 +299,7 @@ fn random_rows(edit rng: Rng, script_types: Palette, engine_types: Palette) -> L
       + ["void", "undefined"] {
     // A single row keeps a union whole, or makes `undefined` an ordinary type, so most have none.
     other_share = if script_types.unions.has(script_type) or script_type == "undefined" {
-      pick(edit rng, [0.0, 0.0, 0.0, 0.3])
+      pick(edit rng, [0.0, 0.0, 0.0, 0.8])
     } else {
       0.1
     }
@@ -521,7 +521,7 @@ test "what `undefined` means changes nothing for declarations that don't mention
 
 test "the random worlds reach every kind of finding and of declaration" {
   var rng = random.new(1), text = ""
-  for _ in 0..1000 { text.add(World.random(edit rng).report().text) }
+  for _ in 0..2000 { text.add(World.random(edit rng).report().text) }
   for words in [
     "is hidden",
     "could be",

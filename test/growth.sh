@@ -75,6 +75,15 @@ expect_line 'shorter calls' '0 missing, 0 ambiguous, 50 wrong overload, 0 lossy,
 { echo 'void F('; repeat 500 'String = "",'; echo 'String = "");'; } > engine
 expect_line 'optional parameters before a union' 'Bound (1)'
 
+# Each of 2,000 counts is compared with all the greater ones, of which the last shows nothing.
+{ echo 'function f(a: string,'; repeat 2000 'b#?: string,'; echo '): void;'; } > script
+{
+  echo 'void F(String'; repeat 1000 ', String = ""'; echo ');'
+  echo 'void F(Name'; repeat 1999 ', String = ""'; echo ');'
+  echo 'void F(String'; repeat 2000 ', String'; echo ');'
+} > engine
+expect_line 'counts' '0 missing, 0 ambiguous, 1 wrong overload, 0 lossy, 0 unreachable'
+
 { echo 'function f(a:'; repeat 100000 '(null | '; echo null; repeat 100000 ')'; echo '): void;'; } > script
 echo 'void F(Node*);' > engine
 expect_line 'nested unions' 'Bound (1)'
