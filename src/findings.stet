@@ -411,3 +411,39 @@ pub spec fn are_true(api: Api, paired: Pairing, found: Findings) -> Bool {
 pub spec fn is_reported(found: Findings, category: Category, at: Size) -> Bool {
   any problem, calls in found { problem.category() == category and calls.has(at) }
 }
+
+// Adding optional parameters to a declaration never hides that a call goes to the wrong overload.
+pub proof fn more_parameters_hide_nothing(
+  api: Api,
+  before: Pairing,
+  after: Pairing,
+  call: Resolution,
+) {
+  require pairing.is_right(api, before) and pairing.is_right(api, after)
+  require pairing.adds_optional_parameters(before.binding, after.binding)
+  require before.calls.has(call) and deserves(api, before, call, :wrong_overload)
+  claim any same in after.calls {
+    same.call == call.call and deserves(api, after, same, :wrong_overload)
+  }
+
+  pairing.keeps_calls(api, before, after)
+  prove every count: Size {
+    every function: Size {
+      if count <= before.binding.declaration.parameters.size {
+        after.has_longer_call(call.call.arguments, count, function)
+          == before.has_longer_call(call.call.arguments, count, function)
+      }
+    }
+  }
+
+  prove every same in after.calls {
+    every better: Size {
+      every why: Advantage {
+        if pairing.is_alike(same, call) and is_better(api, before, call, better, why) {
+          is_better(api, after, same, better, why)
+            or is_better(api, after, same, better, :takes_longer_call(before.full_count()))
+        }
+      }
+    }
+  }
+}

@@ -197,3 +197,65 @@ spec fn has_every_call(api: Api, pairing: Pairing) -> Bool {
     }
   }
 }
+
+pub spec fn adds_optional_parameters(before: Binding, after: Binding) -> Bool {
+  count = before.declaration.parameters.size
+  identical(after.candidates, before.candidates)
+    and after.declaration.use == before.declaration.use
+    and after.declaration.required == before.declaration.required
+    and after.declaration.returns == before.declaration.returns
+    and count <= after.declaration.parameters.size
+    and after.declaration.parameters[..count] == before.declaration.parameters
+}
+
+// More optional parameters leave the calls as they were, and add only longer ones.
+pub proof fn keeps_calls(api: Api, before: Pairing, after: Pairing) {
+  require is_right(api, before) and is_right(api, after)
+  require adds_optional_parameters(before.binding, after.binding)
+  claim every resolution in before.calls {
+    resolution.call.arguments.size <= before.binding.declaration.parameters.size
+      and any same in after.calls { is_alike(same, resolution) }
+  }
+
+  claim every resolution in after.calls {
+    if resolution.call.arguments.size <= before.binding.declaration.parameters.size {
+      any same in before.calls { is_alike(same, resolution) }
+    }
+  }
+
+  prove every resolution in before.calls {
+    any same in after.calls { is_alike(same, resolution) }
+  } by {
+    prove calls.allows(api.conversions, after.binding.declaration, resolution.call.arguments)
+    has_alike(api, after, resolution)
+  }
+
+  prove every resolution in after.calls {
+    if resolution.call.arguments.size <= before.binding.declaration.parameters.size {
+      any same in before.calls { is_alike(same, resolution) }
+    }
+  } by {
+    prove calls.allows(api.conversions, before.binding.declaration, resolution.call.arguments)
+    has_alike(api, before, resolution)
+  }
+}
+
+proof fn has_alike(api: Api, paired: Pairing, resolution: Resolution) {
+  require is_right(api, paired)
+  require calls.allows(api.conversions, paired.binding.declaration, resolution.call.arguments)
+  require resolution.call.returns.value == paired.binding.declaration.returns
+  require api.is_right(resolution.outcome, paired.binding.candidates, resolution.call)
+  claim any same in paired.calls { is_alike(same, resolution) }
+
+  prove every same in paired.calls {
+    if same.call.arguments == resolution.call.arguments { is_alike(same, resolution) }
+  } by {
+    prove same.call == resolution.call
+  }
+}
+
+// It's the same call, and if either picks a function then so does the other.
+pub spec fn is_alike(one: Resolution, other: Resolution) -> Bool {
+  one.call == other.call
+    and (one.outcome == other.outcome or (one.outcome is :tie(_) and other.outcome is :tie(_)))
+}
