@@ -1408,3 +1408,63 @@ test "a call that's moved at several counts is reported for the greatest" with s
     expect run_command(operands) == CommandResult { exit_code: 1, stdout }
   })
 }
+
+test "a row for a pointer to const doesn't vouch for a buffer that the engine fills"
+    with scenarios {
+  with_sample(() => {
+    write_file(
+      "game.d.ts",
+      `
+        declare function name(out: string): void;
+        declare function fill(out: string | null): void;
+        declare function log(text: string): void;
+        declare function send(text: string): void;
+        declare function title(): string;
+        `,
+    )
+    write_file(
+      "engine.h",
+      `
+        void Name(char* out);
+        void Fill(char* const out);
+        void Log(char const* text);
+        void Send(wchar_t* text);
+        char* Title();
+        `,
+    )
+    write_file(
+      "conversions.txt",
+      `
+        string <-> const char* 0
+        string -> wchar_t* 0
+        `,
+    )
+    stdout = `
+      game.d.ts:1: lossy: name
+        example: name("text")
+        picks Name(char*) at cost 0
+        out: string -> char* can't keep what the engine writes
+
+      game.d.ts:2: lossy: fill
+        example: fill("text")
+        only when out is string
+        picks Fill(char*) at cost 0
+        out: string -> char* can't keep what the engine writes
+
+      Bound (5)
+        engine.h:2  Fill(char*)     fill
+        engine.h:3  Log(char*)      log
+        engine.h:1  Name(char*)     name
+        engine.h:4  Send(wchar_t*)  send
+        engine.h:5  Title()         title
+
+      Hidden (0)
+
+      Unreachable (0)
+
+      0 missing, 0 ambiguous, 0 wrong overload, 2 lossy, 0 unreachable
+
+      `
+    expect run_command(operands) == CommandResult { exit_code: 1, stdout }
+  })
+}
