@@ -79,7 +79,17 @@ fn argument_losses(world: World, at: Int, row: Row, marks: Marks) -> List<Loss> 
     found.push(Loss { at, row: written, lost: "what the engine writes" })
   }
 
-  if marks is :bare | :constant
+  // A row that has `const` before a pointer's type only vouches for reading.
+  if is_pointer
+      and not is_writable
+      and row.marks.before == "const "
+      and marks.before == ""
+      and row.script_type != "null"
+      and not is_object {
+    found.push(Loss { at, row, lost: "what the engine writes" })
+  }
+
+  if marks is :bare | :constant | :const_behind
       and not world.rows.has(row)
       and engine_class(world, row.script_type) is some(class)
       and (steps_up(world.engine, class, row.engine_type) else 0) > 0 {
@@ -322,7 +332,7 @@ fn sorted_candidates(world: World, usage: Usage) -> List<Int> {
   candidates(world, usage).sorted_by(id => {
     function = world.engine.members[id]
     passing = List.filled_by(function.types.size, at => match function.marks[at] {
-      :bare | :constant => 0
+      :bare | :constant | :const_behind => 0
       :const_before if function.types[at].ends_with("*") => 2
       :const_before | :const_after | :rvalue => 1
       :reference => 2

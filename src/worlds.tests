@@ -16,7 +16,7 @@ pub data Name { words: List<Text>, style: Style, has_prefix: Bool = false }
 
 pub type Form = function | property | readonly_property
 
-// What's written around the type of an engine function's parameter.
+// What's written around an engine type, in a parameter or a row.
 pub table Marks | before: Str | after: Str {
   bare          | ""          | ""
   constant      | "const "    | ""
@@ -24,6 +24,7 @@ pub table Marks | before: Str | after: Str {
   const_before  | "const "    | "&"
   const_after   | ""          | " const&"
   rvalue        | ""          | "&&"
+  const_behind  | ""          | " const"
 }
 
 // A script declaration or an engine function. A property's type is in `returns`.
@@ -47,6 +48,7 @@ pub data Row {
   is_result: Bool,
   script_type: Text,
   engine_type: Text,
+  marks: Marks = :bare,
   cost: Int,
   is_lossy: Bool = false,
   example: Text? = none,  // no two rows have the same one
@@ -63,7 +65,7 @@ pub data World {
 
 const script_scalars: List<Text> = ["number", "string", "boolean"]
 const script_literals: List<Text> = ["null", `"on"`, `'off'`]
-const engine_scalars: List<Text> = ["int", "float", "String"]
+const engine_scalars: List<Text> = ["int", "float", "String", "char*"]
 const class_names: List<Text> = ["Node", "Mesh", "Item", "Lamp"]
 
 fn pick<T: Copy>(edit rng: Rng, items: [T]) -> T { items[rng.below(items.size)] }
@@ -248,6 +250,7 @@ fn Member.exact_marks(self, at: Int) -> Marks {
   is_pointer = @types[at].ends_with("*")
   match @marks[at] {
     :constant if not is_pointer => :bare
+    :const_behind => :bare
     :const_before if not is_pointer => :const_after
     other => other
   }
@@ -311,7 +314,8 @@ fn random_rows(edit rng: Rng, script_types: Palette, engine_types: Palette) -> L
         cost = rng.below(3)
         is_lossy = rng.chance(0.25)
         example: Text? = if is_lossy and rng.chance(0.8) { "{rows.size}.5" } else { none }
-        rows.push(Row { is_result, script_type, engine_type, cost, is_lossy, example })
+        marks = if rng.chance(0.4) { Marks.constant } else { random_marks(edit rng) }
+        rows.push(Row { is_result, script_type, engine_type, marks, cost, is_lossy, example })
       }
     }
   }
@@ -455,7 +459,8 @@ fn write_function(member: Member) -> Text {
 fn write_row(row: Row) -> Text {
   arrow = if row.is_result { "<-" } else { "->" }
   loss = if row.is_lossy { "lossy {row.example else ""}" } else { "" }
-  "{row.script_type} {arrow} {row.engine_type} {row.cost} {loss}"
+  engine_type = "{row.marks.before}{row.engine_type}{row.marks.after}"
+  "{row.script_type} {arrow} {engine_type} {row.cost} {loss}"
 }
 
 // Writes the three files, and runs the real code on them.
@@ -528,6 +533,8 @@ test "the random worlds reach every kind of finding and of declaration" {
     "can't keep",
     "int& can't keep",
     "*& can't keep",
+    "string -> char* can't keep what the engine writes",
+    `"on" -> char* can't keep what the engine writes`,
     "what Mesh adds",
     "doesn't convert",
     "loses nothing",
