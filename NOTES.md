@@ -18,7 +18,7 @@
    and hidden.
 5. No call is paired with a hidden function, or through a conversion that isn't allowed.
 6. A call that loses information is always reported, whether it loses it by a row, by a writable
-   reference or by cutting an object down to its base.
+   reference, by a buffer that the engine fills or by cutting an object down to its base.
 7. No call goes to a method that's shadowed in its class.
 8. A call goes to the function that it would go to if its members had been declared alone.
 9. An argument's member that works never hides another's loss, tie or failure.
@@ -53,6 +53,9 @@
   names, and not at all if that matches no engine class.
 - A reference that's left to its default loses nothing. Nor does a script class's object that's passed
   to a writable reference, unless that's to a pointer, even if no engine class matches its class.
+- A quoted type that uses `string`'s row for `const char*` loses what's written to a `char*`. So does a
+  union that's kept whole by such a row, even `Node | null`. A `char*&` has one line for that loss, as a
+  writable reference.
 - A lossy or wrongly picked function is still bound.
 - Leading underscores count in a name. A prefix, or Get, Is or Set, comes off only where a capital or
   an underscore starts a new word, so `Setup` isn't the setter of `up`. An empty prefix is ignored.

@@ -77,11 +77,14 @@ own row, and conversions don't chain. Five need no row, though a row overrides t
 
 In example calls, `null` and quoted types always stand for themselves.
 
-An argument is also lossy in two ways that change no cost:
+An argument is also lossy in three ways that change no cost:
 
 - Its parameter is a writable reference, such as `double&`, `Node*&` or `const char*&`, but not
   `const double&` or `double&&`. That's so whatever its row says. The exception is a script class's
   object that's passed to a reference that isn't to a pointer.
+- Its row's engine type points to something `const`, and its parameter points to something that isn't, as
+  with `string -> const char* 0` and `Name(char* out)`. Only what the last `*` points to counts. `null`
+  and a script class's objects lose nothing this way, and a row without that `const` covers both pointers.
 - It's an object that's passed by value as one of its engine class's bases, and no row gives that
   conversion.
 
@@ -192,8 +195,9 @@ declared types: passing a subclass in place of one isn't checked.
   A call has no match only if no candidate can take it.
 - **A call gets a finding just when it's missing, ambiguous, lossy or goes to the wrong overload.** The
   finding is of that kind, and the overload that it prefers really has the advantage that it gives.
-  Writable references and objects that are cut down count as losses, in both kinds of finding. So an
-  argument's member that works never hides that another is lossy, ties or fails.
+  Writable references, buffers that the engine fills and objects that are cut down count as losses, in
+  both kinds of finding. So an argument's member that works never hides that another is lossy, ties or
+  fails.
 - **Every `extends` is checked,** and just those that fail the check are missing.
 - **Every engine function is put in exactly one of the three lists,** once. It's hidden just when it's
   marked so, and otherwise bound just when a paired declaration has a call that goes to it.

@@ -5,8 +5,12 @@ import ./syntax { Passing, ScriptType }
 
 pub type Cost = Int where it >= 0
 
-// `example` is a value that a lossy conversion would change.
-pub data Conversion { cost: Cost, is_lossy: Bool = false, example: Text? = none }
+pub data Conversion {
+  cost: Cost,
+  is_lossy: Bool = false,
+  example: Text? = none,          // a value that a lossy conversion would change
+  points_to_const: Bool = false,  // in its row, which then only vouches for reading
+}
 
 // Arguments go to the engine, and results go to the script.
 pub type Direction = to_engine | to_script
@@ -37,7 +41,8 @@ fn Table.read_row(edit self, edit input: Scanner) {
   start = input.offset()
   script_type = syntax.read_script_type(edit input).spelled
   directions = read_arrow(edit input)
-  engine_type = syntax.read_engine_type(edit input).spelled
+  engine_type = syntax.read_engine_type(edit input)
+  points_to_const = syntax.points_to_const(engine_type.exact)
   cost = read_cost(edit input)
   is_lossy = syntax.eat_keyword(edit input, "lossy")
   has_example = is_lossy and input.skip_to_token() is not none
@@ -45,12 +50,12 @@ fn Table.read_row(edit self, edit input: Scanner) {
   if input.skip_to_token() is not none { fail input.error("expected the end of the line") }
 
   for direction in directions {
-    key = (direction, script_type, engine_type)
+    key = (direction, script_type, engine_type.spelled)
     if @rows.has(key) {
       fail input.error_at(start, "this conversion is listed twice")
     }
 
-    @rows[key] = Conversion { cost, is_lossy, example }
+    @rows[key] = Conversion { cost, is_lossy, example, points_to_const }
     @script_types.add((direction, script_type))
   }
 }
@@ -189,6 +194,15 @@ pub fn Conversions.drops_writes(self, script_type: Str, passing: Passing) -> Boo
     :writable => not @script_classes.has(script_type)
     :writable_pointer => true
   }
+}
+
+// Whether the engine may write through this pointer, where the argument's row only lets it read.
+pub fn Conversions.drops_buffer(self, script_type: Str, engine_type: Str, exact: Str) -> Bool {
+  syntax.is_pointer(engine_type)
+    and not syntax.points_to_const(exact)
+    and script_type != "null"
+    and not @script_classes.has(script_type)
+    and @find(:to_engine, script_type, engine_type)?.points_to_const == true
 }
 
 // Whether this argument is an object that's cut down to one of its bases.

@@ -22,7 +22,7 @@ pub data Function {
   constness: Constness,
   line: Int,
   offset: Size,  // where it's declared, for error messages
-} where passing.size == parameters.size
+} where exact_types.size == parameters.size and passing.size == parameters.size
 
 // For a class and a method's name, the bases that the class names in a `using` of it.
 pub type Usings = Map<(Text, Text), List<Text>>

@@ -5,6 +5,7 @@ import ./overloads { Api, Call, Mismatch, Resolution }
 import ./pairing { LongerCalls, Pairing }
 import ./ranking { Offer }
 import ./script { Parameter }
+import ./syntax
 
 // A problem holds no costs and no members, so that it's equal for all the calls that have it.
 pub type Problem =
@@ -189,7 +190,14 @@ fn lossless_rival(api: Api, call: Call, picked: Size, usable: [Offer]) -> Size? 
   }
 
   if losses(api, picked, call).is_empty() { return none }
-  first_cheapest(usable.filter(offer => losses(api, offer.function, call).is_empty()))
+  lossless = usable.filter(offer => losses(api, offer.function, call).is_empty())
+
+  // `F(char*)` and `F(const char*)` are sorted alike, and their order in the file mustn't choose.
+  ranking.cheapest(lossless)
+    .min_by(offer => {
+      rival = api.functions[offer.function]
+      (rival.signature(), rival.exact_types.map(exact => not syntax.points_to_const(exact)))
+    })?.function
 }
 
 // A call with `count` arguments works by this function.
@@ -247,6 +255,7 @@ pub type Place = argument(Size) | returned
 pub type Lost =
   | values(example: Text?)  // by a lossy row, which may give a value that would be changed
   | writes                  // what the engine writes to a reference
+  | buffer                  // what it writes through a pointer
   | subclass_part           // what an object has beyond the base that it's copied as
 
 // For a union, `script_type` is the member that has the loss.
@@ -271,6 +280,12 @@ pub fn losses(api: Api, function: Size, call: Call) -> List<Loss> {
 
     if api.conversions.drops_writes(argument, target.passing[at]) {
       found.push(Loss { place: :argument(at), script_type: argument, lost: :writes })
+    } else if api.conversions.drops_buffer(
+      argument,
+      target.parameters[at],
+      target.exact_types[at],
+    ) {
+      found.push(Loss { place: :argument(at), script_type: argument, lost: :buffer })
     }
 
     if api.conversions.slices(argument, target.parameters[at], target.passing[at]) {
@@ -323,6 +338,7 @@ spec fn loses_argument(api: Api, target: Function, call: Call, at: Int) -> Bool 
   at < target.parameters.size
     and (api.conversions.find(:to_engine, argument, target.parameters[at])?.is_lossy == true
       or api.conversions.drops_writes(argument, target.passing[at])
+      or api.conversions.drops_buffer(argument, target.parameters[at], target.exact_types[at])
       or api.conversions.slices(argument, target.parameters[at], target.passing[at]))
 }
 

@@ -14,6 +14,11 @@ const rows = `
   string -> Name 0
   string -> string_view 1
   "y" -> Key 0
+  string -> const char* 4
+  null -> const char* 4
+  Node -> const Node* 0
+  string -> Label 0
+  null -> Label 0
   string -> char 3 lossy
   string -> Letter 3 lossy "ab"
   null -> Id 1 lossy 0

@@ -265,7 +265,7 @@ fn loss_text(api: Api, binding: Binding, id: Size, loss: Loss) -> Text {
 fn lost_text(lost: Lost, script_type: Str) -> Text {
   match lost {
     :values(example) => example else "every value"
-    :writes => "what the engine writes"
+    :writes | :buffer => "what the engine writes"
     :subclass_part => "what {script_type} adds"
   }
 }

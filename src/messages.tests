@@ -173,3 +173,25 @@ test "the subject has no counts if all that a call can have are in the finding" 
   expect told("function f(a?: X, b?: undefined, c?: Y): void;", "")
     == ["missing: f | f(a, b, c) | the engine has no such function"]
 }
+
+test "a buffer loses a quoted type as it does a string, but not null or an object" {
+  expect told(
+    `class Node {} function f(a: "x", b: null, c: Node, d: string): void;`,
+    `class Node {} void F(char* const&, char*, Node*, char*&);`,
+  )
+    == [
+      `lossy: f | f("x", null, c, "text") | picks F(char*, char*, Node*, char*) at cost 12`
+        + ` | a: "x" -> char* can't keep what the engine writes`
+        + " | d: string -> char*& can't keep what the engine writes",
+    ]
+}
+
+test "overloads that differ only in what they point to give the same finding in either order" {
+  rivals = each(
+    "void F(char*, double); void F(const char*, double);",
+    "void F(const char*, double); void F(char*, double);",
+  )
+  expect told("function f(a: string | null, b: number): void;", "void F(Label, int); {rivals}")[0]
+    == `wrong overload: f | f("text", 2.5) | picks F(Label, int) at cost 2`
+      + " | over F(char*, double) at cost 4, which loses nothing"
+}

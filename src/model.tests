@@ -447,6 +447,7 @@ fn wrong_overload(
   }
 
   lossless = cheapest(all.filter(fit => fit.returns and fit.losses.is_empty()))
+    .sorted_by(fit => (fit.signature[..], writable_pointees(fit.function)))
   if not picked.losses.is_empty() and lossless.first() is some(better) {
     return Problem { ..passed_over(picked, better, "which loses nothing"), losses: picked.losses }
   }
@@ -468,6 +469,12 @@ fn wrong_overload(
   }
 
   none
+}
+
+fn writable_pointees(function: Member) -> List<Bool> {
+  List.filled_by(function.types.size, at => {
+    not (function.types[at].ends_with("*") and function.marks[at].before == "const ")
+  })
 }
 
 fn passed_over(picked: Fit, better: Fit, why: Str) -> Problem {

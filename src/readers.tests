@@ -218,8 +218,9 @@ test "a row's types are read as they were written, or it's damaged and refused" 
   ours = pick(edit rng, script_types)
   theirs = pick(edit rng, engine_types)
   row = "{ours.written} -> {theirs.written} 7 lossy"
+  points_to_const = theirs.written is "char const * const *" | "const union Bits *"
   expect read_row(row, ours.spelled, theirs.spelled)
-    == conversions.Conversion { cost: 7, is_lossy: true }
+    == conversions.Conversion { cost: 7, is_lossy: true, points_to_const }
   for text in damaged(row) { expect (text, read_row(text, "", "")) == (text, none) }
 }
 

@@ -293,6 +293,13 @@ pub fn is_pointer(engine_type: Str) -> Bool {
   engine_type.cut_last('*').1 is some(rest) and rest.words().all(word => is_qualifier(word))
 }
 
+// Whether a type, by its exact spelling, is a pointer whose last `*` points to something `const`.
+pub fn points_to_const(exact: Str) -> Bool {
+  exact.cut_last('*') is (pointee, some(rest))
+    and pointee.ends_with(" const ")
+    and rest.words().all(word => word == "&" or is_qualifier(word))
+}
+
 fn is_qualifier(token: Str) -> Bool { token is "const" | "volatile" | "__restrict" }
 
 fn is_tag(token: Str) -> Bool { token is "enum" | "struct" | "class" | "union" | "typename" }
