@@ -1468,3 +1468,48 @@ test "a row for a pointer to const doesn't vouch for a buffer that the engine fi
     expect run_command(operands) == CommandResult { exit_code: 1, stdout }
   })
 }
+
+test "a qualifier after a pointer's `*` doesn't stop it from matching" with scenarios {
+  with_sample(() => {
+    write_file(
+      "game.d.ts",
+      `
+        declare class Node {}
+        declare function follow(target: Node | null): void;
+        declare function watch(target: Node): void;
+        declare function find(name: string): Node;
+        `,
+    )
+    write_file(
+      "engine.h",
+      `
+        class Node {};
+        void Follow(Node* __restrict target);
+        void Watch(Node* volatile target);
+        void Watch(Node& target);
+        Node* __restrict Find(const char* __restrict name);
+        `,
+    )
+    write_file("conversions.txt", `string -> const char* 0`)
+    stdout = `
+      game.d.ts:3: ambiguous: watch
+        example: watch(target)
+        could be Watch(Node) at cost 0
+        could be Watch(Node*) at cost 0
+
+      Bound (2)
+        engine.h:5  Find(char*)    find
+        engine.h:2  Follow(Node*)  follow
+
+      Hidden (0)
+
+      Unreachable (2)
+        engine.h:4  Watch(Node)   ambiguous for watch
+        engine.h:3  Watch(Node*)  ambiguous for watch
+
+      0 missing, 1 ambiguous, 0 wrong overload, 0 lossy, 2 unreachable
+
+      `
+    expect run_command(operands) == CommandResult { exit_code: 1, stdout }
+  })
+}
