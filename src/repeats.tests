@@ -32,7 +32,8 @@ fn random_type(edit rng: Rng, is_parameter: Bool) -> Drawn {
   ampersands = max(rng.below(5) - 2, 0)
   for level in 0..=pointers {
     if level > 0 {
-      drawn = Drawn { written: "{drawn.written}*", meaning: "pointer to {drawn.meaning}" }
+      star = pick(edit rng, 0.3, "*", ["* volatile", "* __restrict"])
+      drawn = Drawn { written: drawn.written + star, meaning: "pointer to {drawn.meaning}" }
     }
 
     if rng.chance(0.6) { continue }

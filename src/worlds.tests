@@ -464,11 +464,12 @@ fn write_row(row: Row) -> Text {
 }
 
 // Writes the three files, and runs the real code on them.
-pub fn World.report(self, engine_separator: Str = "\n") -> Report {
+// `star` is written for each `*` in the listing and the table.
+pub fn World.report(self, engine_separator: Str = "\n", star: Str = "*") -> Report {
   found = analysis.analyze(
     script.parse(@script.write("extends", "\n", write_declaration)),
-    engine.parse(@engine.write(":", engine_separator, write_function)),
-    conversions.parse(@rows.map(write_row).join("\n")),
+    engine.parse(@engine.write(":", engine_separator, write_function).replace("*", star)),
+    conversions.parse(@rows.map(write_row).join("\n").replace("*", star)),
     names.Habits { prefixes: if @strips_prefixes { ["U", "K2_"] } else { [] } },
   )
   Report.of(found, "script", "engine")
@@ -488,6 +489,13 @@ test "shuffling the listing and the table doesn't change the report" (seed: u64)
   rng.shuffle(edit world.engine.members)
   rng.shuffle(edit world.rows)
   expect world.report(" ") == before
+}
+
+test "`volatile` and `__restrict` after each `*` don't change the report" (seed: u64) {
+  var rng = random.new(seed)
+  world = World.random(edit rng)
+  star = pick(edit rng, ["* volatile ", "*__restrict ", "* __restrict volatile "])
+  expect world.report(star: star) == world.report()
 }
 
 // A world in which no declaration or row mentions `undefined`.
