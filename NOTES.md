@@ -65,6 +65,8 @@
 - Repeats are found by spelling, apart from `const`. So `unsigned` doesn't repeat `unsigned int`, nor
   `struct Node*` `Node*`, nor `volatile int` `int`. A `const` in a template's arguments counts as it does
   in C++. The first repeat in the file is refused, if nothing else is wrong with the listing.
+- `volatile` and `__restrict` are ignored after any `*`, even in a template's arguments, and also for
+  repeats, so `Node* volatile&` repeats `Node*&`. Anywhere else they're part of the spelling.
 - A union may have just one member, as `| number` does. An empty one, as in `A | | B`, is skipped.
   Parentheses stay on a type that's neither a union nor a member, so `(number)` needs its own row.
 - Members are compared by spelling, so `"add"` and `'add'` are two.

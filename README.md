@@ -66,8 +66,9 @@ double quotes.
     boolean <-> bool 0
     number  ->  int  2 lossy 0.5
 
-Types are compared by spelling, ignoring spacing and the engine's `const` and `&`. So an array needs its
-own row, and conversions don't chain. Five need no row, though a row overrides them:
+Types are compared by spelling, ignoring spacing, the engine's `const` and `&`, and `volatile` or
+`__restrict` after a `*`. So an array needs its own row, and conversions don't chain. Five need no row,
+though a row overrides them:
 
 - A type that's spelled the same on both sides costs 0.
 - An object, or a pointer to one, costs 1 for each step up to a base class.
@@ -79,8 +80,8 @@ In example calls, `null` and quoted types always stand for themselves.
 
 An argument is also lossy in three ways that change no cost:
 
-- Its parameter is a writable reference, such as `double&`, `Node*&` or `const char*&`, but not
-  `const double&` or `double&&`. That's so whatever its row says. The exception is a script class's
+- Its parameter is a writable reference, such as `double&`, `Node* volatile&` or `const char*&`, but
+  not `const double&` or `double&&`. That's so whatever its row says. The exception is a script class's
   object that's passed to a reference that isn't to a pointer.
 - Its row's engine type points to something `const`, and its parameter points to something that isn't, as
   with `string -> const char* 0` and `Name(char* out)`. Only what the last `*` points to counts. `null`

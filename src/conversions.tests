@@ -66,7 +66,8 @@ test "the same spelling and an ignored result are free, unless a row says otherw
 
 test "a null argument converts to any pointer for free, unless a row says otherwise" {
   rules = with_rows("null -> Node* 4\nnull -> Variant 5")
-  pointer = each("UMesh*", "char**", "Vec<int>*", "float*__restrict", "int*volatile __restrict")
+  written = each("UMesh*", "char**", "Vec<int>*", "float*__restrict", "int*volatile __restrict")
+  pointer = copy engine.parse("void F({written});").functions[0].parameters[0]
   expect rules.find(:to_engine, "null", pointer) == Conversion { cost: 0 }
   expect rules.find(:to_script, "null", pointer) is none
   expect rules.find(:to_engine, "null", "Node*") == Conversion { cost: 4 }

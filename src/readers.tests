@@ -15,7 +15,7 @@ const engine_types: List<(Text, Text)> = [
   ("const Color &", "Color"),
   ("Color const & &", "Color"),
   ("char const * const *", "char**"),
-  ("float * __restrict", "float*__restrict"),
+  ("float * __restrict", "float*"),
   ("unsigned", "unsigned"),
   ("long const unsigned long int", "long unsigned long int"),
   ("long double", "long double"),

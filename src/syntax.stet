@@ -235,10 +235,20 @@ pub fn read_engine_type(edit input: Scanner) -> EngineType {
   }
 
   while shift(edit input, edit tokens, token => token is "*" | "&" or is_qualifier(token)) {}
+  drop_pointer_qualifiers(edit tokens)
   exact = exact_spelling(tokens)
   passing = passing_of(tokens)
   tokens.retain(token => token is not "const" | "&")
   EngineType { spelled: spell(tokens), exact, passing }
+}
+
+// After a `*`, `volatile` and `__restrict` change nothing for a script.
+fn drop_pointer_qualifiers(edit tokens: List<Text>) {
+  var follows_star = false
+  tokens.retain(token => {
+    if token != "&" and not is_qualifier(token) { follows_star = token == "*" }
+    not (follows_star and token is "volatile" | "__restrict")
+  })
 }
 
 // A bracket that's open, and whether the type that it's part of is `const`.
@@ -288,16 +298,13 @@ fn passing_of(tokens: [Text]) -> Passing {
   }
 }
 
-// Qualifiers may follow the `*`, as in `float*__restrict`.
-pub fn is_pointer(engine_type: Str) -> Bool {
-  engine_type.cut_last('*').1 is some(rest) and rest.words().all(word => is_qualifier(word))
-}
+pub fn is_pointer(engine_type: Str) -> Bool { engine_type.ends_with("*") }
 
 // Whether a type, by its exact spelling, is a pointer whose last `*` points to something `const`.
 pub fn points_to_const(exact: Str) -> Bool {
   exact.cut_last('*') is (pointee, some(rest))
     and pointee.ends_with(" const ")
-    and rest.words().all(word => word == "&" or is_qualifier(word))
+    and rest.words().all(word => word is "const" | "&")
 }
 
 fn is_qualifier(token: Str) -> Bool { token is "const" | "volatile" | "__restrict" }

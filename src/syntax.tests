@@ -31,6 +31,12 @@ test "an engine type loses const and &, and keeps *" {
   expect engine_type("Callback<void(int, float)>") == "Callback<void(int, float)>"
 }
 
+test "`volatile` and `__restrict` are dropped after a `*`, and nowhere else" {
+  expect engine_type("Node* const volatile* __restrict& __restrict") == "Node**"
+  expect engine_type("Map<Node* volatile, volatile int>") == "Map<Node*, volatile int>"
+  expect engine_type("Vec<Node*> volatile* volatile") == "Vec<Node*>volatile*"
+}
+
 test "a reference is writable unless what it refers to is const, or it's `&&`" {
   expect passing(each("const Node", "Node*", "Callback<void(int&)>")) == :by_value
   expect passing(each("const Vec<Node*>&", "long const int&", "Node* const&", "Node*&&"))
