@@ -1513,3 +1513,51 @@ test "a qualifier after a pointer's `*` doesn't stop it from matching" with scen
     expect run_command(operands) == CommandResult { exit_code: 1, stdout }
   })
 }
+
+test "a free function's result may begin with `struct` or `class`" with scenarios {
+  with_sample(() => {
+    write_file(
+      "game.d.ts",
+      `
+        declare function root(): Node;
+        declare function current(): World;
+        declare class Timer {
+          reset(): void;
+        }
+        `,
+    )
+    write_file(
+      "engine.h",
+      `
+        struct Node* Root();
+        class World* Current(void);
+        hidden struct Node* Spare();
+        struct Timer {
+          void Reset();
+        };
+        `,
+    )
+    write_file(
+      "conversions.txt",
+      `
+        Node <- struct Node* 0
+        World <- class World* 0
+        `,
+    )
+    stdout = `
+      Bound (3)
+        engine.h:2  Current()       current
+        engine.h:1  Root()          root
+        engine.h:5  Timer::Reset()  Timer.reset
+
+      Hidden (1)
+        engine.h:3  Spare()
+
+      Unreachable (0)
+
+      0 missing, 0 ambiguous, 0 wrong overload, 0 lossy, 0 unreachable
+
+      `
+    expect run_command(operands) == CommandResult { exit_code: 0, stdout }
+  })
+}
