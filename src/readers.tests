@@ -24,6 +24,10 @@ const engine_types: List<(Text, Text)> = [
   ("enum Mode", "enum Mode"),
   ("const union Bits *", "union Bits*"),
   ("const struct ui :: Pose &", "struct ui::Pose"),
+  ("struct Node *", "struct Node*"),
+  ("struct Pose", "struct Pose"),
+  ("struct :: Pose const &", "struct::Pose"),
+  ("class ui :: Vec <int>", "class ui::Vec<int>"),
   ("typename List <T> :: Item", "typename List<T>::Item"),
   (":: std :: map <int,Vec<Node*>>", "::std::map<int, Vec<Node*>>"),
   ("Callback <void(const::Hit&,int)> *", "Callback<void(::Hit, int)>*"),
@@ -150,6 +154,16 @@ test "an engine function's types are read as they were written" (seed: u64) {
   var rng = random.new(seed)
   drawn = random_function(edit rng, 0.5)
   expect read_function(drawn.text) == drawn.types
+}
+
+test "a free function may have any result, whatever comes before it" {
+  (written, spelled) = each(engine_types)
+  start = each("", "hidden", "extern", "hidden extern")
+  listing = engine.parse("struct A : B \{}\n{start} {written} F(); class B \{};")
+  expect listing.classes.lineage("A") == ["A", "B"]
+  expect listing.functions.map(
+    it => (it.kind, it.signature(), copy it.returns, it.is_hidden, it.line)
+  ) == [(:free, "F()", spelled, start.starts_with("hidden"), 2)]
 }
 
 // Every parameter is named, since otherwise the extra word could be its name.
