@@ -47,7 +47,8 @@
 - An override in an engine class that no script class reaches is unreachable, even if it's virtual.
 - Any `GetX` or `IsX` stops `x` from being read by `X()`, even one that's hidden or needs an argument.
   One that's shadowed doesn't.
-- A tag is part of a type's spelling, so `class Node*` needs a row, where `Node*` doesn't.
+- A tag is part of a type's spelling, so `class Node*` needs a row, where `Node*` doesn't. That's so
+  in a free function's result too, which may begin with `struct` or `class`.
 - A property's getter and setter are paired separately, so one can be bound without the other.
 - An `extends` is met by any conversion, even a lossy one. It's checked only against the base that it
   names, and not at all if that matches no engine class.

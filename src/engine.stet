@@ -84,7 +84,7 @@ pub fn parse(text: Str) -> Engine {
   while input.skip_to_token() is not none {
     offset = input.offset()
     is_hidden = syntax.eat_keyword(edit input, "hidden")
-    if not eat_one_of(edit input, ["class", "struct"]) {
+    if not eat_class_keyword(edit input) {
       functions.push(read_function(edit input, "", is_hidden, lines))
       continue
     }
@@ -149,8 +149,23 @@ spec fn repeats(function: Function, other: Function) -> Bool {
     and (function.constness == :non_const) == (other.constness == :non_const)
 }
 
-fn eat_one_of(edit input: Scanner, keywords: [Str]) -> Bool {
-  keywords.any(keyword => syntax.eat_keyword(edit input, keyword))
+// Leaves a keyword that begins a function's result, as in `struct Node* Root();`.
+fn eat_class_keyword(edit input: Scanner) -> Bool {
+  keyword = syntax.peek_token(edit input)
+  keyword is "class" | "struct"
+    and not begins_function(input)
+    and syntax.eat_keyword(edit input, keyword)
+}
+
+fn begins_function(input: Scanner) -> Bool {
+  var ahead = copy input
+  {
+    _ = syntax.read_engine_type(edit ahead)
+    _ = syntax.read_name(edit ahead)
+    ahead.eat_token("(")
+  } catch _ {
+    false
+  }
 }
 
 fn read_bases(edit input: Scanner) -> List<Text> {

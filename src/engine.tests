@@ -90,6 +90,7 @@ test "a broken listing is refused" {
   expect refusal("void F()\nvoid G();") == "2:1: expected `;`"
   expect refusal("class A \{ void F();") == "1:20: expected `}`"
   expect refusal("class A \{}\nclass A \{}") == "2:1: class A is declared twice"
+  expect refusal(each("class A;", "class A final \{}")).ends_with(": expected `\{`")
   expect refusal("class A : B \{}") == "1:1: the base class B isn't declared"
   expect refusal("class C : A \{}\nclass A : B \{} class B : A \{}")
     == "2:1: class A inherits from itself"
