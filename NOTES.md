@@ -1,12 +1,7 @@
 # Notes
 
 ## Open questions
-- **Should an `undefined` before an argument that's given take the engine's default?** Here it doesn't.
-  `play("text", undefined, 1)` has no shorter spelling, and C++ can't skip an argument. So that
-  `undefined` is still an ordinary type, and the call is missing (rules 1 and 5). This means that
-  `play(clip: string, loop?: boolean | undefined, speed?: number | undefined)` still has a finding, even
-  against `Play(String, bool = false, double = 1)`, and that 14 such parameters are over 10,000 calls.
-  If the real bindings fill such a gap, the owner should say so, and how its count and example read.
+None.
 
 ## Rules that must always hold
 1. A declaration is paired only if it works for every choice of members, at every argument count
@@ -80,6 +75,8 @@
 - In a call of a function, method or constructor, each `undefined` after the last argument that's given
   is left out, with or without a `?`. It isn't in the count or the example, and a call that can be made
   both ways is one call, also for the limit of 10,000.
+- An `undefined` before an argument that's given doesn't take the engine's default. It's an ordinary type
+  there, so `play("text", undefined, 1)` is missing against `Play(String, bool = false, double = 1)`.
 - `undefined` is an ordinary type in a property or a result, and everywhere if the table has any row for
   it as an argument. A row for it as a result doesn't count, and a union with its own row is one type.
 - A parameter whose whole type is `undefined` is left out in the same way, so no call ends with it. The
