@@ -157,12 +157,12 @@ fn eat_class_keyword(edit input: Scanner) -> Bool {
     and syntax.eat_keyword(edit input, keyword)
 }
 
+// This mustn't fail for a good class, since each error counts the lines before it.
 fn begins_function(input: Scanner) -> Bool {
   var ahead = copy input
   {
     _ = syntax.read_engine_type(edit ahead)
-    _ = syntax.read_name(edit ahead)
-    ahead.eat_token("(")
+    syntax.is_name(syntax.read_token(edit ahead)) and ahead.eat_token("(")
   } catch _ {
     false
   }

@@ -41,6 +41,11 @@ expect_line methods 'Bound (100000)'
 { echo 'class A { void F(); }'; repeat 100000 'class C# : A { void F(); }'; } > engine
 expect_line subclasses 'Bound (100001)'
 
+# The comments make it slow to do anything for each class that goes by its place in the file.
+: > script
+repeat 100000 "class C# {} struct C#* F#(); // $(repeat 250 . | tr -d '\n')" > engine
+expect_line 'classes and tagged results' 'Unreachable (100000)'
+
 repeat 100000 'function f#(a: number): void;' > script
 repeat 100000 'void F#(T#);' > engine
 repeat 100000 'number -> T# 1' > table
