@@ -226,7 +226,6 @@ pub proof fn keeps_calls(api: Api, before: Pairing, after: Pairing) {
   prove every resolution in before.calls {
     any same in after.calls { is_alike(same, resolution) }
   } by {
-    prove calls.allows(api.conversions, after.binding.declaration, resolution.call.arguments)
     has_alike(api, after, resolution)
   }
 
@@ -235,7 +234,6 @@ pub proof fn keeps_calls(api: Api, before: Pairing, after: Pairing) {
       any same in before.calls { is_alike(same, resolution) }
     }
   } by {
-    prove calls.allows(api.conversions, before.binding.declaration, resolution.call.arguments)
     has_alike(api, before, resolution)
   }
 }
