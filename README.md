@@ -199,7 +199,11 @@ declared types: passing a subclass in place of one isn't checked.
   Writable references, buffers that the engine fills and objects that are cut down count as losses, in
   both kinds of finding. So an argument's member that works never hides that another is lossy, ties or
   fails.
+- **Another optional parameter hides no wrong overload.** If a declaration gains some at its end, and has
+  the same candidates, each call that went to the wrong overload still gets that kind of finding.
 - **Every `extends` is checked,** and just those that fail the check are missing.
+- **A listing that's accepted repeats no function,** so none can be bound while its repeat is hidden.
+  Working out which parameter types are the same is only tested.
 - **Every engine function is put in exactly one of the three lists,** once. It's hidden just when it's
   marked so, and otherwise bound just when a paired declaration has a call that goes to it.
 - **Every finding is printed,** with its kind and its declaration's or class's line. So is each list,
@@ -218,7 +222,7 @@ declared types: passing a subclass in place of one isn't checked.
 - These decisions, which the proofs take on trust, so that a mistake in one could still give a wrong report:
   - which types are quoted, and which are pointers that take `null`
   - when two names are the same, and where a prefix or Get, Is or Set comes off
-  - which arguments lose what the engine writes, and which objects are cut down
+  - which arguments lose what the engine writes, by a reference or a pointer, and which objects are cut down
   - whether the engine lacks an `extends`
 - The wording of a finding: its subject, its example call, its `only when` lines, and the functions,
   costs, members and losses in its details. Also which calls share a finding, and which overload it
@@ -230,10 +234,12 @@ declared types: passing a subclass in place of one isn't checked.
 
 Besides examples, the tests compare the printed report with a slow model (src/model.tests) on random
 inputs (src/worlds.tests). Those have every kind of declaration, prefixes, several bases, `using`,
-twins, references, and objects, unions, `null`, `undefined` and quoted types as arguments and results.
-Each example call is read back and compared with the model's. The tests also shuffle the listing's
-classes, bases and functions and the table's rows, and run an engine of 102,000 functions, which takes
-about a second. The readers get random declarations, whole and damaged (src/readers.tests).
+twins, references, pointers to `const`, and objects, unions, `null`, `undefined` and quoted types as
+arguments and results. Each example call is read back and compared with the model's. The tests also
+shuffle the listing's classes, bases and functions and the table's rows, and run an engine of 102,000
+functions, which takes about a second. The readers get random declarations, whole and damaged
+(src/readers.tests), and the listing's reader gets functions that are the same in C++ but written
+differently (src/repeats.tests).
 
 Each declaration is compared with each overload of its name, so 3,000 of both under one name take
 about 2 s and 700 MB. A method's name that's in several classes needs a search for what shadows it, so
@@ -241,4 +247,5 @@ an engine in which every name is takes about twice as long.
 
 A declaration with 10,000 calls takes about 15 ms and 4 MB. A union result's members are tried again for
 each call, as far as the first that loses nothing. So 10,000 calls whose result has 10,000 members, all
-of them lossy, take about 40 s.
+of them lossy, take about 40 s. Each call is compared with all the longer ones that begin like it, and
+9,999 optional parameters take about 7 s and 2.5 GB.
