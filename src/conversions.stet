@@ -1,7 +1,7 @@
 // Which script types convert to and from which engine types, at what cost, and with what loss.
 import scan { Scanner }
 import ./hierarchy { Hierarchy }
-import ./syntax { Passing, ScriptType }
+import ./syntax { EngineType, ScriptType }
 
 pub type Cost = Int where it >= 0
 
@@ -42,7 +42,6 @@ fn Table.read_row(edit self, edit input: Scanner) {
   script_type = syntax.read_script_type(edit input).spelled
   directions = read_arrow(edit input)
   engine_type = syntax.read_engine_type(edit input)
-  points_to_const = syntax.points_to_const(engine_type.exact)
   cost = read_cost(edit input)
   is_lossy = syntax.eat_keyword(edit input, "lossy")
   has_example = is_lossy and input.skip_to_token() is not none
@@ -55,7 +54,13 @@ fn Table.read_row(edit self, edit input: Scanner) {
       fail input.error_at(start, "this conversion is listed twice")
     }
 
-    @rows[key] = Conversion { cost, is_lossy, example, points_to_const }
+    @rows[key] = Conversion {
+      cost,
+      is_lossy,
+      example,
+      points_to_const: engine_type.points_to_const,
+    }
+
     @script_types.add((direction, script_type))
   }
 }
@@ -188,8 +193,8 @@ pub fn Conversions.receive(self, declared: ScriptType, engine_type: Str) -> Rece
 }
 
 // Whether the engine may write to this argument, where the script won't see it.
-pub fn Conversions.drops_writes(self, script_type: Str, passing: Passing) -> Bool {
-  match passing {
+pub fn Conversions.drops_writes(self, script_type: Str, parameter: EngineType) -> Bool {
+  match parameter.passing {
     :by_value | :read_only => false
     :writable => not @script_classes.has(script_type)
     :writable_pointer => true
@@ -197,21 +202,21 @@ pub fn Conversions.drops_writes(self, script_type: Str, passing: Passing) -> Boo
 }
 
 // Whether the engine may write through this pointer, where the argument's row only lets it read.
-pub fn Conversions.drops_buffer(self, script_type: Str, engine_type: Str, exact: Str) -> Bool {
-  syntax.is_pointer(engine_type)
-    and not syntax.points_to_const(exact)
+pub fn Conversions.drops_buffer(self, script_type: Str, parameter: EngineType) -> Bool {
+  syntax.is_pointer(parameter.spelled)
+    and not parameter.points_to_const
     and script_type != "null"
     and not @script_classes.has(script_type)
-    and @find(:to_engine, script_type, engine_type)?.points_to_const == true
+    and @find(:to_engine, script_type, parameter.spelled)?.points_to_const == true
 }
 
 // Whether this argument is an object that's cut down to one of its bases.
-pub fn Conversions.slices(self, script_type: Str, engine_type: Str, passing: Passing) -> Bool {
-  passing == :by_value
+pub fn Conversions.slices(self, script_type: Str, parameter: EngineType) -> Bool {
+  parameter.passing == :by_value
     and @class_pairs.get(script_type) is some(class)
-    and class != engine_type
-    and @engine_classes.distance(class, engine_type) is not none
-    and not @listed.rows.has((Direction.to_engine, script_type, engine_type))
+    and class != parameter.spelled
+    and @engine_classes.distance(class, parameter.spelled) is not none
+    and not @listed.rows.has((Direction.to_engine, script_type, parameter.spelled))
 }
 
 // Whether `base` matches an engine class, and `subclass` converts neither to it nor to its pointer.

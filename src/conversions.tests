@@ -12,6 +12,10 @@ fn with_rows(rows: Str) -> Conversions {
   }
 }
 
+fn parameter(written: Str) -> EngineType {
+  engine.parse("void F({written});").functions[0].parameters[0]
+}
+
 fn refusal(rows: Str) -> Text {
   _ = parse(rows) catch e { return "{e.line}:{e.column}: {e.message}" }
   "accepted"
@@ -50,9 +54,9 @@ test "an object converts to its bases, and never to a subclass" {
 
 test "a copy as a base cuts an object down, unless a row gives that very conversion" {
   rules = with_rows("Mesh -> Node 1\nMesh -> Object* 1\nMesh <- Object 1")
-  expect rules.slices("Mesh", "Object", :by_value)
-  expect not rules.slices("Mesh", "Object", each(:read_only, :writable))
-  expect not rules.slices("Mesh", each("Node", "Node*", "UMesh"), :by_value)
+  expect rules.slices("Mesh", parameter("Object"))
+  expect not rules.slices("Mesh", parameter(each("const Object&", "Object&")))
+  expect not rules.slices("Mesh", parameter(each("Node", "Node*", "UMesh")))
 }
 
 test "the same spelling and an ignored result are free, unless a row says otherwise" {
@@ -67,7 +71,7 @@ test "the same spelling and an ignored result are free, unless a row says otherw
 test "a null argument converts to any pointer for free, unless a row says otherwise" {
   rules = with_rows("null -> Node* 4\nnull -> Variant 5")
   written = each("UMesh*", "char**", "Vec<int>*", "float*__restrict", "int*volatile __restrict")
-  pointer = copy engine.parse("void F({written});").functions[0].parameters[0]
+  pointer = parameter(written).spelled
   expect rules.find(:to_engine, "null", pointer) == Conversion { cost: 0 }
   expect rules.find(:to_script, "null", pointer) is none
   expect rules.find(:to_engine, "null", "Node*") == Conversion { cost: 4 }

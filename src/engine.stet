@@ -1,7 +1,7 @@
 // The listing of the engine's functions, which is written like a C++ header.
 import scan { Scanner }
 import ./hierarchy { Hierarchy }
-import ./syntax { Passing }
+import ./syntax { EngineType }
 import ./twins
 
 pub type Kind = free | method | static_method | constructor
@@ -13,16 +13,22 @@ pub data Function {
   kind: Kind,
   owner: Text,  // the class, which is empty for a free function
   name: Text,
-  parameters: List<Text>,   // their types
-  exact_types: List<Text>,  // the same, with their `const` and `&`
-  passing: List<Passing>,   // how each gets its argument
-  required: Size,           // how many parameters have no default
+  parameters: List<EngineType>,
+  required: Size,  // how many parameters have no default
   returns: Text,
   is_hidden: Bool,
   constness: Constness,
   line: Int,
   offset: Size,  // where it's declared, for error messages
-} where exact_types.size == parameters.size and passing.size == parameters.size
+}
+
+// What twins and overrides are compared by.
+pub fn Function.spelled_types(self) -> List<Str> {
+  @parameters.map(parameter => parameter.spelled[..])
+}
+
+// What repeats are compared by.
+fn Function.exact_types(self) -> List<Str> { @parameters.map(parameter => parameter.exact[..]) }
 
 // For a class and a method's name, the bases that the class names in a `using` of it.
 pub type Usings = Map<(Text, Text), List<Text>>
@@ -32,7 +38,8 @@ pub data Engine { classes: Hierarchy, functions: List<Function>, usings: Usings 
 // As in `Sprite::MoveTo(float, float, [float])`, where brackets mark a parameter with a default.
 pub fn Function.signature(self) -> Text {
   shown = List.filled_by(@parameters.size, at => {
-    if at < @required { "{@parameters[at]}" } else { "[{@parameters[at]}]" }
+    spelled = @parameters[at].spelled
+    if at < @required { "{spelled}" } else { "[{spelled}]" }
   })
 
   suffix = if @constness is :kept_twin | :ignored_twin { " const" } else { "" }
@@ -107,7 +114,7 @@ pub fn parse(text: Str) -> Engine {
   refuse_repeats(functions, input)
   twins.mark(edit functions)
   functions.sort_by(function => {
-    passing = function.passing.map(way => Int(way))
+    passing = function.parameters.map(parameter => Int(parameter.passing))
     (function.signature(), function.returns[..], Int(function.kind), function.is_hidden, passing)
   })
 
@@ -115,19 +122,19 @@ pub fn parse(text: Str) -> Engine {
 }
 
 // What a function shares with a repeat of it.
-data Identity { kind: Kind, owner: Str, name: Str, exact_types: [Text], is_const: Bool }
+data Identity { kind: Kind, owner: Str, name: Str, exact_types: List<Str>, is_const: Bool }
 
 fn refuse_repeats(functions: [Function], source: Scanner) {
   claim succeeds == are_distinct(functions)
 
   var seen = Set<Identity>()
   for function in functions {
-    Function { kind, owner, name, exact_types, constness, offset, .. } = function
+    Function { kind, owner, name, constness, offset, .. } = function
     if not seen.add(Identity {
       kind,
       owner,
       name,
-      exact_types,
+      exact_types: function.exact_types(),
       is_const: constness != :non_const,
     }) {
       fail source.error_at(offset, "function {function.full_name()} is declared twice")
@@ -145,7 +152,7 @@ spec fn repeats(function: Function, other: Function) -> Bool {
   function.kind == other.kind
     and function.owner == other.owner
     and function.name == other.name
-    and function.exact_types == other.exact_types
+    and function.exact_types() == other.exact_types()
     and (function.constness == :non_const) == (other.constness == :non_const)
 }
 
@@ -242,13 +249,7 @@ fn read_function(
     fail input.error_at(start, "a constructor has no return type")
   }
 
-  var parameters = syntax.read_list(edit input, read_parameter)
-  if parameters is [only] and only.type_name == "void" { parameters.clear() }
-  required = parameters.find_where(parameter => parameter.has_default) else parameters.size
-  if parameters[required..].any(parameter => not parameter.has_default) {
-    fail input.error_at(start, "a parameter without a default follows one with a default")
-  }
-
+  (parameters, required) = read_parameters(edit input, start)
   var constness = Constness.non_const
   while syntax.peek_token(edit input) is "const" | "noexcept" | "override" | "final" {
     if syntax.read_token(edit input) == "const" { constness = :lone_const }
@@ -260,9 +261,7 @@ fn read_function(
     kind: kind_of(not owner.is_empty(), is_constructor, modifiers.has("static")),
     owner,
     name,
-    parameters: parameters.map(parameter => parameter.type_name),
-    exact_types: parameters.map(parameter => parameter.exact),
-    passing: parameters.map(parameter => parameter.passing),
+    parameters,
     required,
     returns: if is_constructor { "void" } else { first },
     is_hidden: starts_hidden or modifiers.has("hidden"),
@@ -283,12 +282,23 @@ table kind_of(is_in_class: Bool, is_constructor: Bool, is_static: Bool) -> Kind 
   true  | false | false => :method
 }
 
-data Parameter { type_name: Text, exact: Text, passing: Passing, has_default: Bool }
+// Also returns how many have no default. `start` is where their function is declared.
+fn read_parameters(edit input: Scanner, start: Size) -> (List<EngineType>, Size) {
+  var defaults = List<Bool>()
+  parameters = syntax.read_list(edit input, (edit rest) => {
+    parameter = syntax.read_engine_type(edit rest)
+    if syntax.is_name(syntax.peek_token(edit rest)) { _ = syntax.read_name(edit rest) }
+    has_default = rest.eat_token("=")
+    if has_default { syntax.skip_default(edit rest) }
+    defaults.push(has_default)
+    parameter
+  })
 
-fn read_parameter(edit input: Scanner) -> Parameter {
-  syntax.EngineType { spelled, exact, passing } = syntax.read_engine_type(edit input)
-  if syntax.is_name(syntax.peek_token(edit input)) { _ = syntax.read_name(edit input) }
-  has_default = input.eat_token("=")
-  if has_default { syntax.skip_default(edit input) }
-  Parameter { type_name: spelled, exact, passing, has_default }
+  if parameters is [only] and only.spelled == "void" { return ([], 0) }
+  required = defaults.find(true) else defaults.size
+  if defaults[required..].has(false) {
+    fail input.error_at(start, "a parameter without a default follows one with a default")
+  }
+
+  (parameters, required)
 }

@@ -35,7 +35,7 @@ test "each kind of function is read, and they come out sorted" {
 
 test "the last word of a type isn't taken for a parameter's name" {
   spelled = each("long unsigned", "char signed", "enum Mode", "struct Pose", "volatile float")
-  expect parse("void F({spelled}{each("", " value")});").functions[0].parameters == [spelled]
+  expect parse("void F({spelled}{each("", " value")});").functions[0].spelled_types() == [spelled]
 }
 
 test "a word that isn't understood doesn't pass as part of a return type" {
@@ -55,7 +55,7 @@ test "constexpr and extern aren't part of a type" {
 
 test "a sized integer or a union isn't cut short" {
   spelled = each("unsigned __int64", "union Bits")
-  expect parse("void F({spelled});").functions[0].parameters == [spelled]
+  expect parse("void F({spelled});").functions[0].spelled_types() == [spelled]
 }
 
 test "digit separators don't make a string that swallows a parameter" {

@@ -5,7 +5,6 @@ import ./overloads { Api, Call, Mismatch, Resolution }
 import ./pairing { LongerCalls, Pairing }
 import ./ranking { Offer }
 import ./script { Parameter }
-import ./syntax
 
 // A problem holds no costs and no members, so that it's equal for all the calls that have it.
 pub type Problem =
@@ -196,7 +195,7 @@ fn lossless_rival(api: Api, call: Call, picked: Size, usable: [Offer]) -> Size? 
   ranking.cheapest(lossless)
     .min_by(offer => {
       rival = api.functions[offer.function]
-      (rival.signature(), rival.exact_types.map(exact => not syntax.points_to_const(exact)))
+      (rival.signature(), rival.parameters.map(parameter => not parameter.points_to_const))
     })?.function
 }
 
@@ -278,17 +277,14 @@ pub fn losses(api: Api, function: Size, call: Call) -> List<Loss> {
       })
     }
 
-    if api.conversions.drops_writes(argument, target.passing[at]) {
+    parameter = target.parameters[at]
+    if api.conversions.drops_writes(argument, parameter) {
       found.push(Loss { place: :argument(at), script_type: argument, lost: :writes })
-    } else if api.conversions.drops_buffer(
-      argument,
-      target.parameters[at],
-      target.exact_types[at],
-    ) {
+    } else if api.conversions.drops_buffer(argument, parameter) {
       found.push(Loss { place: :argument(at), script_type: argument, lost: :buffer })
     }
 
-    if api.conversions.slices(argument, target.parameters[at], target.passing[at]) {
+    if api.conversions.slices(argument, parameter) {
       found.push(Loss { place: :argument(at), script_type: argument, lost: :subclass_part })
     }
   }
@@ -335,11 +331,11 @@ spec fn loses_information(api: Api, function: Size, call: Call) -> Bool {
 
 spec fn loses_argument(api: Api, target: Function, call: Call, at: Int) -> Bool {
   argument = call.arguments.get(at) else return false
-  at < target.parameters.size
-    and (api.conversions.find(:to_engine, argument, target.parameters[at])?.is_lossy == true
-      or api.conversions.drops_writes(argument, target.passing[at])
-      or api.conversions.drops_buffer(argument, target.parameters[at], target.exact_types[at])
-      or api.conversions.slices(argument, target.parameters[at], target.passing[at]))
+  parameter = target.parameters.get(at) else return false
+  api.conversions.find(:to_engine, argument, parameter.spelled)?.is_lossy == true
+    or api.conversions.drops_writes(argument, parameter)
+    or api.conversions.drops_buffer(argument, parameter)
+    or api.conversions.slices(argument, parameter)
 }
 
 // Whether any call that the declaration allows has a problem in this category.

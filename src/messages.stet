@@ -254,7 +254,7 @@ fn loss_text(api: Api, binding: Binding, id: Size, loss: Loss) -> Text {
   conversion = match place {
     :returned => "the result: {script_type} <- {function.returns}"
     :argument(at) => {
-      engine_type = function.parameters[at] + if lost == :writes { "&" } else { "" }
+      engine_type = function.parameters[at].spelled + if lost == :writes { "&" } else { "" }
       "{binding.declaration.parameters[at].name}: {script_type} -> {engine_type}"
     }
   }

@@ -148,36 +148,56 @@ fn Index.unshadowed(self, search: Search) -> List<Size> {
 fn without_overridden(api: Api, ids: [Size]) -> Set<Size> {
   proved require every id in ids { id < api.functions.size }
   claim every id: Size {
-    result.has(id) == (ids.has(id) and not any other in ids { is_override(api, other, id) })
+    result.has(id) == (ids.has(id) and not is_overridden(api, ids, id))
   }
+
+  if ids.size < 2 { return Set.of(ids) }
 
   // Comparing every pair would take too long for a name with hundreds of overloads.
   groups = by_parameters(api, ids)
-  Set.of(ids.filter(id => not is_overridden(api, groups, id)).sorted())
+  var kept = List<Size>()
+  for _, group in groups {
+    invariant every id in kept { ids.has(id) and not is_overridden(api, ids, id) }
+    invariant every id in ids {
+      _rest.has(api.functions[id].spelled_types()) or is_overridden(api, ids, id) or kept.has(id)
+    }
+
+    keep_unless_overridden(api, group, edit kept)
+  }
+
+  kept.sort()
+  Set.of(kept)
 }
 
-type Groups = Map<[Text], List<Size>>
-
-fn by_parameters(api: Api, ids: [Size]) -> Groups {
+fn by_parameters(api: Api, ids: [Size]) -> Map<List<Str>, List<Size>> {
   proved require every id in ids { id < api.functions.size }
   claim every id in ids {
-    result.get(api.functions[id].parameters) is some(group) and group.has(id)
+    result.get(api.functions[id].spelled_types()) is some(group) and group.has(id)
   }
 
-  claim every _, group in result {
-    every id in group { ids.has(id) }
+  claim every types, group in result {
+    every id in group { ids.has(id) and api.functions[id].spelled_types() == types }
   }
 
-  ids.group_by(id => api.functions[id].parameters[..])
+  ids.group_by(id => api.functions[id].spelled_types())
 }
 
-fn is_overridden(api: Api, groups: Groups, id: Size) -> Bool {
-  claim result
-    == (groups.get(api.functions[id].parameters) is some(group)
-      and any other in group { is_override(api, other, id) })
+// The functions in a group all have the same parameter types.
+fn keep_unless_overridden(api: Api, group: [Size], edit kept: List<Size>) {
+  proved require every id in group { id < api.functions.size }
+  proved require every id in group {
+    every other in group {
+      api.functions[id].spelled_types() == api.functions[other].spelled_types()
+    }
+  }
 
-  rivals = groups.get(api.functions[id].parameters) else panic("every candidate is in a group")
-  rivals.any(other => overrides(api, other, id))
+  claim every id: Size {
+    kept.has(id) == ((old kept).has(id) or (group.has(id) and not is_overridden(api, group, id)))
+  }
+
+  for id in group {
+    if not group.any(other => overrides(api, other, id)) { kept.push(id) }
+  }
 }
 
 // The engine classes whose functions of this kind a script class can reach.
@@ -191,14 +211,16 @@ fn scopes(api: Api, receiver: Str, kind: Kind) -> List<Str> {
   if kind == :constructor { [class] } else { api.conversions.engine_classes.lineage(class) }
 }
 
+// Of two functions with the same parameter types, whether the first replaces the second.
 fn overrides(api: Api, derived_id: Size, base_id: Size) -> Bool {
+  proved require derived_id < api.functions.size and base_id < api.functions.size
+  proved require api.functions[derived_id].spelled_types() == api.functions[base_id].spelled_types()
   claim result == is_override(api, derived_id, base_id)
 
   derived = api.functions[derived_id]
   base = api.functions[base_id]
   derived.owner != base.owner
     and derived.name == base.name
-    and derived.parameters == base.parameters
     and api.conversions.engine_classes.distance(derived.owner, base.owner) is not none
 }
 
@@ -244,12 +266,16 @@ pub spec fn is_shadowed(api: Api, receiver: Str, id: Size) -> Bool {
   function.kind is :method | :static_method and not shadowing.has_method(api, class, id)
 }
 
+spec fn is_overridden(api: Api, ids: [Size], id: Size) -> Bool {
+  any other in ids { is_override(api, other, id) }
+}
+
 spec fn is_override(api: Api, derived_id: Size, base_id: Size) -> Bool {
   opaque
   derived = api.functions.get(derived_id) else return false
   base = api.functions.get(base_id) else return false
   derived.name == base.name
-    and derived.parameters == base.parameters
+    and derived.spelled_types() == base.spelled_types()
     and derived.owner != base.owner
     and api.conversions.engine_classes.distance(derived.owner, base.owner) is not none
 }

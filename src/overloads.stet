@@ -42,7 +42,7 @@ pub data Resolution { call: Call, offers: List<Offer>, outcome: Outcome }
 pub type Mismatch = hidden | count | argument(Size)
 
 pub fn Api.argument_conversion(self, function: Size, call: Call, at: Size) -> Conversion? {
-  @conversions.find(:to_engine, call.arguments[at], @functions[function].parameters[at])
+  @conversions.find(:to_engine, call.arguments[at], @functions[function].parameters[at].spelled)
 }
 
 pub fn Api.receive(self, function: Size, call: Call) -> Received? {
@@ -150,7 +150,7 @@ pub spec fn Api.is_true_reason(self, reason: Mismatch, function: Size, call: Cal
     :count => call.arguments.size < target.required or call.arguments.size > target.parameters.size
     :argument(at) => at < call.arguments.size
       and at < target.parameters.size
-      and @conversions.find(:to_engine, call.arguments[at], target.parameters[at]) is none
+      and @conversions.find(:to_engine, call.arguments[at], target.parameters[at].spelled) is none
   }
 }
 
@@ -177,7 +177,7 @@ pub spec fn Api.can_take(self, function: Size, call: Call) -> Bool {
   not target.is_hidden
     and target.required <= call.arguments.size <= target.parameters.size
     and every at, argument in call.arguments {
-      @conversions.find(:to_engine, argument, target.parameters[at]) is not none
+      @conversions.find(:to_engine, argument, target.parameters[at].spelled) is not none
     }
 }
 
@@ -191,6 +191,6 @@ spec fn Api.total_cost(self, function: Size, call: Call, count: Int) -> Int {
   target = @functions.get(function) else return 0
   argument = call.arguments.get(count - 1) else return 0
   parameter = target.parameters.get(count - 1) else return 0
-  last = @conversions.find(:to_engine, argument, parameter)?.cost else 0
+  last = @conversions.find(:to_engine, argument, parameter.spelled)?.cost else 0
   @total_cost(function, call, count - 1) + last
 }

@@ -106,7 +106,7 @@ fn random_members(edit rng: Rng) -> Drawn {
 
 fn read_function(text: Str) -> List<Text>? {
   function = (engine.parse("class A \{ {text} }") catch _ { return none }).functions[0]
-  function.parameters + [function.returns]
+  function.parameters.map(parameter => copy parameter.spelled) + [function.returns]
 }
 
 fn read_members(text: Str) -> List<Text>? {

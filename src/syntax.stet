@@ -215,9 +215,13 @@ pub type Passing =
   | writable   // any other reference, unless it's to a pointer
   | writable_pointer
 
-// `const` and `&` are left out of the spelling, since they don't change what a script can pass.
-// `exact` has them, as far as they tell one function's parameter from another's in C++.
-pub data EngineType { spelled: Text, exact: Text, passing: Passing }
+// All that's known of a parameter's type, or a row's. It's worked out once, as the type is read.
+pub data EngineType {
+  spelled: Text,  // without `const` and `&`, which don't change what a script can pass
+  exact: Text,    // with them, as far as they tell one function's parameter from another's in C++
+  passing: Passing,
+  points_to_const: Bool,  // it's a pointer, and what its last `*` points to is `const`
+}
 
 // Reads just one type, and leaves any name that follows it.
 pub fn read_engine_type(edit input: Scanner) -> EngineType {
@@ -236,10 +240,12 @@ pub fn read_engine_type(edit input: Scanner) -> EngineType {
 
   while shift(edit input, edit tokens, token => token is "*" | "&" or is_qualifier(token)) {}
   drop_pointer_qualifiers(edit tokens)
-  exact = exact_spelling(tokens)
+  ordered = exact_tokens(tokens)
+  exact = ordered.join(" ")
+  points_to_const = is_pointer_to_const(ordered)
   passing = passing_of(tokens)
   tokens.retain(token => token is not "const" | "&")
-  EngineType { spelled: spell(tokens), exact, passing }
+  EngineType { spelled: spell(tokens), exact, passing, points_to_const }
 }
 
 // After a `*`, `volatile` and `__restrict` change nothing for a script.
@@ -254,9 +260,9 @@ fn drop_pointer_qualifiers(edit tokens: List<Text>) {
 // A bracket that's open, and whether the type that it's part of is `const`.
 data Bracket { opener: Str, is_const: Bool }
 
-// Puts a space between tokens, and each `const` after what it's about, as in `char const *`. One
-// that's about a parameter itself is dropped, also in `Callback<void(const int)>`.
-fn exact_spelling(tokens: [Text]) -> Text {
+// Puts each `const` after what it's about, as in `char const *`. One that's about a parameter
+// itself is dropped, also in `Callback<void(const int)>`.
+fn exact_tokens(tokens: [Text]) -> List<Str> {
   var exact = List<Str>(), open = List<Bracket>(), is_const = false
   for token in tokens {
     if token is "*" | "&" | "," | "(" | ")" | ">" {
@@ -274,7 +280,13 @@ fn exact_spelling(tokens: [Text]) -> Text {
     }
   }
 
-  exact.join(" ")
+  exact
+}
+
+// Whether the exact tokens end with `const *`, but for any `const` and `&` on the pointer itself.
+fn is_pointer_to_const(exact: [Str]) -> Bool {
+  last = exact.find_last_where(token => token is not "const" | "&") else return false
+  exact[..last + 1] is [.., "const", "*"]
 }
 
 // A `const` before the last `*` is about what's pointed to, and a template's arguments don't count.
@@ -299,13 +311,6 @@ fn passing_of(tokens: [Text]) -> Passing {
 }
 
 pub fn is_pointer(engine_type: Str) -> Bool { engine_type.ends_with("*") }
-
-// Whether a type, by its exact spelling, is a pointer whose last `*` points to something `const`.
-pub fn points_to_const(exact: Str) -> Bool {
-  exact.cut_last('*') is (pointee, some(rest))
-    and pointee.ends_with(" const ")
-    and rest.words().all(word => word is "const" | "&")
-}
 
 fn is_qualifier(token: Str) -> Bool { token is "const" | "volatile" | "__restrict" }
 

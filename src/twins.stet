@@ -2,11 +2,11 @@
 import ./engine { Constness, Function, Kind }
 
 // What twins share.
-data Shape { kind: Kind, owner: Str, name: Str, parameters: [Text], required: Size }
+data Shape { kind: Kind, owner: Str, name: Str, types: List<Str>, required: Size }
 
 fn shape_of(function: Function) -> Shape {
-  Function { kind, owner, name, parameters, required, .. } = function
-  Shape { kind, owner, name, parameters, required }
+  Function { kind, owner, name, required, .. } = function
+  Shape { kind, owner, name, types: function.spelled_types(), required }
 }
 
 pub fn mark(edit functions: List<Function>) {
@@ -74,7 +74,7 @@ spec fn has_twin(function: Function, functions: [Function], is_hidden: Bool) -> 
       and twin.kind == function.kind
       and twin.owner == function.owner
       and twin.name == function.name
-      and twin.parameters == function.parameters
+      and twin.spelled_types() == function.spelled_types()
       and twin.required == function.required
   }
 }
