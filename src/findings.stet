@@ -15,11 +15,7 @@ pub type Problem =
   | wrong_overload(picked: Size, better: Size, Advantage)
 
 // What the better overload has over the one that's picked.
-pub type Advantage =
-  | loses_nothing
-  | usable_result
-  | takes_full_call
-  | takes_longer_call(count: Size)  // one that isn't the longest
+pub type Advantage = loses_nothing | usable_result | takes_longer_call(count: Size)
 
 pub table Category | label: Str {
   missing          | "missing"
@@ -58,7 +54,6 @@ pub fn of(api: Api, paired: Pairing) -> Findings {
   }
 
   longer_calls = paired.longer_calls()
-  full_count = paired.full_count()
   var found = Findings()
   for at, resolution in paired.calls {
     invariant are_true(api, paired, found)
@@ -70,7 +65,7 @@ pub fn of(api: Api, paired: Pairing) -> Findings {
       }
     }
 
-    if wrong_overload(api, paired, longer_calls, full_count, resolution) is some(problem) {
+    if wrong_overload(api, paired, longer_calls, resolution) is some(problem) {
       add(edit found, problem, at)
     }
 
@@ -131,10 +126,9 @@ fn wrong_overload(
   api: Api,
   paired: Pairing,
   longer_calls: LongerCalls,
-  full_count: Size,
   resolution: Resolution,
 ) -> Problem? {
-  proved require paired.are_longer_calls(longer_calls) and full_count == paired.full_count()
+  proved require paired.are_longer_calls(longer_calls)
   proved require paired.calls.has(resolution)
   proved require api.are_offers(resolution.offers, paired.binding.candidates, resolution.call)
   claim if result is some(problem) {
@@ -155,13 +149,7 @@ fn wrong_overload(
 
       longer = longer_calls.than(call.arguments)
       Target { count, function } = try longer_call_rival(paired, longer, call, picked, usable)
-      why: Advantage = if count == full_count {
-        :takes_full_call
-      } else {
-        :takes_longer_call(count)
-      }
-
-      :wrong_overload(picked, function, why)
+      :wrong_overload(picked, function, :takes_longer_call(count))
     }
   }
 }
@@ -376,11 +364,8 @@ spec fn is_better(
     :loses_nothing => resolution.outcome is :works(picked)
       and loses_information(api, picked, call)
       and not loses_information(api, better, call)
-    :takes_full_call => resolution.outcome is :works(picked)
-      and is_moved(paired, call, paired.full_count(), picked, better)
-    :takes_longer_call(count) => resolution.outcome is :works(picked)
-      and count < paired.full_count()
-      and is_moved(paired, call, count, picked, better)
+    :takes_longer_call(count) =>
+      resolution.outcome is :works(picked) and is_moved(paired, call, count, picked, better)
   }
 }
 
@@ -453,7 +438,6 @@ pub proof fn more_parameters_hide_nothing(
       every why: Advantage {
         if pairing.is_alike(same, call) and is_better(api, before, call, better, why) {
           is_better(api, after, same, better, why)
-            or is_better(api, after, same, better, :takes_longer_call(before.full_count()))
         }
       }
     }

@@ -53,7 +53,7 @@ test "an overload is wrong if only another's result can be used" {
 test "an overload is wrong if it takes a shorter call from the full call's function" {
   declaration = "f(a: number, b?: boolean): void"
   expect problems(declaration, "void F(double); void F(Variant, bool = true);")
-    == ["F(double) but F(Variant, [bool]) takes_full_call [1]"]
+    == ["F(double) but F(Variant, [bool]) takes_longer_call(2) [1]"]
   expect problems(declaration, "void F(double); void F(Variant, bool);").is_empty()
 }
 
@@ -63,14 +63,14 @@ test "a call is compared only with the full calls that begin with its members" {
   expect problems(
     declaration,
     "void F(double); void F(Variant, bool = true); void F(Name, bool = true);",
-  ) == ["F(double) but F(Variant, [bool]) takes_full_call [1]"]
+  ) == ["F(double) but F(Variant, [bool]) takes_longer_call(2) [1]"]
 }
 
 test "the better function is the first full call's that could take the shorter call" {
   expect problems(
     "f(a: number, b?: Ghost | boolean | string | number): void",
     "void F(double); void F(double, bool); void F(Variant, Name = x); void F(float, double = 0);",
-  )[0] == "F(double) but F(Variant, [Name]) takes_full_call [1]"
+  )[0] == "F(double) but F(Variant, [Name]) takes_longer_call(2) [1]"
 }
 
 test "a call is moved at a count in between, even if the full call goes to its own function" {
@@ -80,7 +80,7 @@ test "a call is moved at a count in between, even if the full call goes to its o
   )
     == [
       "F(String, [Variant], [bool]) but F(string_view, [double]) takes_longer_call(2) [1]",
-      "F(string_view, [double]) but F(String, [Variant], [bool]) takes_full_call [2]",
+      "F(string_view, [double]) but F(String, [Variant], [bool]) takes_longer_call(3) [2]",
     ]
 }
 
@@ -90,7 +90,7 @@ test "members that are moved at different counts have different findings" {
     "void F(String); void F(string_view, double = 0, bool = true); void F(Key, double, bool);",
   )
     == [
-      "F(String) but F(string_view, [double], [bool]) takes_full_call [1]",
+      "F(String) but F(string_view, [double], [bool]) takes_longer_call(3) [1]",
       "F(String) but F(string_view, [double], [bool]) takes_longer_call(2) [1]",
     ]
 }

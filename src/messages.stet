@@ -25,17 +25,20 @@ pub fn of(api: Api, paired: Pairing) -> List<Message> {
   }
 
   counts = paired.counts()
+  full_count = paired.full_count()
   findings.of(api, paired)
-    .map((problem, positions) => message_of(api, paired, counts, problem, positions))
+    .map((problem, positions) => message_of(api, paired, counts, full_count, problem, positions))
 }
 
 fn message_of(
   api: Api,
   paired: Pairing,
   counts: Set<Size>,
+  full_count: Size,
   problem: Problem,
   positions: [Size],
 ) -> Message {
+  proved require full_count == paired.full_count()
   claim result.category == problem.category() and is_about(result, paired.binding)
 
   having: List<read Resolution> = positions.map(at => paired.calls[at])
@@ -54,7 +57,7 @@ fn message_of(
     subject: script_name(binding) + argument_counts(counts, having),
     example: example(binding, longest.call, losses),
     details: member_lines(api, binding.declaration, having)
-      + details(api, binding, problem, having),
+      + details(api, paired, full_count, problem, having),
   }
 }
 
@@ -177,7 +180,16 @@ fn member_lines(api: Api, declaration: Declaration, having: [read Resolution]) -
   lines
 }
 
-fn details(api: Api, binding: Binding, problem: Problem, having: [read Resolution]) -> List<Text> {
+fn details(
+  api: Api,
+  paired: Pairing,
+  full_count: Size,
+  problem: Problem,
+  having: [read Resolution],
+) -> List<Text> {
+  proved require full_count == paired.full_count()
+
+  binding = paired.binding
   resolution = first_longest(having)
   call = resolution.call
   match problem {
@@ -191,7 +203,7 @@ fn details(api: Api, binding: Binding, problem: Problem, having: [read Resolutio
     :tie(tied) => tied.map(function => "could be {offer_text(api, resolution, function)}")
     :wrong_overload(picked, better, advantage) => [
       "picks {offer_text(api, resolution, picked)}",
-      "over {offer_text(api, resolution, better)}, {advantage_text(advantage)}",
+      "over {offer_text(api, resolution, better)}, {advantage_text(advantage, full_count)}",
     ]
     :lossy(function) => {
       var lines: List<Text> = ["picks {offer_text(api, resolution, function)}"]
@@ -238,11 +250,14 @@ fn offer_text(api: Api, resolution: Resolution, function: Size) -> Text {
   "{api.functions[function].signature()} at cost {offer.cost}"
 }
 
-fn advantage_text(advantage: Advantage) -> Text {
+fn advantage_text(advantage: Advantage, full_count: Size) -> Text {
+  // Only one of the longest calls is called the full call.
+  claim (result == "which the full call goes to") == (advantage == :takes_longer_call(full_count))
+
   match advantage {
     :loses_nothing => "which loses nothing"
     :usable_result => "whose result the script can take"
-    :takes_full_call => "which the full call goes to"
+    :takes_longer_call(count) if count == full_count => "which the full call goes to"
     :takes_longer_call(count) =>
       "which the call with {count.with_noun("argument", "arguments")} goes to"
   }
