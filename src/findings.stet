@@ -1,10 +1,8 @@
 // Decides what's wrong with a pairing.
-import ./conversions { Received }
-import ./engine { Function }
+import ./losses { loses_information }
 import ./overloads { Api, Call, Mismatch, Resolution }
 import ./pairing { LongerCalls, Pairing }
 import ./ranking { Offer }
-import ./script { Parameter }
 
 // A problem holds no costs and no members, so that it's equal for all the calls that have it.
 pub type Problem =
@@ -113,7 +111,11 @@ fn fault(api: Api, paired: Pairing, resolution: Resolution) -> Problem? {
 
   call = resolution.call
   match resolution.outcome {
-    :works(function) => if losses(api, function, call).is_empty() { none } else { :lossy(function) }
+    :works(function) => if losses.of_call(api, function, call).is_empty() {
+      none
+    } else {
+      :lossy(function)
+    }
     :bad_result(function) => :bad_result(function)
     :tie(best) => :tie(best.map(offer => offer.function))
     :no_match => :no_match(paired.binding.candidates.map(function => {
@@ -176,8 +178,8 @@ fn lossless_rival(api: Api, call: Call, picked: Size, usable: [Offer]) -> Size? 
     every offer in usable { loses_information(api, offer.function, call) }
   }
 
-  if losses(api, picked, call).is_empty() { return none }
-  lossless = usable.filter(offer => losses(api, offer.function, call).is_empty())
+  if losses.of_call(api, picked, call).is_empty() { return none }
+  lossless = usable.filter(offer => losses.of_call(api, offer.function, call).is_empty())
 
   // `F(char*)` and `F(const char*)` are sorted alike, and their order in the file mustn't choose.
   ranking.cheapest(lossless)
@@ -235,95 +237,6 @@ fn first_cheapest(offers: [Offer]) -> Size? { ranking.cheapest(offers).first()?.
 
 fn is_offered(function: Size, offers: [Offer]) -> Bool {
   offers.any(offer => offer.function == function)
-}
-
-pub type Place = argument(Size) | returned
-
-pub type Lost =
-  | values(example: Text?)  // by a lossy row, which may give a value that would be changed
-  | writes                  // what the engine writes to a reference
-  | buffer                  // what it writes through a pointer
-  | subclass_part           // what an object has beyond the base that it's copied as
-
-// For a union, `script_type` is the member that has the loss.
-pub data Loss { place: Place, script_type: Text, lost: Lost }
-
-// Where information is lost if the call goes to this function, which has to be able to take it.
-pub fn losses(api: Api, function: Size, call: Call) -> List<Loss> {
-  claim result.is_empty() == not loses_information(api, function, call)
-
-  target = api.functions[function]
-  var found = List<Loss>()
-  for at, argument in call.arguments {
-    invariant found.is_empty() == not any done in 0..at { loses_argument(api, target, call, done) }
-
-    if api.argument_conversion(function, call, at) is some(conversion) and conversion.is_lossy {
-      found.push(Loss {
-        place: :argument(at),
-        script_type: argument,
-        lost: :values(conversion.example),
-      })
-    }
-
-    parameter = target.parameters[at]
-    if api.conversions.drops_writes(argument, parameter) {
-      found.push(Loss { place: :argument(at), script_type: argument, lost: :writes })
-    } else if api.conversions.drops_buffer(argument, parameter) {
-      found.push(Loss { place: :argument(at), script_type: argument, lost: :buffer })
-    }
-
-    if api.conversions.slices(argument, parameter) {
-      found.push(Loss { place: :argument(at), script_type: argument, lost: :subclass_part })
-    }
-  }
-
-  if api.receive(function, call) is some(Received { script_type, conversion })
-      and conversion.is_lossy {
-    found.push(Loss { place: :returned, script_type, lost: :values(conversion.example) })
-  }
-
-  found
-}
-
-// Every loss of these calls, once each, by argument and then by member, with the result last.
-pub fn all_losses(
-  api: Api,
-  function: Size,
-  parameters: [Parameter],
-  having: [read Resolution],
-) -> List<Loss> {
-  claim every resolution in having {
-    every loss in losses(api, function, resolution.call) { result.has(loss) }
-  }
-
-  var found = Set<Loss>()
-  for resolution in having { found.extend(losses(api, function, resolution.call)) }
-
-  // A type that isn't a member has no rank, and needs none.
-  var ranks = Map<(Size, Str), Size>()
-  for at, parameter in parameters {
-    for rank, member in parameter.script_type.members { ranks[(at, member)] = rank }
-  }
-
-  found.keys().sorted_by(loss => match loss.place {
-    :argument(at) => (at, ranks.get((at, loss.script_type)) else 0)
-    :returned => (parameters.size, 0)
-  })
-}
-
-spec fn loses_information(api: Api, function: Size, call: Call) -> Bool {
-  target = api.functions.get(function) else return false
-  api.conversions.loses_result(call.returns.value, target.returns)
-    or any at in 0..call.arguments.size { loses_argument(api, target, call, at) }
-}
-
-spec fn loses_argument(api: Api, target: Function, call: Call, at: Int) -> Bool {
-  argument = call.arguments.get(at) else return false
-  parameter = target.parameters.get(at) else return false
-  api.conversions.find(:to_engine, argument, parameter.spelled)?.is_lossy == true
-    or api.conversions.drops_writes(argument, parameter)
-    or api.conversions.drops_buffer(argument, parameter)
-    or api.conversions.slices(argument, parameter)
 }
 
 // Whether any call that the declaration allows has a problem in this category.

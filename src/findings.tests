@@ -1,7 +1,5 @@
 import random { Rng }
-import ./analysis
 import ./helpers
-import ./names
 
 // Each problem of the declaration, followed by the argument counts that have it.
 fn problems(declaration: Str, listing: Str) -> List<Text> {
@@ -144,29 +142,4 @@ test "another optional parameter never hides that a call goes to the wrong overl
     hidden = before.filter(call => not after.has(call))
     expect (parameters, listing, hidden) == (parameters, listing, [])
   }
-}
-
-// Ways to write a pointer to a `T`, and whether the engine can write through it.
-const pointers: List<(Text, Bool)> = [
-  ("T*", true),
-  ("T* const", true),
-  ("T* const&", true),
-  ("T*&&", true),
-  ("T const*", false),
-  ("T const* const", false),
-  ("T const* const&", false),
-]
-
-test "a write is lost just when the engine can make one, and the row's type wouldn't let it" {
-  pointee = each("char", "const char*", "Vec<const int*>", "Fn<int() const>", "my_const")
-  (row, row_allows) = each(pointers)
-  (parameter, can_write) = each(pointers)
-  found = analysis.analyze(
-    script.parse("function f(out: string): void;"),
-    engine.parse("void F({parameter.replace("T", pointee)} out);"),
-    conversions.parse("string -> {row.replace("T", pointee)} 0"),
-    names.Habits {},
-  )
-  expected: List<Problem> = if can_write and not row_allows { [:lossy(0)] } else { [] }
-  expect of(found.api, found.pairings[0]).keys() == expected
 }

@@ -1,7 +1,8 @@
 // Puts the findings into words, each with an example.
 import ./calls
-import ./findings { Advantage, Category, Loss, Lost, Problem }
+import ./findings { Advantage, Category, Problem }
 import ./lookup { Binding }
+import ./losses { Loss, Lost }
 import ./overloads { Api, Call, Mismatch, Resolution }
 import ./pairing { Pairing }
 import ./script { Declaration, Extension, Parameter }
@@ -43,9 +44,9 @@ fn message_of(
 
   having: List<read Resolution> = positions.map(at => paired.calls[at])
   longest = first_longest(having)
-  losses: List<Loss> = if problem is :lossy(function)
+  shown_losses: List<Loss> = if problem is :lossy(function)
       | :wrong_overload(function, _, :loses_nothing) {
-    findings.losses(api, function, longest.call)
+    losses.of_call(api, function, longest.call)
   } else {
     []
   }
@@ -55,7 +56,7 @@ fn message_of(
     category: problem.category(),
     line: binding.declaration.line,
     subject: script_name(binding) + argument_counts(counts, having),
-    example: example(binding, longest.call, losses),
+    example: example(binding, longest.call, shown_losses),
     details: member_lines(api, binding.declaration, having)
       + details(api, paired, full_count, problem, having),
   }
@@ -104,13 +105,13 @@ fn argument_counts(all_counts: Set<Size>, having: [read Resolution]) -> Text {
   if counts == "1" { " with 1 argument" } else { " with {counts} arguments" }
 }
 
-fn example(binding: Binding, call: Call, losses: [Loss]) -> Text {
+fn example(binding: Binding, call: Call, shown_losses: [Loss]) -> Text {
   declaration = binding.declaration
   var values = List.filled_by(
     call.arguments.size,
     at => plain_value(declaration.parameters[at], call.arguments[at]),
   )
-  for loss in losses {
+  for loss in shown_losses {
     if loss.place is :argument(at)
         and loss.lost is :values(some(value))
         and not has_one_value(call.arguments[at]) {
@@ -207,7 +208,7 @@ fn details(
     ]
     :lossy(function) => {
       var lines: List<Text> = ["picks {offer_text(api, resolution, function)}"]
-      for loss in findings.all_losses(api, function, binding.declaration.parameters, having) {
+      for loss in losses.of_calls(api, function, binding.declaration.parameters, having) {
         lines.push(loss_text(api, binding, function, loss))
       }
 
