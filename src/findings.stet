@@ -1,8 +1,9 @@
 // Decides what's wrong with a pairing.
+import ./longer_calls { LongerCalls }
 import ./losses { loses_information }
-import ./overloads { Api, Call, Mismatch, Resolution }
-import ./pairing { LongerCalls, Pairing }
-import ./ranking { Offer }
+import ./overloads { Api, Mismatch, Resolution }
+import ./pairing { Pairing }
+import ./wrong_overloads { WrongOverload }
 
 // A problem holds no costs and no members, so that it's equal for all the calls that have it.
 pub type Problem =
@@ -10,10 +11,7 @@ pub type Problem =
   | bad_result(Size)
   | tie(List<Size>)
   | lossy(Size)
-  | wrong_overload(picked: Size, better: Size, Advantage)
-
-// What the better overload has over the one that's picked.
-pub type Advantage = loses_nothing | usable_result | takes_longer_call(count: Size)
+  | wrong_overload(WrongOverload)
 
 pub table Category | label: Str {
   missing          | "missing"
@@ -26,7 +24,7 @@ pub fn Problem.category(self) -> Category {
   match self {
     :no_match(_) | :bad_result(_) => :missing
     :tie(_) => :ambiguous
-    :wrong_overload(_, _, _) => :wrong_overload
+    :wrong_overload(_) => :wrong_overload
     :lossy(_) => :lossy
   }
 }
@@ -51,7 +49,7 @@ pub fn of(api: Api, paired: Pairing) -> Findings {
       == any problem, _ in result { problem.category() == category }
   }
 
-  longer_calls = paired.longer_calls()
+  longer_calls = LongerCalls(paired)
   var found = Findings()
   for at, resolution in paired.calls {
     invariant are_true(api, paired, found)
@@ -63,8 +61,8 @@ pub fn of(api: Api, paired: Pairing) -> Findings {
       }
     }
 
-    if wrong_overload(api, paired, longer_calls, resolution) is some(problem) {
-      add(edit found, problem, at)
+    if wrong_overloads.find(api, paired, longer_calls, resolution) is some(wrong) {
+      add(edit found, :wrong_overload(wrong), at)
     }
 
     if fault(api, paired, resolution) is some(problem) { add(edit found, problem, at) }
@@ -124,121 +122,6 @@ fn fault(api: Api, paired: Pairing, resolution: Resolution) -> Problem? {
   }
 }
 
-fn wrong_overload(
-  api: Api,
-  paired: Pairing,
-  longer_calls: LongerCalls,
-  resolution: Resolution,
-) -> Problem? {
-  proved require paired.are_longer_calls(longer_calls)
-  proved require paired.calls.has(resolution)
-  proved require api.are_offers(resolution.offers, paired.binding.candidates, resolution.call)
-  claim if result is some(problem) {
-    problem.category() == :wrong_overload and is_true(api, paired, resolution, problem)
-  }
-
-  claim if deserves(api, paired, resolution, :wrong_overload) { result is not none }
-
-  call = resolution.call
-  usable = usable_offers(api, paired, resolution)
-  match resolution.outcome {
-    :no_match | :tie(_) => none
-    :bad_result(picked) => :wrong_overload(picked, try first_cheapest(usable), :usable_result)
-    :works(picked) => {
-      if lossless_rival(api, call, picked, usable) is some(better) {
-        return :wrong_overload(picked, better, :loses_nothing)
-      }
-
-      longer = longer_calls.than(call.arguments)
-      Target { count, function } = try longer_call_rival(paired, longer, call, picked, usable)
-      :wrong_overload(picked, function, :takes_longer_call(count))
-    }
-  }
-}
-
-// The offers whose results the script can take.
-fn usable_offers(api: Api, paired: Pairing, resolution: Resolution) -> List<Offer> {
-  proved require api.are_offers(resolution.offers, paired.binding.candidates, resolution.call)
-  claim every function: Size {
-    is_offered(function, result) == would_work(api, paired, resolution.call, function)
-  }
-
-  resolution.offers.filter(offer => api.receive(offer.function, resolution.call) is not none)
-}
-
-// The cheapest function that would lose nothing, if the picked one loses something.
-fn lossless_rival(api: Api, call: Call, picked: Size, usable: [Offer]) -> Size? {
-  claim if result is some(better) {
-    is_offered(better, usable)
-      and loses_information(api, picked, call)
-      and not loses_information(api, better, call)
-  }
-
-  claim if result is none and loses_information(api, picked, call) {
-    every offer in usable { loses_information(api, offer.function, call) }
-  }
-
-  if losses.of_call(api, picked, call).is_empty() { return none }
-  lossless = usable.filter(offer => losses.of_call(api, offer.function, call).is_empty())
-
-  // `F(char*)` and `F(const char*)` are sorted alike, and their order in the file mustn't choose.
-  ranking.cheapest(lossless)
-    .min_by(offer => {
-      rival = api.functions[offer.function]
-      (rival.signature(), rival.parameters.map(parameter => not parameter.points_to_const))
-    })?.function
-}
-
-// A call with `count` arguments works by this function.
-data Target { count: Size, function: Size }
-
-// The first function of a longer call that could take this call, at the greatest count where
-// there's one and no call works by the picked one.
-fn longer_call_rival(
-  paired: Pairing,
-  longer: [Size],
-  call: Call,
-  picked: Size,
-  usable: [Offer],
-) -> Target? {
-  proved require paired.are_longer(longer, call.arguments)
-  claim if result is some(Target { count, function }) {
-    is_offered(function, usable) and is_moved(paired, call, count, picked, function)
-  }
-
-  claim every count: Size {
-    every offer in usable {
-      if is_moved(paired, call, count, picked, offer.function) {
-        result is some(rival) and count <= rival.count
-      }
-    }
-  }
-
-  targets = longer.filter_map(at => {
-    :works(function) = paired.calls[at].outcome else return none
-    Target { count: paired.calls[at].call.arguments.size, function }
-  })
-
-  prove every count: Size {
-    every function: Size {
-      targets.has(Target { count, function })
-        == paired.has_longer_call(call.arguments, count, function)
-    }
-  }
-
-  rivals =
-    targets.filter(target => target.function != picked and is_offered(target.function, usable))
-  if rivals.is_empty() { return none }
-  kept = Set.of(targets.filter(target => target.function == picked).map(target => target.count))
-  rivals.filter(rival => not kept.has(rival.count)).max_by(rival => rival.count)
-}
-
-fn first_cheapest(offers: [Offer]) -> Size? { ranking.cheapest(offers).first()?.function }
-
-fn is_offered(function: Size, offers: [Offer]) -> Bool {
-  offers.any(offer => offer.function == function)
-}
-
 // Whether any call that the declaration allows has a problem in this category.
 pub spec fn has_problem(api: Api, paired: Pairing, category: Category) -> Bool {
   opaque
@@ -257,41 +140,8 @@ pub spec fn deserves(
     :ambiguous => resolution.outcome is :tie(_)
     :lossy =>
       resolution.outcome is :works(picked) and loses_information(api, picked, resolution.call)
-    :wrong_overload => any better: Size {
-      any why: Advantage { is_better(api, paired, resolution, better, why) }
-    }
+    :wrong_overload => wrong_overloads.has_better(api, paired, resolution)
   }
-}
-
-// Another candidate would work for the call, and has this advantage over the one that's picked.
-spec fn is_better(
-  api: Api,
-  paired: Pairing,
-  resolution: Resolution,
-  better: Size,
-  why: Advantage,
-) -> Bool {
-  call = resolution.call
-  would_work(api, paired, call, better) and match why {
-    :usable_result => resolution.outcome is :bad_result(_)
-    :loses_nothing => resolution.outcome is :works(picked)
-      and loses_information(api, picked, call)
-      and not loses_information(api, better, call)
-    :takes_longer_call(count) =>
-      resolution.outcome is :works(picked) and is_moved(paired, call, count, picked, better)
-  }
-}
-
-spec fn would_work(api: Api, paired: Pairing, call: Call, function: Size) -> Bool {
-  paired.binding.candidates.has(function)
-    and api.can_take(function, call)
-    and api.can_return(function, call)
-}
-
-// Of the call's longer calls with this count, one works by `better` and none by `picked`.
-spec fn is_moved(paired: Pairing, call: Call, count: Size, picked: Size, better: Size) -> Bool {
-  paired.has_longer_call(call.arguments, count, better)
-    and not paired.has_longer_call(call.arguments, count, picked)
 }
 
 // All that the problem says holds of this call.
@@ -304,9 +154,7 @@ pub spec fn is_true(api: Api, paired: Pairing, resolution: Resolution, problem: 
     :bad_result(picked) => outcome == :bad_result(picked)
     :tie(tied) => outcome is :tie(best) and tied == best.map(offer => offer.function)
     :lossy(picked) => outcome == :works(picked) and loses_information(api, picked, resolution.call)
-    :wrong_overload(picked, better, why) => (outcome == :works(picked)
-        or outcome == :bad_result(picked))
-      and is_better(api, paired, resolution, better, why)
+    :wrong_overload(wrong) => wrong_overloads.is_true(api, paired, resolution, wrong)
   }
 }
 
@@ -320,39 +168,4 @@ pub spec fn are_true(api: Api, paired: Pairing, found: Findings) -> Bool {
 
 pub spec fn is_reported(found: Findings, category: Category, at: Size) -> Bool {
   any problem, calls in found { problem.category() == category and calls.has(at) }
-}
-
-// Adding optional parameters to a declaration never hides that a call goes to the wrong overload.
-pub proof fn more_parameters_hide_nothing(
-  api: Api,
-  before: Pairing,
-  after: Pairing,
-  call: Resolution,
-) {
-  require pairing.is_right(api, before) and pairing.is_right(api, after)
-  require pairing.adds_optional_parameters(before.binding, after.binding)
-  require before.calls.has(call) and deserves(api, before, call, :wrong_overload)
-  claim any same in after.calls {
-    same.call == call.call and deserves(api, after, same, :wrong_overload)
-  }
-
-  pairing.keeps_calls(api, before, after)
-  prove every count: Size {
-    every function: Size {
-      if count <= before.binding.declaration.parameters.size {
-        after.has_longer_call(call.call.arguments, count, function)
-          == before.has_longer_call(call.call.arguments, count, function)
-      }
-    }
-  }
-
-  prove every same in after.calls {
-    every better: Size {
-      every why: Advantage {
-        if pairing.is_alike(same, call) and is_better(api, before, call, better, why) {
-          is_better(api, after, same, better, why)
-        }
-      }
-    }
-  }
 }

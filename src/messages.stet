@@ -1,12 +1,13 @@
 // Puts the findings into words, each with an example.
 import ./calls
-import ./findings { Advantage, Category, Problem }
+import ./findings { Category, Problem }
 import ./lookup { Binding }
 import ./losses { Loss, Lost }
 import ./overloads { Api, Call, Mismatch, Resolution }
 import ./pairing { Pairing }
 import ./script { Declaration, Extension, Parameter }
 import ./syntax
+import ./wrong_overloads { Advantage, WrongOverload }
 
 pub data Message {
   category: Category,
@@ -44,11 +45,10 @@ fn message_of(
 
   having: List<read Resolution> = positions.map(at => paired.calls[at])
   longest = first_longest(having)
-  shown_losses: List<Loss> = if problem is :lossy(function)
-      | :wrong_overload(function, _, :loses_nothing) {
-    losses.of_call(api, function, longest.call)
-  } else {
-    []
+  shown_losses: List<Loss> = match problem {
+    :lossy(picked) | :wrong_overload(WrongOverload { picked, advantage: :loses_nothing, .. }) =>
+      losses.of_call(api, picked, longest.call)
+    else => []
   }
 
   binding = paired.binding
@@ -202,7 +202,7 @@ fn details(
       "its result, {api.functions[function].returns}, doesn't convert to {call.returns.spelled}",
     ]
     :tie(tied) => tied.map(function => "could be {offer_text(api, resolution, function)}")
-    :wrong_overload(picked, better, advantage) => [
+    :wrong_overload(WrongOverload { picked, better, advantage }) => [
       "picks {offer_text(api, resolution, picked)}",
       "over {offer_text(api, resolution, better)}, {advantage_text(advantage, full_count)}",
     ]

@@ -62,116 +62,6 @@ pub fn Pairing.full_count(self) -> Size {
   @calls.map(resolution => resolution.call.arguments.size).max() else panic("there's always a call")
 }
 
-// For each call, where the longer ones that begin with its arguments are in `Pairing.calls`.
-pub type LongerCalls { positions: Positions, by_position: List<List<Size>> }
-
-// Where the call with these arguments is.
-type Positions = Map<[Text], Size>
-
-// They're in rising order.
-pub fn LongerCalls.than(self, arguments: [Text]) -> [Size] {
-  from self
-
-  @by_position[@positions.get(arguments) else panic("the pairing has this call")]
-}
-
-// Each call is linked to the next shorter one, since looking up each of its beginnings would take
-// time by the cube of the number of parameters.
-pub fn Pairing.longer_calls(self) -> LongerCalls {
-  claim @are_longer_calls(result)
-
-  var positions = Positions()
-  for at, resolution in @calls {
-    invariant every start, position in positions {
-      position < at and @calls[position].call.arguments == start
-    }
-
-    invariant every done in @calls[..at] { positions.has(done.call.arguments) }
-
-    positions[resolution.call.arguments] = at
-  }
-
-  counts = @counts()
-  links = @calls.map(resolution => next_shorter(resolution.call.arguments, positions, counts))
-  var by_position = List.filled(@calls.size, List<Size>())
-  for at in 0..@calls.size {
-    invariant by_position.size == @calls.size
-    invariant every start, position in positions {
-      every other: Size {
-        by_position[position].has(other)
-          == (other < at and goes_past(@calls[other].call.arguments, start))
-      }
-    }
-
-    spec arguments = @calls[at].call.arguments
-    var reached = at
-    while links[reached] is some(shorter) {
-      invariant by_position.size == @calls.size and reached < @calls.size
-      invariant reached == at or goes_past(arguments, @calls[reached].call.arguments)
-      invariant every start, position in positions {
-        every other: Size {
-          by_position[position].has(other)
-            == ((other < at or (other == at and start.size >= @calls[reached].call.arguments.size))
-              and goes_past(@calls[other].call.arguments, start))
-        }
-      }
-
-      by_position[shorter].push(at)
-      reached = shorter
-    }
-  }
-
-  LongerCalls { positions, by_position }
-}
-
-// The longest of the other calls that these arguments begin with.
-fn next_shorter(arguments: [Text], positions: Positions, counts: Set<Size>) -> Size? {
-  claim if result is some(at) {
-    any start, position in positions { position == at and goes_past(arguments, start) }
-  }
-
-  claim every start, _ in positions {
-    if counts.has(start.size) and goes_past(arguments, start) {
-      result is some(at)
-        and any longest, position in positions { position == at and start.size <= longest.size }
-    }
-  }
-
-  for count in reverse 0..arguments.size {
-    if counts.has(count) and positions.get(arguments[..count]) is some(at) { return at }
-  }
-
-  none
-}
-
-pub spec fn Pairing.are_longer_calls(self, found: LongerCalls) -> Bool {
-  every resolution in @calls {
-    arguments = resolution.call.arguments
-    found.positions.get(arguments) is some(position)
-      and found.by_position.get(position) is some(longer)
-      and @are_longer(longer, arguments)
-  }
-}
-
-pub spec fn Pairing.are_longer(self, longer: [Size], start: [Text]) -> Bool {
-  every at: Size {
-    longer.has(at) == (at < @calls.size and goes_past(@calls[at].call.arguments, start))
-  }
-}
-
-// Whether a longer call with this count begins with these arguments, and works by this function.
-pub spec fn Pairing.has_longer_call(self, start: [Text], count: Size, function: Size) -> Bool {
-  any longer in @calls {
-    longer.call.arguments.size == count
-      and goes_past(longer.call.arguments, start)
-      and longer.outcome == :works(function)
-  }
-}
-
-spec fn goes_past(arguments: [Text], start: [Text]) -> Bool {
-  start.size < arguments.size and arguments[..start.size] == start
-}
-
 pub spec fn Pairing.binds(self, function: Size) -> Bool {
   (every call in @calls { call.outcome is :works(_) })
     and any call in @calls { call.outcome is :works(winner) and winner == function }
