@@ -1,4 +1,5 @@
-// These tests run the real main on a simulated machine.
+// These tests run the real main on a simulated machine. Those here are about its arguments, files
+// and streams. Those in cases/ give it whole inputs, with a file for each group of rules.
 import server/scenarios { CommandResult, run_command, start_command, write_file }
 
 const sample_script: [u8] = embed "../sample/game.d.ts"
@@ -7,16 +8,27 @@ const sample_table: [u8] = embed "../sample/conversions.txt"
 const sample_report: [u8] = embed "../sample/report.txt"
 const operands = "game.d.ts engine.h conversions.txt"
 
-fn with_sample(scene: fn()) {
+fn with_files(declarations: [u8], listing: [u8], rows: [u8], scene: fn()) {
   scenarios.run(main, autostart: false, () => {
-    write_file("game.d.ts", sample_script)
-    write_file("engine.h", sample_engine)
-    write_file("conversions.txt", sample_table)
+    write_file("game.d.ts", declarations)
+    write_file("engine.h", listing)
+    write_file("conversions.txt", rows)
     scene()
   })
 }
 
-fn refused(message: Str) -> CommandResult {
+fn with_sample(scene: fn()) {
+  with_files(sample_script, sample_engine, sample_table, scene)
+}
+
+// Runs the command once, on files with these contents.
+pub fn run_on(declarations: Str, listing: Str, rows: Str, options: Str = "") -> CommandResult {
+  var ending = CommandResult {}
+  with_files(declarations, listing, rows, () => { ending = run_command("{operands} {options}") })
+  ending
+}
+
+pub fn refused(message: Str) -> CommandResult {
   CommandResult { exit_code: 2, stderr: "bindcheck: {message}\n" }
 }
 
@@ -91,183 +103,6 @@ test "a reader that goes away ends the tool with 141" with scenarios {
     process = start_command(operands)
     process.close_output()
     expect process.wait_for_exit(1m) == 141
-  })
-}
-
-test "an `extends` that the engine lacks is missing" with scenarios {
-  with_sample(() => {
-    write_file(
-      "game.d.ts",
-      `
-        declare class Node {}
-        declare class Sprite extends Node {}
-        declare class Pawn extends Node {}
-        declare class Handle extends Node {}
-        declare class Ghost extends Node {}
-        declare function follow(target: Node): void;
-        `,
-    )
-    write_file(
-      "engine.h",
-      `
-        class Node {};
-        class Sprite {};
-        class Actor : public Node {};
-        class Pawn : public Actor {};
-        class Handle {};
-        void Follow(Node* target);
-        `,
-    )
-    write_file("conversions.txt", `Handle -> Node* 1`)
-    stdout = `
-      game.d.ts:2: missing: Sprite extends Node
-        example: sprite as Node
-        Sprite doesn't convert to the engine's Node
-
-      game.d.ts:5: missing: Ghost extends Node
-        example: ghost as Node
-        Ghost doesn't convert to the engine's Node
-
-      Bound (1)
-        engine.h:6  Follow(Node*)  follow
-
-      Hidden (0)
-
-      Unreachable (0)
-
-      2 missing, 0 ambiguous, 0 wrong overload, 0 lossy, 0 unreachable
-
-      `
-    expect run_command(operands) == CommandResult { exit_code: 1, stdout }
-  })
-}
-
-test "a method shadows its base's overloads" with scenarios {
-  with_sample(() => {
-    write_file(
-      "game.d.ts",
-      `
-        declare class A {}
-        declare class B extends A {
-          f(x: number): void;
-        }
-        `,
-    )
-    write_file(
-      "engine.h",
-      `
-        class A {
-          void F(double x);
-        };
-        class B : public A {
-          void F(int x);
-        };
-        `,
-    )
-    write_file(
-      "conversions.txt",
-      `
-        number -> double 0
-        number -> int 2 lossy 0.5
-        `,
-    )
-    stdout = `
-      game.d.ts:3: lossy: B.f
-        example: b.f(0.5)
-        picks B::F(int) at cost 2
-        x: number -> int can't keep 0.5
-
-      Bound (1)
-        engine.h:5  B::F(int)  B.f
-
-      Hidden (0)
-
-      Unreachable (1)
-        engine.h:2  A::F(double)  no declaration leads to it
-
-      0 missing, 0 ambiguous, 0 wrong overload, 1 lossy, 1 unreachable
-
-      `
-    expect run_command(operands) == CommandResult { exit_code: 1, stdout }
-  })
-}
-
-test "a `using` brings a base's overloads back" with scenarios {
-  with_sample(() => {
-    write_file(
-      "game.d.ts",
-      `
-        declare class A {}
-        declare class B extends A {
-          f(x: number): void;
-        }
-        `,
-    )
-    write_file(
-      "engine.h",
-      `
-        class A {
-          void F(double x);
-        };
-        class B : public A {
-          using A::F;
-          void F(int x);
-        };
-        `,
-    )
-    write_file(
-      "conversions.txt",
-      `
-        number -> double 0
-        number -> int 2 lossy 0.5
-        `,
-    )
-    stdout = `
-      Bound (1)
-        engine.h:2  A::F(double)  B.f
-
-      Hidden (0)
-
-      Unreachable (1)
-        engine.h:6  B::F(int)  another overload is cheaper for B.f
-
-      0 missing, 0 ambiguous, 0 wrong overload, 0 lossy, 1 unreachable
-
-      `
-    expect run_command(operands) == CommandResult { exit_code: 1, stdout }
-  })
-}
-
-test "a `using` of a class that isn't a base is refused" with scenarios {
-  with_sample(() => {
-    write_file(
-      "game.d.ts",
-      `
-        declare class A {}
-        declare class B extends A {
-          f(x: number): void;
-        }
-        `,
-    )
-    write_file(
-      "engine.h",
-      `
-        class A {
-          void F(double x);
-        };
-        class B {
-          using A::F;
-        };
-        `,
-    )
-    write_file(
-      "conversions.txt",
-      `
-        number -> double 0
-        number -> int 2 lossy 0.5
-        `,
-    )
-    expect run_command(operands) == refused("engine.h:5:3: A isn't a base of B")
   })
 }
 
