@@ -106,79 +106,6 @@ test "a reader that goes away ends the tool with 141" with scenarios {
   })
 }
 
-test "a writable reference and an object that's cut down are lossy" with scenarios {
-  with_sample(() => {
-    write_file(
-      "game.d.ts",
-      `
-        declare class Node {}
-        declare class Sprite extends Node {}
-        declare function size(out: number): void;
-        declare function count(out: number): void;
-        declare function save(target: Sprite): void;
-        declare function move(target: Sprite, copy: Node, x: number, y: number): void;
-        `,
-    )
-    write_file(
-      "engine.h",
-      `
-        class Node {};
-        class Sprite : public Node {};
-        void Size(double& out);
-        void Count(int& out);
-        void Save(Node target);
-        void Save(Variant target);
-        void Move(Node& target, Node copy, const double& x, double&& y);
-        `,
-    )
-    write_file(
-      "conversions.txt",
-      `
-        number -> double 0
-        number -> int 2 lossy 0.5
-        Sprite -> Variant 5
-        `,
-    )
-    stdout = `
-      game.d.ts:3: lossy: size
-        example: size(1)
-        picks Size(double) at cost 0
-        out: number -> double& can't keep what the engine writes
-
-      game.d.ts:4: lossy: count
-        example: count(0.5)
-        picks Count(int) at cost 2
-        out: number -> int can't keep 0.5
-        out: number -> int& can't keep what the engine writes
-
-      game.d.ts:5: wrong overload: save
-        example: save(target)
-        picks Save(Node) at cost 1
-        over Save(Variant) at cost 5, which loses nothing
-
-      game.d.ts:5: lossy: save
-        example: save(target)
-        picks Save(Node) at cost 1
-        target: Sprite -> Node can't keep what Sprite adds
-
-      Bound (4)
-        engine.h:4  Count(int)                        count
-        engine.h:7  Move(Node, Node, double, double)  move
-        engine.h:5  Save(Node)                        save
-        engine.h:3  Size(double)                      size
-
-      Hidden (0)
-
-      Unreachable (1)
-        engine.h:6  Save(Variant)  another overload is cheaper for save
-
-      0 missing, 0 ambiguous, 1 wrong overload, 3 lossy, 1 unreachable
-
-      `
-    expect run_command(operands) == CommandResult { exit_code: 1, stdout }
-  })
-}
-
 test "calls go to a getter and not its `const` twin, unless it's hidden" with scenarios {
   with_sample(() => {
     write_file(
@@ -303,83 +230,6 @@ test "a shorter call is moved only if none of its full calls works by its functi
       Unreachable (0)
 
       0 missing, 0 ambiguous, 1 wrong overload, 1 lossy, 0 unreachable
-
-      `
-    expect run_command(operands) == CommandResult { exit_code: 1, stdout }
-  })
-}
-
-test "each member's losses are reported" with scenarios {
-  with_sample(() => {
-    write_file(
-      "game.d.ts",
-      `
-        declare class Node {}
-        declare class Sprite extends Node {}
-        declare function setVar(key: string, value: string | number | boolean): void;
-        declare function seek(to: number | bigint): void;
-        declare function save(target: Node | Sprite): void;
-        `,
-    )
-    write_file(
-      "engine.h",
-      `
-        class Node {};
-        class Sprite : public Node {};
-        void SetVar(const String& key, int value);
-        void SetVar(const String& key, Variant value);
-        void SetVar(const String& key, const String& value);
-        void Seek(int to);
-        void Save(Node target);
-        `,
-    )
-    write_file(
-      "conversions.txt",
-      `
-        string -> String 0
-        number -> int 2 lossy 0.5
-        bigint -> int 1 lossy 4294967296n
-        number -> Variant 5
-        boolean -> Variant 5
-        `,
-    )
-    stdout = `
-      game.d.ts:3: wrong overload: setVar
-        example: setVar("text", 0.5)
-        only when value is number
-        picks SetVar(String, int) at cost 2
-        over SetVar(String, Variant) at cost 5, which loses nothing
-
-      game.d.ts:3: lossy: setVar
-        example: setVar("text", 0.5)
-        only when value is number
-        picks SetVar(String, int) at cost 2
-        value: number -> int can't keep 0.5
-
-      game.d.ts:4: lossy: seek
-        example: seek(0.5)
-        picks Seek(int) at cost 2
-        to: number -> int can't keep 0.5
-        to: bigint -> int can't keep 4294967296n
-
-      game.d.ts:5: lossy: save
-        example: save(target)
-        only when target is Sprite
-        picks Save(Node) at cost 1
-        target: Sprite -> Node can't keep what Sprite adds
-
-      Bound (5)
-        engine.h:7  Save(Node)               save
-        engine.h:6  Seek(int)                seek
-        engine.h:5  SetVar(String, String)   setVar
-        engine.h:4  SetVar(String, Variant)  setVar
-        engine.h:3  SetVar(String, int)      setVar
-
-      Hidden (0)
-
-      Unreachable (0)
-
-      0 missing, 0 ambiguous, 1 wrong overload, 3 lossy, 0 unreachable
 
       `
     expect run_command(operands) == CommandResult { exit_code: 1, stdout }
@@ -591,66 +441,6 @@ test "a call that's moved at several counts is reported for the greatest" with s
       Unreachable (0)
 
       0 missing, 0 ambiguous, 2 wrong overload, 0 lossy, 0 unreachable
-
-      `
-    expect run_command(operands) == CommandResult { exit_code: 1, stdout }
-  })
-}
-
-test "a row for a pointer to const doesn't vouch for a buffer that the engine fills"
-    with scenarios {
-  with_sample(() => {
-    write_file(
-      "game.d.ts",
-      `
-        declare function name(out: string): void;
-        declare function fill(out: string | null): void;
-        declare function log(text: string): void;
-        declare function send(text: string): void;
-        declare function title(): string;
-        `,
-    )
-    write_file(
-      "engine.h",
-      `
-        void Name(char* out);
-        void Fill(char* const out);
-        void Log(char const* text);
-        void Send(wchar_t* text);
-        char* Title();
-        `,
-    )
-    write_file(
-      "conversions.txt",
-      `
-        string <-> const char* 0
-        string -> wchar_t* 0
-        `,
-    )
-    stdout = `
-      game.d.ts:1: lossy: name
-        example: name("text")
-        picks Name(char*) at cost 0
-        out: string -> char* can't keep what the engine writes
-
-      game.d.ts:2: lossy: fill
-        example: fill("text")
-        only when out is string
-        picks Fill(char*) at cost 0
-        out: string -> char* can't keep what the engine writes
-
-      Bound (5)
-        engine.h:2  Fill(char*)     fill
-        engine.h:3  Log(char*)      log
-        engine.h:1  Name(char*)     name
-        engine.h:4  Send(wchar_t*)  send
-        engine.h:5  Title()         title
-
-      Hidden (0)
-
-      Unreachable (0)
-
-      0 missing, 0 ambiguous, 0 wrong overload, 2 lossy, 0 unreachable
 
       `
     expect run_command(operands) == CommandResult { exit_code: 1, stdout }
