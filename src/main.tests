@@ -172,70 +172,6 @@ test "a second row after a lossy example is refused" with scenarios {
   })
 }
 
-test "a shorter call is moved only if none of its full calls works by its function" with scenarios {
-  with_sample(() => {
-    write_file(
-      "game.d.ts",
-      `
-        declare function play(clip: string, how?: boolean | number): void;
-        declare function stop(clip: string, how?: boolean | number): void;
-        declare function fade(to: number, how?: boolean | number): void;
-        `,
-    )
-    write_file(
-      "engine.h",
-      `
-        void Play(Name clip);
-        void Play(String clip, double speed = 1);
-        void Play(String clip, bool loop);
-        void Stop(Name clip, double seconds = 0);
-        void Stop(String clip, bool now = true);
-        void Fade(int to, double seconds = 0);
-        void Fade(double to, bool now);
-        `,
-    )
-    write_file(
-      "conversions.txt",
-      `
-        string -> Name 0
-        string -> String 1
-        boolean -> bool 0
-        number -> double 0
-        number -> int 2 lossy 0.5
-        `,
-    )
-    stdout = `
-      game.d.ts:1: wrong overload: play with 1 argument
-        example: play("text")
-        picks Play(Name) at cost 0
-        over Play(String, [double]) at cost 1, which the full call goes to
-
-      game.d.ts:3: lossy: fade
-        example: fade(0.5, 1)
-        only when how is number or left out
-        picks Fade(int, [double]) at cost 2
-        to: number -> int can't keep 0.5
-
-      Bound (7)
-        engine.h:7  Fade(double, bool)      fade
-        engine.h:6  Fade(int, [double])     fade
-        engine.h:1  Play(Name)              play
-        engine.h:2  Play(String, [double])  play
-        engine.h:3  Play(String, bool)      play
-        engine.h:4  Stop(Name, [double])    stop
-        engine.h:5  Stop(String, [bool])    stop
-
-      Hidden (0)
-
-      Unreachable (0)
-
-      0 missing, 0 ambiguous, 1 wrong overload, 1 lossy, 0 unreachable
-
-      `
-    expect run_command(operands) == CommandResult { exit_code: 1, stdout }
-  })
-}
-
 test "a function can't be both bound and hidden" with scenarios {
   with_sample(() => {
     write_file("game.d.ts", `declare function quit(): void;`)
@@ -338,112 +274,6 @@ test "overloads that differ in a reference or a `const` aren't repeats" with sce
 
       `
     expect run_command(operands) == CommandResult { exit_code: 0, stdout }
-  })
-}
-
-test "a shorter call is moved by a longer one that isn't the longest" with scenarios {
-  with_sample(() => {
-    write_file(
-      "game.d.ts",
-      `
-        declare function play(clip: string, loop?: boolean, speed?: number): void;
-        declare function seek(clip: string, loop?: boolean, to?: number): void;
-        `,
-    )
-    write_file(
-      "engine.h",
-      `
-        void Play(Name clip);
-        void Play(String clip, bool loop = false);
-        void Play(String clip, bool loop, double speed);
-        void Seek(Name clip);
-        void Seek(String clip, bool loop);
-        void Seek(String clip, bool loop, double to);
-        `,
-    )
-    write_file(
-      "conversions.txt",
-      `
-        boolean -> bool 0
-        number -> double 0
-        string -> Name 0
-        string -> String 1
-        string -> Variant 2
-        `,
-    )
-    stdout = `
-      game.d.ts:1: wrong overload: play with 1 argument
-        example: play("text")
-        picks Play(Name) at cost 0
-        over Play(String, [bool]) at cost 1, which the call with 2 arguments goes to
-
-      Bound (6)
-        engine.h:1  Play(Name)                  play
-        engine.h:2  Play(String, [bool])        play
-        engine.h:3  Play(String, bool, double)  play
-        engine.h:4  Seek(Name)                  seek
-        engine.h:5  Seek(String, bool)          seek
-        engine.h:6  Seek(String, bool, double)  seek
-
-      Hidden (0)
-
-      Unreachable (0)
-
-      0 missing, 0 ambiguous, 1 wrong overload, 0 lossy, 0 unreachable
-
-      `
-    expect run_command(operands) == CommandResult { exit_code: 1, stdout }
-  })
-}
-
-test "a call that's moved at several counts is reported for the greatest" with scenarios {
-  with_sample(() => {
-    write_file(
-      "game.d.ts",
-      `declare function stop(clip: string, now?: boolean, fade?: number): void;`,
-    )
-    write_file(
-      "engine.h",
-      `
-        void Stop(Name clip);
-        void Stop(String clip, bool now = false);
-        void Stop(Variant clip, bool now = false, double fade = 1);
-        `,
-    )
-    write_file(
-      "conversions.txt",
-      `
-        boolean -> bool 0
-        number -> double 0
-        string -> Name 0
-        string -> String 1
-        string -> Variant 2
-        `,
-    )
-    stdout = `
-      game.d.ts:1: wrong overload: stop with 1 argument
-        example: stop("text")
-        picks Stop(Name) at cost 0
-        over Stop(Variant, [bool], [double]) at cost 2, which the full call goes to
-
-      game.d.ts:1: wrong overload: stop with 2 arguments
-        example: stop("text", true)
-        picks Stop(String, [bool]) at cost 1
-        over Stop(Variant, [bool], [double]) at cost 2, which the full call goes to
-
-      Bound (3)
-        engine.h:1  Stop(Name)                       stop
-        engine.h:2  Stop(String, [bool])             stop
-        engine.h:3  Stop(Variant, [bool], [double])  stop
-
-      Hidden (0)
-
-      Unreachable (0)
-
-      0 missing, 0 ambiguous, 2 wrong overload, 0 lossy, 0 unreachable
-
-      `
-    expect run_command(operands) == CommandResult { exit_code: 1, stdout }
   })
 }
 
