@@ -40,9 +40,7 @@ test "the sample gives its report" with scenarios {
 }
 
 test "prefixes come off engine names, and a clean run exits with 0" with scenarios {
-  with_sample(() => {
-    write_file("game.d.ts", `class Pawn { jump(): void; }`)
-    write_file("engine.h", `class APawn { void K2_Jump(); };`)
+  with_files(`class Pawn { jump(): void; }`, `class APawn { void K2_Jump(); };`, "", () => {
     expect run_command(operands).exit_code == 1
     expect run_command("{operands} --prefix A --prefix K2_").exit_code == 0
 
@@ -53,12 +51,9 @@ test "prefixes come off engine names, and a clean run exits with 0" with scenari
 }
 
 test "files from Windows are read" with scenarios {
-  with_sample(() => {
-    write_file("game.d.ts", "\u{feff}// é\r\nfunction f(a: number): void;\r\n")
-    write_file("engine.h", "\u{feff}void F(int);\r\n")
-    write_file("conversions.txt", "\u{feff}number -> int 1\r\n\r\n")
-    expect run_command(operands).exit_code == 0
-  })
+  declarations = "\u{feff}// é\r\nfunction f(a: number): void;\r\n"
+  listing = "\u{feff}void F(int);\r\n"
+  expect run_on(declarations, listing, "\u{feff}number -> int 1\r\n\r\n").exit_code == 0
 }
 
 test "the report is the same however any file ends its lines" with scenarios {
@@ -76,11 +71,8 @@ test "the report is the same however any file ends its lines" with scenarios {
 }
 
 test "a comment ends at a lone carriage return" with scenarios {
-  with_sample(() => {
-    write_file("game.d.ts", "function f(): void;")
-    write_file("engine.h", "void F(); // a comment\rvoid G();\n")
-    expect run_command(operands).stdout.contains("engine.h:2  G()")
-  })
+  listing = "void F(); // a comment\rvoid G();\n"
+  expect run_on("function f(): void;", listing, "").stdout.contains("engine.h:2  G()")
 }
 
 test "a bad input is named, and there's no report" with scenarios {
