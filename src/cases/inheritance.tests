@@ -1,7 +1,7 @@
 // What a class inherits, what it shadows, and when an `extends` holds.
 import server/scenarios { CommandResult }
 import ../main { refused, run_on }
-import ./tables { number_rows }
+import ./tables { number_rows, scalar_rows }
 
 test "an `extends` that the engine lacks is missing" with scenarios {
   script = `
@@ -125,4 +125,51 @@ test "a `using` of a class that isn't a base is refused" with scenarios {
     };
     `
   expect run_on(script, listing, number_rows) == refused("engine.h:5:3: A isn't a base of B")
+}
+
+test "an inherited constructor or method is checked again on each subclass" with scenarios {
+  script = `
+    declare class Node {
+      constructor(name: string);
+      update(seconds: number): void;
+    }
+    declare class Sprite extends Node {}
+    declare class Timer extends Node {}
+    `
+  listing = `
+    class Node {
+      Node(const String& name);
+      virtual void Update(double seconds);
+    };
+    class Sprite : public Node {
+      Sprite(const String& name);
+    };
+    class Timer : public Node {
+      void Update(int seconds);
+    };
+    `
+  stdout = `
+    game.d.ts:2: missing: new Timer
+      example: new Timer("text")
+      the engine has no such constructor
+
+    game.d.ts:3: lossy: Timer.update
+      example: timer.update(0.5)
+      picks Timer::Update(int) at cost 2
+      seconds: number -> int can't keep 0.5
+
+    Bound (4)
+      engine.h:2  Node::Node(String)      new Node
+      engine.h:3  Node::Update(double)    Node.update
+      engine.h:6  Sprite::Sprite(String)  new Sprite
+      engine.h:9  Timer::Update(int)      Timer.update
+
+    Hidden (0)
+
+    Unreachable (0)
+
+    1 missing, 0 ambiguous, 0 wrong overload, 1 lossy, 0 unreachable
+
+    `
+  expect run_on(script, listing, scalar_rows) == CommandResult { exit_code: 1, stdout }
 }

@@ -101,3 +101,43 @@ test "calls go to a getter and not its `const` twin, unless it's hidden" with sc
     `
   expect run_on(script, listing, "") == CommandResult { exit_code: 1, stdout }
 }
+
+test "overloads that differ only in pointing to const tie, and are listed in file order"
+    with scenarios {
+  script = `
+    declare function log(text: string): void;
+    declare function put(text: string): void;
+    `
+  listing = `
+    void Log(char* text);
+    void Log(const char* text);
+    void Put(const char* text);
+    void Put(char* text);
+    `
+  rows = `string -> const char* 0`
+  stdout = `
+    game.d.ts:1: ambiguous: log
+      example: log("text")
+      could be Log(char*) at cost 0
+      could be Log(char*) at cost 0
+
+    game.d.ts:2: ambiguous: put
+      example: put("text")
+      could be Put(char*) at cost 0
+      could be Put(char*) at cost 0
+
+    Bound (0)
+
+    Hidden (0)
+
+    Unreachable (4)
+      engine.h:1  Log(char*)  ambiguous for log
+      engine.h:2  Log(char*)  ambiguous for log
+      engine.h:3  Put(char*)  ambiguous for put
+      engine.h:4  Put(char*)  ambiguous for put
+
+    0 missing, 2 ambiguous, 0 wrong overload, 0 lossy, 4 unreachable
+
+    `
+  expect run_on(script, listing, rows) == CommandResult { exit_code: 1, stdout }
+}

@@ -175,3 +175,49 @@ test "each member's losses are reported" with scenarios {
     `
   expect run_on(script, listing, rows) == CommandResult { exit_code: 1, stdout }
 }
+
+test "a buffer loses to a dearer overload, and a lossy row needs no example" with scenarios {
+  script = `
+    declare function name(out: string): void;
+    declare function press(key: string): void;
+    `
+  listing = `
+    void Name(char* out);
+    void Name(const String& text);
+    void Press(char key);
+    `
+  rows = `
+    string -> const char* 0
+    string -> String 1
+    string -> char 3 lossy
+    `
+  stdout = `
+    game.d.ts:1: wrong overload: name
+      example: name("text")
+      picks Name(char*) at cost 0
+      over Name(String) at cost 1, which loses nothing
+
+    game.d.ts:1: lossy: name
+      example: name("text")
+      picks Name(char*) at cost 0
+      out: string -> char* can't keep what the engine writes
+
+    game.d.ts:2: lossy: press
+      example: press("text")
+      picks Press(char) at cost 3
+      key: string -> char can't keep every value
+
+    Bound (2)
+      engine.h:1  Name(char*)  name
+      engine.h:3  Press(char)  press
+
+    Hidden (0)
+
+    Unreachable (1)
+      engine.h:2  Name(String)  another overload is cheaper for name
+
+    0 missing, 0 ambiguous, 1 wrong overload, 2 lossy, 1 unreachable
+
+    `
+  expect run_on(script, listing, rows) == CommandResult { exit_code: 1, stdout }
+}

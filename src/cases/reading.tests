@@ -94,3 +94,14 @@ test "a second row after a lossy example is refused" with scenarios {
   expect run_on(script, listing, rows)
     == refused("conversions.txt:1:34: an example can't have an arrow outside quotes")
 }
+
+test "two rows that differ only in a `const` are the same conversion" with scenarios {
+  script = `declare function log(text: string): void;`
+  listing = `void Log(const char* text);`
+  rows = `
+    string -> const char* 0
+    string <-> char* 1
+    `
+  expect run_on(script, listing, rows)
+    == refused("conversions.txt:2:1: this conversion is listed twice")
+}

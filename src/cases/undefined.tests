@@ -231,3 +231,27 @@ test "undefined is an ordinary type in a property or a result" with scenarios {
     `
   expect run_on(script, listing, scalar_rows) == CommandResult { exit_code: 1, stdout }
 }
+
+test "undefined before a given argument doesn't take the engine's default" with scenarios {
+  script = `
+    declare function play(clip: string, loop: boolean | undefined, speed?: number): void;
+    `
+  listing = `void Play(const String& clip, bool loop = false, double speed = 1);`
+  stdout = `
+    game.d.ts:1: missing: play with 3 arguments
+      example: play("text", loop, 1)
+      only when loop is undefined
+      Play(String, [bool], [double]) can't take undefined as argument 2
+
+    Bound (0)
+
+    Hidden (0)
+
+    Unreachable (1)
+      engine.h:1  Play(String, [bool], [double])  picked by a declaration that doesn't work: play
+
+    1 missing, 0 ambiguous, 0 wrong overload, 0 lossy, 1 unreachable
+
+    `
+  expect run_on(script, listing, scalar_rows) == CommandResult { exit_code: 1, stdout }
+}

@@ -133,3 +133,53 @@ test "a call that's moved at several counts is reported for the greatest" with s
     `
   expect run_on(script, listing, competing_rows) == CommandResult { exit_code: 1, stdout }
 }
+
+test "a hidden class's method is missing, and an unusable result is the wrong overload"
+    with scenarios {
+  script = `
+    declare class Pool {
+      clear(): void;
+    }
+    declare function has(key: string): boolean;
+    `
+  listing = `
+    hidden class Pool {
+      void Clear();
+    };
+    void Has(Name key);
+    bool Has(String key);
+    `
+  rows = `
+    boolean <-> bool 0
+    string -> Name 0
+    string -> String 1
+    `
+  stdout = `
+    game.d.ts:2: missing: Pool.clear
+      example: pool.clear()
+      Pool::Clear() is hidden
+
+    game.d.ts:4: wrong overload: has
+      example: has("text")
+      picks Has(Name) at cost 0
+      over Has(String) at cost 1, whose result the script can take
+
+    game.d.ts:4: missing: has
+      example: has("text")
+      picks Has(Name) at cost 0
+      its result, void, doesn't convert to boolean
+
+    Bound (0)
+
+    Hidden (1)
+      engine.h:2  Pool::Clear()
+
+    Unreachable (2)
+      engine.h:4  Has(Name)    picked by a declaration that doesn't work: has
+      engine.h:5  Has(String)  another overload is cheaper for has
+
+    2 missing, 0 ambiguous, 1 wrong overload, 0 lossy, 2 unreachable
+
+    `
+  expect run_on(script, listing, rows) == CommandResult { exit_code: 1, stdout }
+}
