@@ -1,7 +1,10 @@
 // Which script types convert to and from which engine types, at what cost, and with what loss.
 import scan { Scanner }
+import ./engine_types { EngineType }
 import ./hierarchy { Hierarchy }
-import ./syntax { EngineType, ScriptType }
+import ./script_types { ScriptType }
+import ./syntax
+import ./values
 
 pub type Cost = Int where it >= 0
 
@@ -39,13 +42,13 @@ pub fn parse(text: Str) -> Table {
 
 fn Table.read_row(edit self, edit input: Scanner) {
   start = input.offset()
-  script_type = syntax.read_script_type(edit input).spelled
+  script_type = script_types.read(edit input).spelled
   directions = read_arrow(edit input)
-  engine_type = syntax.read_engine_type(edit input)
+  engine_type = engine_types.read(edit input)
   cost = read_cost(edit input)
   is_lossy = syntax.eat_keyword(edit input, "lossy")
   has_example = is_lossy and input.skip_to_token() is not none
-  example: Text? = if has_example { syntax.read_example(edit input) } else { none }
+  example: Text? = if has_example { values.read_example(edit input) } else { none }
   if input.skip_to_token() is not none { fail input.error("expected the end of the line") }
 
   for direction in directions {
@@ -94,7 +97,7 @@ pub fn Conversions.find(
   script_type: Str,
   engine_type: Str,
 ) -> Conversion? {
-  spec treated_as = if syntax.is_quoted(script_type) { "string" } else { script_type }
+  spec treated_as = if script_types.is_quoted(script_type) { "string" } else { script_type }
   spec listed = @listed.rows.get((direction, script_type, engine_type))
     else @listed.rows.get((direction, treated_as, engine_type))
   claim if listed is not none { result == listed }
@@ -112,7 +115,10 @@ pub fn Conversions.find(
   }
 
   if @listed.rows.get((direction, script_type, engine_type)) is some(row) { return row }
-  if not syntax.is_quoted(script_type) { return @built_in(direction, script_type, engine_type) }
+  if not script_types.is_quoted(script_type) {
+    return @built_in(direction, script_type, engine_type)
+  }
+
   if @listed.rows.get((direction, "string", engine_type)) is some(row) { return row }
   @built_in(direction, "string", engine_type)
 }
@@ -124,7 +130,7 @@ fn Conversions.built_in(
   engine_type: Str,
 ) -> Conversion? {
   is_free = script_type == engine_type or match direction {
-    :to_engine => script_type == "null" and syntax.is_pointer(engine_type)
+    :to_engine => script_type == "null" and engine_types.is_pointer(engine_type)
     :to_script => script_type == "void"
   }
 
@@ -203,7 +209,7 @@ pub fn Conversions.drops_writes(self, script_type: Str, parameter: EngineType) -
 
 // Whether the engine may write through this pointer, where the argument's row only lets it read.
 pub fn Conversions.drops_buffer(self, script_type: Str, parameter: EngineType) -> Bool {
-  syntax.is_pointer(parameter.spelled)
+  engine_types.is_pointer(parameter.spelled)
     and not parameter.points_to_const
     and script_type != "null"
     and not @script_classes.has(script_type)
@@ -267,7 +273,7 @@ spec fn Conversions.is_built_in(
   if cost == 0
       and script_type == "null"
       and direction == :to_engine
-      and syntax.is_pointer(engine_type) {
+      and engine_types.is_pointer(engine_type) {
     return true
   }
 

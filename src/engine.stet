@@ -1,8 +1,10 @@
 // The listing of the engine's functions, which is written like a C++ header.
 import scan { Scanner }
+import ./engine_types { EngineType }
 import ./hierarchy { Hierarchy }
-import ./syntax { EngineType }
+import ./syntax
 import ./twins
+import ./values
 
 pub type Kind = free | method | static_method | constructor
 
@@ -168,7 +170,7 @@ fn eat_class_keyword(edit input: Scanner) -> Bool {
 fn begins_function(input: Scanner) -> Bool {
   var ahead = copy input
   {
-    _ = syntax.read_engine_type(edit ahead)
+    _ = engine_types.read(edit ahead)
     syntax.is_name(syntax.read_token(edit ahead)) and ahead.eat_token("(")
   } catch _ {
     false
@@ -232,7 +234,7 @@ fn read_function(
   while is_modifier(syntax.peek_token(edit input)) { modifiers.push(syntax.read_token(edit input)) }
 
   // A constructor's name is read as its type.
-  first = syntax.read_engine_type(edit input).spelled
+  first = engine_types.read(edit input).spelled
   is_constructor = first == owner and syntax.peek_token(edit input) == "("
   name: Text = if is_constructor { first } else { syntax.read_token(edit input) }
   has_name = syntax.is_name(name) and syntax.peek_token(edit input) == "("
@@ -286,10 +288,10 @@ table kind_of(is_in_class: Bool, is_constructor: Bool, is_static: Bool) -> Kind 
 fn read_parameters(edit input: Scanner, start: Size) -> (List<EngineType>, Size) {
   var defaults = List<Bool>()
   parameters = syntax.read_list(edit input, (edit rest) => {
-    parameter = syntax.read_engine_type(edit rest)
+    parameter = engine_types.read(edit rest)
     if syntax.is_name(syntax.peek_token(edit rest)) { _ = syntax.read_name(edit rest) }
     has_default = rest.eat_token("=")
-    if has_default { syntax.skip_default(edit rest) }
+    if has_default { values.skip_default(edit rest) }
     defaults.push(has_default)
     parameter
   })

@@ -6,7 +6,7 @@ import ./losses { Loss, Lost }
 import ./overloads { Api, Call, Mismatch, Resolution }
 import ./pairing { Pairing }
 import ./script { Declaration, Extension, Parameter }
-import ./syntax
+import ./script_types
 import ./wrong_overloads { Advantage, WrongOverload }
 
 pub data Message {
@@ -147,7 +147,7 @@ fn plain_value(parameter: Parameter, script_type: Str) -> Text {
 }
 
 fn has_one_value(script_type: Str) -> Bool {
-  script_type == "null" or syntax.is_quoted(script_type)
+  script_type == "null" or script_types.is_quoted(script_type)
 }
 
 // A line for each parameter of which the calls pass some members, but not all.

@@ -2,7 +2,7 @@
 import ./conversions { Conversion, Conversions, Received }
 import ./engine { Engine, Function }
 import ./ranking { Offer }
-import ./syntax { ScriptType }
+import ./script_types { ScriptType }
 
 // The script types that a call passes, and the one that it expects back, which all of a
 // declaration's calls share.

@@ -4,12 +4,12 @@ import random { Rng }
 import ./conversions
 import ./engine
 import ./script
-import ./syntax
+import ./script_types
 
 // How a type is written, with a space between its pieces, and how it's spelled once it's read.
 data Sample { written: Text, spelled: Text }
 
-const engine_types: List<(Text, Text)> = [
+const engine_samples: List<(Text, Text)> = [
   ("void *", "void*"),
   ("Color", "Color"),
   ("const Color &", "Color"),
@@ -33,7 +33,7 @@ const engine_types: List<(Text, Text)> = [
   ("Callback <void(const::Hit&,int)> *", "Callback<void(::Hit, int)>*"),
 ]
 
-const script_types: List<(Text, Text)> = [
+const script_samples: List<(Text, Text)> = [
   ("void", "void"),
   ("ui . Color", "ui.Color"),
   ("number [] []", "number[][]"),
@@ -84,8 +84,8 @@ data Drawn { text: Text, types: List<Text> }
 fn random_function(edit rng: Rng, named_share: F64) -> Drawn {
   modifiers =
     ["hidden", "static", "virtual", "inline", "constexpr", "extern"].filter(_ => rng.chance(0.2))
-  returns = pick(edit rng, engine_types)
-  types = List.filled_by(rng.below(4), _ => pick(edit rng, engine_types))
+  returns = pick(edit rng, engine_samples)
+  types = List.filled_by(rng.below(4), _ => pick(edit rng, engine_samples))
   parameters = types.map(it => if rng.chance(named_share) { "{it.written} p" } else { it.written })
   Drawn {
     text: "{modifiers.join(" ")} {returns.written} F ( {parameters.join(" , ")} ) const ;",
@@ -95,8 +95,8 @@ fn random_function(edit rng: Rng, named_share: F64) -> Drawn {
 
 // A method, and a constructor that a forgotten semicolon could swallow.
 fn random_members(edit rng: Rng) -> Drawn {
-  returns = pick(edit rng, script_types)
-  types = List.filled_by(rng.below(4), _ => pick(edit rng, script_types))
+  returns = pick(edit rng, script_samples)
+  types = List.filled_by(rng.below(4), _ => pick(edit rng, script_samples))
   parameters = types.map(it => "p : {it.written}")
   Drawn {
     text: "f ( {parameters.join(" , ")} ) : {returns.written} ; constructor () ;",
@@ -114,7 +114,7 @@ fn read_members(text: Str) -> List<Text>? {
   method.parameters.map(parameter => copy parameter.script_type.spelled) + [method.returns.spelled]
 }
 
-fn read_result(text: Str) -> syntax.ScriptType {
+fn read_result(text: Str) -> script_types.ScriptType {
   script.parse("function f(): {text};").declarations[0].returns
 }
 
@@ -157,7 +157,7 @@ test "an engine function's types are read as they were written" (seed: u64) {
 }
 
 test "a free function may have any result, whatever comes before it" {
-  (written, spelled) = each(engine_types)
+  (written, spelled) = each(engine_samples)
   start = each("", "hidden", "extern", "hidden extern")
   listing = engine.parse("struct A : B \{}\n{start} {written} F(); class B \{};")
   expect listing.classes.lineage("A") == ["A", "B"]
@@ -175,7 +175,7 @@ test "a damaged engine function is refused" (seed: u64) {
 
 test "a default ends where the next parameter begins, which takes a comma" (seed: u64) {
   var rng = random.new(seed)
-  types = List.filled_by(2 + rng.below(3), _ => pick(edit rng, engine_types))
+  types = List.filled_by(2 + rng.below(3), _ => pick(edit rng, engine_samples))
   parameters = types.map(it => {
     "{it.written}{if rng.chance(0.5) { " p" } else { "" }} = {defaults[rng.below(defaults.size)]}"
   })
@@ -194,7 +194,7 @@ test "a default that ends in a number takes a comma before any parameter" (seed:
   operators: List<Text> = ["+", "* -", "and", "or", "xor", "bitand", "bitor", "not_eq"]
   start = "{defaults[rng.below(defaults.size)]} {operators[rng.below(operators.size)]} "
   first = "int a = {if rng.chance(0.5) { start } else { "" }}{number}"
-  next = pick(edit rng, engine_types)
+  next = pick(edit rng, engine_samples)
   name = if rng.chance(0.5) { " b" } else { "" }
   expect read_function("void F({first}, {next.written}{name} = 0);")
     == ["int", next.spelled, "void"]
@@ -215,7 +215,7 @@ test "a script member's types are read as they were written, or it's damaged and
 
 test "a union has the members that its parts would have if each were declared alone" (seed: u64) {
   var rng = random.new(seed)
-  parts = List.filled_by(2 + rng.below(4), _ => pick(edit rng, script_types))
+  parts = List.filled_by(2 + rng.below(4), _ => pick(edit rng, script_samples))
   var expected = List<Text>()
   for part in parts {
     alone = read_result(part.written).members
@@ -229,8 +229,8 @@ test "a union has the members that its parts would have if each were declared al
 
 test "a row's types are read as they were written, or it's damaged and refused" (seed: u64) {
   var rng = random.new(seed)
-  ours = pick(edit rng, script_types)
-  theirs = pick(edit rng, engine_types)
+  ours = pick(edit rng, script_samples)
+  theirs = pick(edit rng, engine_samples)
   row = "{ours.written} -> {theirs.written} 7 lossy"
   points_to_const = theirs.written is "char const * const *" | "const union Bits *"
   expect read_row(row, ours.spelled, theirs.spelled)
@@ -246,7 +246,8 @@ test "an example is read as it was written, and takes in no other row" (seed: u6
   expect read_row("{row} // c -> d 0", "a", "b").map(read => read.example else "") == example
 
   arrow = each("->", "<-", "<->")
-  other = "{pick(edit rng, script_types).written} {arrow} {pick(edit rng, engine_types).written} 0"
+  other =
+    "{pick(edit rng, script_samples).written} {arrow} {pick(edit rng, engine_samples).written} 0"
   for text in ["{row} {other}", "{row} ({other})"] {
     expect (text, read_row(text, "a", "b")) == (text, none)
   }

@@ -2,7 +2,8 @@
 import scan { Scanner }
 import ./engine { Kind }
 import ./hierarchy { Hierarchy }
-import ./syntax { ScriptType }
+import ./script_types { ScriptType }
+import ./syntax
 
 pub type Use = call | get | set
 
@@ -141,5 +142,5 @@ fn read_parameter(edit input: Scanner) -> Parameter {
 
 fn read_annotation(edit input: Scanner) -> ScriptType {
   input.expect_token(":")
-  syntax.read_script_type(edit input)
+  script_types.read(edit input)
 }

@@ -1,8 +1,9 @@
+import ./script_types
 import ./syntax
 
 fn split(script_type: Str) -> List<Text> {
   var input = syntax.scanner(script_type)
-  syntax.read_script_type(edit input).members
+  script_types.read(edit input).members
 }
 
 test "a leading bar and parentheses are dropped, nested unions flattened and repeats counted once" {
