@@ -8,8 +8,9 @@ import ./values
 
 pub type Kind = free | method | static_method | constructor
 
-// A `const` function may have a twin that isn't. Calls ignore it then, unless either is hidden.
-pub type Constness = non_const | lone_const | kept_twin | ignored_twin
+// What becomes of a `const` method that has a twin that isn't. Calls ignore it, unless either is
+// hidden.
+pub type TwinRole = kept | ignored
 
 pub data Function {
   kind: Kind,
@@ -19,7 +20,8 @@ pub data Function {
   required: Size,  // how many parameters have no default
   returns: Text,
   is_hidden: Bool,
-  constness: Constness,
+  is_const: Bool,
+  twin_role: TwinRole? = none,  // set by `twins.mark`, once the whole listing has been read
   line: Int,
   offset: Size,  // where it's declared, for error messages
 }
@@ -44,7 +46,7 @@ pub fn Function.signature(self) -> Text {
     if at < @required { "{spelled}" } else { "[{spelled}]" }
   })
 
-  suffix = if @constness is :kept_twin | :ignored_twin { " const" } else { "" }
+  suffix = if @twin_role is none { "" } else { " const" }
   "{@full_name()}({shown.join(", ")}){suffix}"
 }
 
@@ -131,14 +133,8 @@ fn refuse_repeats(functions: [Function], source: Scanner) {
 
   var seen = Set<Identity>()
   for function in functions {
-    Function { kind, owner, name, constness, offset, .. } = function
-    if not seen.add(Identity {
-      kind,
-      owner,
-      name,
-      exact_types: function.exact_types(),
-      is_const: constness != :non_const,
-    }) {
+    Function { kind, owner, name, is_const, offset, .. } = function
+    if not seen.add(Identity { kind, owner, name, exact_types: function.exact_types(), is_const }) {
       fail source.error_at(offset, "function {function.full_name()} is declared twice")
     }
   }
@@ -155,7 +151,7 @@ spec fn repeats(function: Function, other: Function) -> Bool {
     and function.owner == other.owner
     and function.name == other.name
     and function.exact_types() == other.exact_types()
-    and (function.constness == :non_const) == (other.constness == :non_const)
+    and function.is_const == other.is_const
 }
 
 // Leaves a keyword that begins a function's result, as in `struct Node* Root();`.
@@ -252,9 +248,9 @@ fn read_function(
   }
 
   (parameters, required) = read_parameters(edit input, start)
-  var constness = Constness.non_const
+  var is_const = false
   while syntax.peek_token(edit input) is "const" | "noexcept" | "override" | "final" {
-    if syntax.read_token(edit input) == "const" { constness = :lone_const }
+    if syntax.read_token(edit input) == "const" { is_const = true }
   }
 
   if input.eat_token("=") { input.expect_token("0") }
@@ -267,7 +263,7 @@ fn read_function(
     required,
     returns: if is_constructor { "void" } else { first },
     is_hidden: starts_hidden or modifiers.has("hidden"),
-    constness,
+    is_const,
     line: lines.line_at(start),
     offset: start,
   }

@@ -33,7 +33,7 @@ fn keys_of(function: Function, habits: Habits) -> List<(Use, Text)> {
     }
   }
 
-  if function.constness == :ignored_twin { return [] }
+  if function.twin_role == :ignored { return [] }
   if function.kind == :constructor { return [(:call, "constructor")] }
   var keys = List<(Use, Text)>()
   spellings = habits.spellings(function.name)
@@ -300,7 +300,7 @@ spec fn is_in_scope(api: Api, receiver: Str, kind: Kind, owner: Str) -> Bool {
 
 spec fn is_named(function: Function, habits: Habits, use: Use, key: Str) -> Bool {
   opaque
-  if function.constness == :ignored_twin { return false }
+  if function.twin_role == :ignored { return false }
   if function.kind == :constructor { return use == :call and key == "constructor" }
   any spelling: Text {
     habits.is_spelling(spelling, function.name) and gives_key(spelling, use, key)

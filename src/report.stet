@@ -187,7 +187,7 @@ fn Note.text(self) -> Text { @reach.words + @script_names.keys().join(", ") }
 
 fn function_notes(found: Analysis) -> List<Note> {
   var notes = found.api.functions.map(function => {
-    Note { reach: if function.constness == :ignored_twin { :ignored } else { :unnamed } }
+    Note { reach: if function.twin_role == :ignored { :ignored } else { :unnamed } }
   })
 
   for paired in found.pairings {

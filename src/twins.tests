@@ -1,11 +1,13 @@
-// The constness of `void F(int) const`, in a listing with these neighbors in its class.
-fn beside(neighbors: Str) -> Constness? {
+// The role of `void F(int) const`, in a listing with these neighbors in its class.
+fn beside(neighbors: Str) -> TwinRole? {
   listing = engine.parse("class A \{ {neighbors}\nvoid F(int) const; }")
-  listing.functions.first_where(function => function.line == 2)?.constness
+  method = listing.functions.first_where(function => function.line == 2) else panic("it's listed")
+  expect method.is_const
+  method.twin_role
 }
 
 test "twins may differ in their results, and in `const` and `&` on their parameters" {
-  expect beside("int F(const int& count) noexcept;") == :ignored_twin
+  expect beside("int F(const int& count) noexcept;") == :ignored
 }
 
 test "a function that differs in anything else is no twin" {
@@ -17,12 +19,12 @@ test "a function that differs in anything else is no twin" {
     "static void F(int);",
     `void F(int); } class B : A {`,
   )
-  expect beside(neighbor) == :lone_const
+  expect beside(neighbor) is none
 }
 
 test "a `const` twin is kept only if all its twins are hidden" {
-  expect beside("hidden void F(int);") == :kept_twin
-  expect beside("hidden void F(int); void F(int&&);") == :ignored_twin
+  expect beside("hidden void F(int);") == :kept
+  expect beside("hidden void F(int); void F(int&&);") == :ignored
 }
 
 test "only methods that aren't static are twins" {
@@ -31,6 +33,6 @@ test "only methods that aren't static are twins" {
     `class A { A(); A() const; }`,
     "void F(); void F() const;",
   )
-  expect engine.parse(listing).functions.map(function => function.constness)
-    == [:non_const, :lone_const]
+  expect engine.parse(listing).functions.map(function => (function.is_const, function.twin_role))
+    == [(false, none), (true, none)]
 }
