@@ -226,34 +226,10 @@ fn read_function(
   lines: scan.LineIndex,
 ) -> Function {
   start = input.offset()
-  var modifiers = List<Text>()
-  while is_modifier(syntax.peek_token(edit input)) { modifiers.push(syntax.read_token(edit input)) }
-
-  // A constructor's name is read as its type.
-  first = engine_types.read(edit input).spelled
-  is_constructor = first == owner and syntax.peek_token(edit input) == "("
-  name: Text = if is_constructor { first } else { syntax.read_token(edit input) }
-  has_name = syntax.is_name(name) and syntax.peek_token(edit input) == "("
-  if first is "hidden" | "static" or (name is "hidden" | "static" and not has_name) {
-    fail input.error_at(start, "`hidden` and `static` go before the return type")
-  }
-
-  if not has_name or first == "operator" or name == "operator" {
-    fail input.error_at(start, "expected a return type and a function's name")
-  }
-
-  // Otherwise a misspelled `hidden` would make a method of it, and hide nothing.
-  if name == owner and not is_constructor {
-    fail input.error_at(start, "a constructor has no return type")
-  }
-
+  modifiers = read_modifiers(edit input)
+  Head { name, returns, is_constructor } = read_head(edit input, owner, start)
   (parameters, required) = read_parameters(edit input, start)
-  var is_const = false
-  while syntax.peek_token(edit input) is "const" | "noexcept" | "override" | "final" {
-    if syntax.read_token(edit input) == "const" { is_const = true }
-  }
-
-  if input.eat_token("=") { input.expect_token("0") }
+  is_const = read_suffixes(edit input)
   input.expect_token(";")
   Function {
     kind: kind_of(not owner.is_empty(), is_constructor, modifiers.has("static")),
@@ -261,16 +237,12 @@ fn read_function(
     name,
     parameters,
     required,
-    returns: if is_constructor { "void" } else { first },
+    returns,
     is_hidden: starts_hidden or modifiers.has("hidden"),
     is_const,
     line: lines.line_at(start),
     offset: start,
   }
-}
-
-fn is_modifier(token: Str) -> Bool {
-  token is "hidden" | "static" | "virtual" | "explicit" | "inline" | "constexpr" | "extern"
 }
 
 table kind_of(is_in_class: Bool, is_constructor: Bool, is_static: Bool) -> Kind {
@@ -280,7 +252,46 @@ table kind_of(is_in_class: Bool, is_constructor: Bool, is_static: Bool) -> Kind 
   true  | false | false => :method
 }
 
-// Also returns how many have no default. `start` is where their function is declared.
+fn read_modifiers(edit input: Scanner) -> List<Text> {
+  var modifiers = List<Text>()
+  while is_modifier(syntax.peek_token(edit input)) { modifiers.push(syntax.read_token(edit input)) }
+  modifiers
+}
+
+fn is_modifier(token: Str) -> Bool {
+  token is "hidden" | "static" | "virtual" | "explicit" | "inline" | "constexpr" | "extern"
+}
+
+// What comes between a function's modifiers and its parameters.
+data Head { name: Text, returns: Text, is_constructor: Bool }
+
+// An error is given at `start`, where the function is declared.
+fn read_head(edit input: Scanner, owner: Str, start: Size) -> Head {
+  // A constructor's name is read as its type.
+  first = engine_types.read(edit input).spelled
+  is_constructor = first == owner and syntax.peek_token(edit input) == "("
+  name: Text = if is_constructor { first } else { syntax.read_token(edit input) }
+  has_name = syntax.is_name(name) and syntax.peek_token(edit input) == "("
+
+  // A modifier that comes too late has been read as the type or the name.
+  if first is "hidden" | "static" or (name is "hidden" | "static" and not has_name) {
+    fail input.error_at(start, "`hidden` and `static` go before the return type")
+  }
+
+  // `operator bool()` and `void operator()(int)` begin as a function does, but aren't supported.
+  if not has_name or first == "operator" or name == "operator" {
+    fail input.error_at(start, "expected a return type and a function's name")
+  }
+
+  // Otherwise a misspelled `hidden` would make a method of it, and hide nothing.
+  if name == owner and not is_constructor {
+    fail input.error_at(start, "a constructor has no return type")
+  }
+
+  Head { name, returns: if is_constructor { "void" } else { first }, is_constructor }
+}
+
+// Also returns how many have no default. An error is given at `start` here too.
 fn read_parameters(edit input: Scanner, start: Size) -> (List<EngineType>, Size) {
   var defaults = List<Bool>()
   parameters = syntax.read_list(edit input, (edit rest) => {
@@ -292,6 +303,7 @@ fn read_parameters(edit input: Scanner, start: Size) -> (List<EngineType>, Size)
     parameter
   })
 
+  // `F(void)` is another way to write `F()`.
   if parameters is [only] and only.spelled == "void" { return ([], 0) }
   required = defaults.find(true) else defaults.size
   if defaults[required..].has(false) {
@@ -299,4 +311,15 @@ fn read_parameters(edit input: Scanner, start: Size) -> (List<EngineType>, Size)
   }
 
   (parameters, required)
+}
+
+// Reads what follows the parameters, of which only `const` matters. Returns whether that's there.
+fn read_suffixes(edit input: Scanner) -> Bool {
+  var is_const = false
+  while syntax.peek_token(edit input) is "const" | "noexcept" | "override" | "final" {
+    if syntax.read_token(edit input) == "const" { is_const = true }
+  }
+
+  if input.eat_token("=") { input.expect_token("0") }
+  is_const
 }
