@@ -83,7 +83,7 @@ pub spec fn declares(functions: [Function], class: Str, name: Str) -> Bool {
   }
 }
 
-// The functions come out sorted, so that nothing later can depend on their order in the file.
+// The functions come out in the order of their sort keys, which is the order of the report.
 pub fn parse(text: Str) -> Engine {
   claim if succeeds {
     twins.are_marked(result.functions) and are_distinct(result.functions)
@@ -116,13 +116,36 @@ pub fn parse(text: Str) -> Engine {
   checked_classes = Hierarchy(classes, input)
   checked_usings = check_usings(usings, checked_classes, functions, input)
   refuse_repeats(functions, input)
-  twins.mark(edit functions)
-  functions.sort_by(function => {
-    passing = function.parameters.map(parameter => Int(parameter.passing))
-    (function.signature(), function.returns[..], Int(function.kind), function.is_hidden, passing)
-  })
 
+  // A twin's signature ends in ` const`, so twins have to be marked before the sort.
+  twins.mark(edit functions)
+  functions.sort_by(function => function.sort_key())
   Engine { classes: checked_classes, usings: checked_usings, functions }
+}
+
+// The report is sorted by signature. Functions may share one, and the later fields then keep their
+// order in the file from deciding what's printed.
+//
+// `F(char*)` and `F(const char*)` still have the same key, so they're listed in the file's order.
+// They can lose different things, so `lossless_rival` in wrong_overloads.stet breaks that tie.
+data SortKey {
+  signature: Text,
+  returns: Str,        // Rows that read alike follow their results, and not their lines.
+  kind: Int,           // A method and a static method are listed for different reasons.
+  is_hidden: Bool,     // A missing call gives a different reason for a hidden function.
+  passing: List<Int>,  // Naming `F(T)` or `F(T&)` as better decides which calls share a finding.
+}
+
+SortKey is Ordered
+
+fn Function.sort_key(self) -> SortKey {
+  SortKey {
+    signature: @signature(),
+    returns: @returns,
+    kind: Int(@kind),
+    is_hidden: @is_hidden,
+    passing: @parameters.map(parameter => Int(parameter.passing)),
+  }
 }
 
 // What a function shares with a repeat of it.

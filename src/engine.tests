@@ -116,6 +116,20 @@ test "functions that read alike but for being hidden sort the same from either o
     == ["1: free F() -> void", "1: free F() -> void hidden"]
 }
 
+test "one signature is sorted by result, kind, being hidden and passing, in that order" {
+  in_order: List<Text> = [
+    "hidden static int F(char* const&);",
+    "void F(char*);",
+    "void F(char* const&);",
+    "void F(char*&);",
+    "hidden void F(const char*);",
+    "static void F(char*);",
+  ]
+
+  listing = parse("class A \{ {in_order.reversed().join("\n")} }")
+  expect listing.functions.map(function => function.line) == [6, 5, 4, 3, 2, 1]
+}
+
 test "the first repeat in the file is refused, unless its whole class is repeated" {
   expect refusal("void Z(); void A();\nvoid Z(); void A();") == "2:1: function Z is declared twice"
   expect refusal("class A \{ A();\nexplicit A(void); }") == "2:1: function A::A is declared twice"

@@ -3,7 +3,7 @@
 import scan { Scanner }
 import ./syntax { is_name, shift, shift_bracketed, spell }
 
-// How a parameter of an engine type gets its argument.
+// How a parameter of an engine type gets its argument. Functions are sorted by this order.
 pub type Passing =
   | by_value
   | read_only  // a reference to const, or `&&`

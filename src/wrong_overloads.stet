@@ -72,7 +72,9 @@ fn lossless_rival(api: Api, call: Call, picked: Size, usable: [Offer]) -> Size? 
   if losses.of_call(api, picked, call).is_empty() { return none }
   lossless = usable.filter(offer => losses.of_call(api, offer.function, call).is_empty())
 
-  // `F(char*)` and `F(const char*)` are sorted alike, and their order in the file mustn't choose.
+  // `F(char*)` and `F(const char*)` have the same `engine.SortKey`, so they're in the file's order.
+  // That mustn't choose, since calls share a finding only if they name the same rival. The pointer
+  // to `const` comes first, as it never loses more.
   ranking.cheapest(lossless)
     .min_by(offer => {
       rival = api.functions[offer.function]
