@@ -1,4 +1,5 @@
 import ./engine
+import ./helpers { refusal }
 import ./script
 
 fn with_rows(rows: Str) -> Conversions {
@@ -14,11 +15,6 @@ fn with_rows(rows: Str) -> Conversions {
 
 fn parameter(written: Str) -> EngineType {
   engine.parse("void F({written});").functions[0].parameters[0]
-}
-
-fn refusal(rows: Str) -> Text {
-  _ = parse(rows) catch e { return "{e.line}:{e.column}: {e.message}" }
-  "accepted"
 }
 
 test "a row allows only the direction that its arrow points in" {
@@ -124,13 +120,14 @@ test "a union is one type if it has any row, as it's spelled and in that directi
 }
 
 test "`lossy` before the cost doesn't pass as part of the type" {
-  expect refusal("float -> float lossy 1") == "1:16: expected a cost from 0 to 9223372036854775807"
+  expect refusal(parse, "float -> float lossy 1")
+    == "1:16: expected a cost from 0 to 9223372036854775807"
 }
 
 test "a broken table is refused" {
-  expect refusal("a = b 1") == "1:3: expected `->`, `<-` or `<->`"
-  expect refusal("a -> b {each("", "-1", "9223372036854775808")}")
+  expect refusal(parse, "a = b 1") == "1:3: expected `->`, `<-` or `<->`"
+  expect refusal(parse, "a -> b {each("", "-1", "9223372036854775808")}")
     == "1:8: expected a cost from 0 to 9223372036854775807"
-  expect refusal("a -> b 1 losy") == "1:10: expected the end of the line"
-  expect refusal("a -> b 1\n\na <-> b 2") == "3:1: this conversion is listed twice"
+  expect refusal(parse, "a -> b 1 losy") == "1:10: expected the end of the line"
+  expect refusal(parse, "a -> b 1\n\na <-> b 2") == "3:1: this conversion is listed twice"
 }

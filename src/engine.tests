@@ -1,13 +1,10 @@
+import ./helpers { refusal }
+
 fn described(listing: Str) -> List<Text> {
   parse(listing).functions.map(function => {
     mark = if function.is_hidden { " hidden" } else { "" }
     "{function.line}: {function.kind.name} {function.signature()} -> {function.returns}{mark}"
   })
-}
-
-fn refusal(listing: Str) -> Text {
-  _ = parse(listing) catch e { return "{e.line}:{e.column}: {e.message}" }
-  "accepted"
 }
 
 test "each kind of function is read, and they come out sorted" {
@@ -40,12 +37,12 @@ test "the last word of a type isn't taken for a parameter's name" {
 
 test "a word that isn't understood doesn't pass as part of a return type" {
   word = each("HIDDEN", "private", "friend", "typedef", "ENGINE_API", "template<class T>", "int x")
-  expect refusal("class A \{ {word} void F(); }")
+  expect refusal(parse, "class A \{ {word} void F(); }")
     == "1:11: expected a return type and a function's name"
 }
 
 test "a misspelled `hidden` doesn't turn a constructor into a method" {
-  expect refusal("class A \{ hiden A(); }") == "1:11: a constructor has no return type"
+  expect refusal(parse, "class A \{ hiden A(); }") == "1:11: a constructor has no return type"
 }
 
 test "constexpr and extern aren't part of a type" {
@@ -69,8 +66,9 @@ test "a default may have a comma between angle brackets" {
 }
 
 test "a forgotten comma doesn't make the next parameter part of a default" {
-  expect refusal("void F(int a = 1\nint b = 2);") == "2:1: a number can't be followed by a word"
-  expect refusal("void F(int a = kMax\nint b = 2);") == "2:7: expected `)`"
+  expect refusal(parse, "void F(int a = 1\nint b = 2);")
+    == "2:1: a number can't be followed by a word"
+  expect refusal(parse, "void F(int a = kMax\nint b = 2);") == "2:7: expected `)`"
 }
 
 test "a class may have several bases, declared before or after it" {
@@ -82,17 +80,18 @@ test "a class may have several bases, declared before or after it" {
 }
 
 test "a broken listing is refused" {
-  expect refusal("void F(int a = 1, int b);")
+  expect refusal(parse, "void F(int a = 1, int b);")
     == "1:1: a parameter without a default follows one with a default"
-  expect refusal("F();") == "1:1: expected a return type and a function's name"
-  expect refusal("void A::F();") == "1:1: expected a return type and a function's name"
-  expect refusal("void hidden F();") == "1:1: `hidden` and `static` go before the return type"
-  expect refusal("void F()\nvoid G();") == "2:1: expected `;`"
-  expect refusal("class A \{ void F();") == "1:20: expected `}`"
-  expect refusal("class A \{}\nclass A \{}") == "2:1: class A is declared twice"
-  expect refusal(each("class A;", "class A final \{}")).ends_with(": expected `\{`")
-  expect refusal("class A : B \{}") == "1:1: the base class B isn't declared"
-  expect refusal("class C : A \{}\nclass A : B \{} class B : A \{}")
+  expect refusal(parse, "F();") == "1:1: expected a return type and a function's name"
+  expect refusal(parse, "void A::F();") == "1:1: expected a return type and a function's name"
+  expect refusal(parse, "void hidden F();")
+    == "1:1: `hidden` and `static` go before the return type"
+  expect refusal(parse, "void F()\nvoid G();") == "2:1: expected `;`"
+  expect refusal(parse, "class A \{ void F();") == "1:20: expected `}`"
+  expect refusal(parse, "class A \{}\nclass A \{}") == "2:1: class A is declared twice"
+  expect refusal(parse, each("class A;", "class A final \{}")).ends_with(": expected `\{`")
+  expect refusal(parse, "class A : B \{}") == "1:1: the base class B isn't declared"
+  expect refusal(parse, "class C : A \{}\nclass A : B \{} class B : A \{}")
     == "2:1: class A inherits from itself"
 }
 
@@ -108,7 +107,7 @@ test "a `using` has to name a base with such a method" {
     ("Id = int", "2:10: expected `::`"),
   )
   bases = `class A { A(); hidden void F(); static void S(); } class B : A { void G(); }`
-  expect refusal("class C : B \{\nusing {using}; } {bases}") == expected
+  expect refusal(parse, "class C : B \{\nusing {using}; } {bases}") == expected
 }
 
 test "functions that read alike but for being hidden sort the same from either order" {
@@ -131,7 +130,9 @@ test "one signature is sorted by result, kind, being hidden and passing, in that
 }
 
 test "the first repeat in the file is refused, unless its whole class is repeated" {
-  expect refusal("void Z(); void A();\nvoid Z(); void A();") == "2:1: function Z is declared twice"
-  expect refusal("class A \{ A();\nexplicit A(void); }") == "2:1: function A::A is declared twice"
-  expect refusal("class A \{ A(); }\nclass A \{\nA(); }") == "2:1: class A is declared twice"
+  expect refusal(parse, "void Z(); void A();\nvoid Z(); void A();")
+    == "2:1: function Z is declared twice"
+  expect refusal(parse, "class A \{ A();\nexplicit A(void); }")
+    == "2:1: function A::A is declared twice"
+  expect refusal(parse, "class A \{ A(); }\nclass A \{\nA(); }") == "2:1: class A is declared twice"
 }

@@ -1,3 +1,6 @@
+// Helpers that the tests of several modules share.
+import random { Rng }
+import scan
 import ./analysis { Analysis }
 import ./conversions
 import ./engine
@@ -34,3 +37,11 @@ pub fn analyzed(declarations: Str, listing: Str) -> Analysis {
     names.Habits {},
   )
 }
+
+// Where and why a reader refuses the text, or else "accepted".
+pub fn refusal<T: Owned>(parse: fn(Str) -> T fails scan.ParseError, text: Str) -> Text {
+  _ = parse(text) catch e { return "{e.line}:{e.column}: {e.message}" }
+  "accepted"
+}
+
+pub fn pick<T: Copy>(edit rng: Rng, items: [T]) -> T { items[rng.below(items.size)] }

@@ -3,6 +3,7 @@
 import random { Rng }
 import ./conversions
 import ./engine
+import ./helpers { pick }
 import ./script
 import ./script_types
 
@@ -73,8 +74,8 @@ const defaults: List<Text> = [
   "Table<int, Vec<int>, Pair<A, B>>::kEmpty",
 ]
 
-fn pick(edit rng: Rng, types: [(Text, Text)]) -> Sample {
-  (written, spelled) = types[rng.below(types.size)]
+fn random_sample(edit rng: Rng, types: [(Text, Text)]) -> Sample {
+  (written, spelled) = pick(edit rng, types)
   Sample { written, spelled }
 }
 
@@ -84,8 +85,8 @@ data Drawn { text: Text, types: List<Text> }
 fn random_function(edit rng: Rng, named_share: F64) -> Drawn {
   modifiers =
     ["hidden", "static", "virtual", "inline", "constexpr", "extern"].filter(_ => rng.chance(0.2))
-  returns = pick(edit rng, engine_samples)
-  types = List.filled_by(rng.below(4), _ => pick(edit rng, engine_samples))
+  returns = random_sample(edit rng, engine_samples)
+  types = List.filled_by(rng.below(4), _ => random_sample(edit rng, engine_samples))
   parameters = types.map(it => if rng.chance(named_share) { "{it.written} p" } else { it.written })
   Drawn {
     text: "{modifiers.join(" ")} {returns.written} F ( {parameters.join(" , ")} ) const ;",
@@ -95,8 +96,8 @@ fn random_function(edit rng: Rng, named_share: F64) -> Drawn {
 
 // A method, and a constructor that a forgotten semicolon could swallow.
 fn random_members(edit rng: Rng) -> Drawn {
-  returns = pick(edit rng, script_samples)
-  types = List.filled_by(rng.below(4), _ => pick(edit rng, script_samples))
+  returns = random_sample(edit rng, script_samples)
+  types = List.filled_by(rng.below(4), _ => random_sample(edit rng, script_samples))
   parameters = types.map(it => "p : {it.written}")
   Drawn {
     text: "f ( {parameters.join(" , ")} ) : {returns.written} ; constructor () ;",
@@ -175,9 +176,9 @@ test "a damaged engine function is refused" (seed: u64) {
 
 test "a default ends where the next parameter begins, which takes a comma" (seed: u64) {
   var rng = random.new(seed)
-  types = List.filled_by(2 + rng.below(3), _ => pick(edit rng, engine_samples))
+  types = List.filled_by(2 + rng.below(3), _ => random_sample(edit rng, engine_samples))
   parameters = types.map(it => {
-    "{it.written}{if rng.chance(0.5) { " p" } else { "" }} = {defaults[rng.below(defaults.size)]}"
+    "{it.written}{if rng.chance(0.5) { " p" } else { "" }} = {pick(edit rng, defaults)}"
   })
 
   expect read_function("void F({parameters.join(", ")});")
@@ -192,9 +193,9 @@ test "a default that ends in a number takes a comma before any parameter" (seed:
   var rng = random.new(seed)
   number = each("7", "0.5", ".5f", "1.", "1.f", "2.e-3L", "0xFF'FFu", "0x1.Fp+2", "10_km")
   operators: List<Text> = ["+", "* -", "and", "or", "xor", "bitand", "bitor", "not_eq"]
-  start = "{defaults[rng.below(defaults.size)]} {operators[rng.below(operators.size)]} "
+  start = "{pick(edit rng, defaults)} {pick(edit rng, operators)} "
   first = "int a = {if rng.chance(0.5) { start } else { "" }}{number}"
-  next = pick(edit rng, engine_samples)
+  next = random_sample(edit rng, engine_samples)
   name = if rng.chance(0.5) { " b" } else { "" }
   expect read_function("void F({first}, {next.written}{name} = 0);")
     == ["int", next.spelled, "void"]
@@ -215,7 +216,7 @@ test "a script member's types are read as they were written, or it's damaged and
 
 test "a union has the members that its parts would have if each were declared alone" (seed: u64) {
   var rng = random.new(seed)
-  parts = List.filled_by(2 + rng.below(4), _ => pick(edit rng, script_samples))
+  parts = List.filled_by(2 + rng.below(4), _ => random_sample(edit rng, script_samples))
   var expected = List<Text>()
   for part in parts {
     alone = read_result(part.written).members
@@ -229,8 +230,8 @@ test "a union has the members that its parts would have if each were declared al
 
 test "a row's types are read as they were written, or it's damaged and refused" (seed: u64) {
   var rng = random.new(seed)
-  ours = pick(edit rng, script_samples)
-  theirs = pick(edit rng, engine_samples)
+  ours = random_sample(edit rng, script_samples)
+  theirs = random_sample(edit rng, engine_samples)
   row = "{ours.written} -> {theirs.written} 7 lossy"
   points_to_const = theirs.written is "char const * const *" | "const union Bits *"
   expect read_row(row, ours.spelled, theirs.spelled)
@@ -246,8 +247,7 @@ test "an example is read as it was written, and takes in no other row" (seed: u6
   expect read_row("{row} // c -> d 0", "a", "b").map(read => read.example else "") == example
 
   arrow = each("->", "<-", "<->")
-  other =
-    "{pick(edit rng, script_samples).written} {arrow} {pick(edit rng, engine_samples).written} 0"
+  other = "{random_sample(edit rng, script_samples).written} {arrow} {random_sample(edit rng, engine_samples).written} 0"
   for text in ["{row} {other}", "{row} ({other})"] {
     expect (text, read_row(text, "a", "b")) == (text, none)
   }

@@ -1,13 +1,15 @@
 // Draws functions by what they are in C++, and writes each in any of the ways that mean the same.
 import random { Rng }
 import ./engine
+import ./helpers { pick }
 
 // `meaning` is in words, such as "pointer to const int", and leaves out how it happens to be
 // written.
 data Drawn { written: Text, meaning: Text }
 
-fn pick(edit rng: Rng, share: F64, usual: Str, others: [Str]) -> Text {
-  if rng.chance(share) { others[rng.below(others.size)] } else { usual }
+// Gives `usual`, but for this share of the draws.
+fn usually(edit rng: Rng, usual: Str, share: F64, others: [Str]) -> Text {
+  if rng.chance(share) { pick(edit rng, others) } else { usual }
 }
 
 fn random_base(edit rng: Rng) -> Drawn {
@@ -18,7 +20,7 @@ fn random_base(edit rng: Rng) -> Drawn {
     }
     1 => {
       taken = random_type(edit rng, is_parameter: true)
-      rest = pick(edit rng, 0.3, "", [", int"])
+      rest = usually(edit rng, "", 0.3, [", int"])
       Drawn { written: "Fn<void({taken.written}{rest})>", meaning: "Fn of ({taken.meaning}){rest}" }
     }
     else => Drawn { written: "int", meaning: "int" }
@@ -32,7 +34,7 @@ fn random_type(edit rng: Rng, is_parameter: Bool) -> Drawn {
   ampersands = max(rng.below(5) - 2, 0)
   for level in 0..=pointers {
     if level > 0 {
-      star = pick(edit rng, 0.3, "*", ["* volatile", "* __restrict"])
+      star = usually(edit rng, "*", 0.3, ["* volatile", "* __restrict"])
       drawn = Drawn { written: drawn.written + star, meaning: "pointer to {drawn.meaning}" }
     }
 
@@ -53,13 +55,15 @@ fn random_type(edit rng: Rng, is_parameter: Bool) -> Drawn {
 fn random_function(edit rng: Rng, owner: Str) -> Drawn {
   count = if rng.chance(0.7) { 1 } else { rng.below(3) }
   types = List.filled_by(count, _ => random_type(edit rng, is_parameter: true))
-  default_value = pick(edit rng, 0.3, "", [" = 0"])
-  var written = types.map(it => it.written + pick(edit rng, 0.5, "", [" p", " q"]) + default_value)
+  default_value = usually(edit rng, "", 0.3, [" = 0"])
+  var written =
+    types.map(it => it.written + usually(edit rng, "", 0.5, [" p", " q"]) + default_value)
   if written.is_empty() and rng.chance(0.5) { written.push("void") }
-  modifier = pick(edit rng, 0.2, "", ["static"])
-  name = pick(edit rng, 0.1, "F", ["f", "F_"])
-  suffix = pick(edit rng, 0.1, "", ["const"])
-  start = "{pick(edit rng, 0.3, "", ["hidden"])} {modifier} {pick(edit rng, 0.5, "void", ["int"])}"
+  modifier = usually(edit rng, "", 0.2, ["static"])
+  name = usually(edit rng, "F", 0.1, ["f", "F_"])
+  suffix = usually(edit rng, "", 0.1, ["const"])
+  start =
+    "{usually(edit rng, "", 0.3, ["hidden"])} {modifier} {usually(edit rng, "void", 0.5, ["int"])}"
   is_static = modifier == "static" and owner != ""
   Drawn {
     written: "{start} {name}({written.join(", ")}) {suffix};",

@@ -1,13 +1,10 @@
+import ./helpers { refusal }
+
 fn described(text: Str) -> List<Text> {
   parse(text).declarations.map(it => {
     types = it.parameters.map(parameter => parameter.script_type.spelled).join(", ")
     "{it.line}: {it.use.name} {it.kind.name} {it.owner}.{it.name}({types}) {it.required} {it.returns.spelled}"
   })
-}
-
-fn refusal(text: Str) -> Text {
-  _ = parse(text) catch e { return "{e.line}:{e.column}: {e.message}" }
-  "accepted"
 }
 
 test "each kind of declaration is read" {
@@ -38,11 +35,11 @@ test "a class may extend one that's declared later" {
 }
 
 test "a missing semicolon doesn't make the constructor part of a type" {
-  expect refusal("class A \{ name: string\nconstructor(x: number); }") == "2:1: expected `;`"
+  expect refusal(parse, "class A \{ name: string\nconstructor(x: number); }") == "2:1: expected `;`"
 }
 
 test "`this` isn't counted as an argument" {
-  expect refusal("function f(this: A): void;") == "1:12: `this` parameters aren't supported"
+  expect refusal(parse, "function f(this: A): void;") == "1:12: `this` parameters aren't supported"
 }
 
 test "a union may have numbers in it" {
@@ -50,11 +47,12 @@ test "a union may have numbers in it" {
 }
 
 test "broken declarations are refused" {
-  expect refusal("let x: number;") == "1:1: expected `class` or `function`"
-  expect refusal("function f(a?: A, b: B): void;")
+  expect refusal(parse, "let x: number;") == "1:1: expected `class` or `function`"
+  expect refusal(parse, "function f(a?: A, b: B): void;")
     == "1:11: a required parameter follows an optional one"
-  expect refusal("function f(...all: A[]): void;") == "1:12: rest parameters aren't supported"
-  expect refusal("function f();") == "1:13: expected `:`"
-  expect refusal(`class A { f(): void g(): void; }`) == "1:21: expected `;`"
-  expect refusal(`class A extends A {}`) == "1:1: class A inherits from itself"
+  expect refusal(parse, "function f(...all: A[]): void;")
+    == "1:12: rest parameters aren't supported"
+  expect refusal(parse, "function f();") == "1:13: expected `:`"
+  expect refusal(parse, `class A { f(): void g(): void; }`) == "1:21: expected `;`"
+  expect refusal(parse, `class A extends A {}`) == "1:1: class A inherits from itself"
 }

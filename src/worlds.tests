@@ -3,6 +3,7 @@ import random { Rng }
 import ./analysis
 import ./conversions
 import ./engine { Kind }
+import ./helpers { pick }
 import ./names
 import ./report { Report }
 import ./script
@@ -67,8 +68,6 @@ const script_scalars: List<Text> = ["number", "string", "boolean"]
 const script_literals: List<Text> = ["null", `"on"`, `'off'`]
 const engine_scalars: List<Text> = ["int", "float", "String", "char*"]
 const class_names: List<Text> = ["Node", "Mesh", "Item", "Lamp"]
-
-fn pick<T: Copy>(edit rng: Rng, items: [T]) -> T { items[rng.below(items.size)] }
 
 // The two hierarchies needn't agree, and a base may be declared after its subclass.
 fn random_script_classes(edit rng: Rng) -> List<Class> {

@@ -1,6 +1,6 @@
 import random { Rng }
 import ./findings { problems }
-import ./helpers
+import ./helpers { pick }
 
 test "a lossy overload is wrong if another would lose nothing" {
   expect problems("f(a: number): void", "void F(int); void F(Variant);")
@@ -101,7 +101,7 @@ test "another optional parameter never hides that a call goes to the wrong overl
   types: List<Text> = ["boolean", "boolean", "boolean | null", "boolean | undefined", "Ghost"]
   for at in 0..4 {
     before = wrong_calls(parameters, listing)
-    parameters.add(", p{at}?: {types[rng.below(types.size)]}")
+    parameters.add(", p{at}?: {pick(edit rng, types)}")
     after = wrong_calls(parameters, listing)
     hidden = before.filter(call => not after.has(call))
     expect (parameters, listing, hidden) == (parameters, listing, [])
