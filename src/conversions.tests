@@ -2,15 +2,10 @@ import ./engine
 import ./helpers { refusal }
 import ./script
 
+// The script's Mesh stands for the engine's UMesh, and no script class stands for Object.
 fn with_rows(rows: Str) -> Conversions {
-  Conversions {
-    listed: parse(rows),
-    script_classes: Set.of(["Node", "Mesh"]),
-    engine_classes: engine.parse(
-      `class Object {} class Node : Object {} class UMesh : Node {}`
-    ).classes,
-    class_pairs: Map.of_pairs([("Node", "Node"), ("Mesh", "UMesh")]),
-  }
+  listing = `class Object {} class Node : Object {} class UMesh : Node {}`
+  helpers.analyzed(`class Node {} class Mesh {}`, listing, rows, ["U"]).api.conversions
 }
 
 fn parameter(written: Str) -> EngineType {

@@ -1,8 +1,8 @@
-import ./helpers
+import ./helpers { usual_rows }
 
 // Each problem of the declaration, followed by the argument counts that have it.
-pub fn problems(declaration: Str, listing: Str) -> List<Text> {
-  found = helpers.analyzed("function {declaration};", listing)
+pub fn problems(declaration: Str, listing: Str, rows: Str = usual_rows) -> List<Text> {
+  found = helpers.analyzed("function {declaration};", listing, rows)
   paired = found.pairings[0]
   shown = found.api.functions.map(function => function.signature())
   of(found.api, paired).map((problem, calls) => {

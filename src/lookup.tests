@@ -1,14 +1,10 @@
-import ./conversions
-import ./engine
+import ./helpers
 
 fn found(declarations: Str, listing: Str) -> List<Text> {
-  habits = Habits { prefixes: ["U", "K2_"] }
-  declared = script.parse(declarations)
-  parsed = engine.parse(listing)
-  class_pairs = habits.pair_classes(declared.classes.classes(), parsed.classes.classes())
-  api = Api(parsed, conversions.parse(""), Set.of(declared.classes.classes()), class_pairs)
-  bindings(declared, api, habits).map(binding => {
-    signatures = binding.candidates.map(id => api.functions[id].signature()).join(" ")
+  checked = helpers.analyzed(declarations, listing, "", ["U", "K2_"])
+  checked.pairings.map(paired => {
+    binding = paired.binding
+    signatures = binding.candidates.map(id => checked.api.functions[id].signature()).join(" ")
     "{binding.declaration.use.name} {binding.receiver}.{binding.declaration.name}: {signatures}"
   })
 }

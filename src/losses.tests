@@ -1,6 +1,5 @@
-import ./analysis
 import ./findings { Problem }
-import ./names
+import ./helpers
 
 // Ways to write a pointer to a `T`, and whether the engine can write through it.
 const pointers: List<(Text, Bool)> = [
@@ -17,11 +16,10 @@ test "a write is lost just when the engine can make one, and the row's type woul
   pointee = each("char", "const char*", "Vec<const int*>", "Fn<int() const>", "my_const")
   (row, row_allows) = each(pointers)
   (parameter, can_write) = each(pointers)
-  found = analysis.analyze(
-    script.parse("function f(out: string): void;"),
-    engine.parse("void F({parameter.replace("T", pointee)} out);"),
-    conversions.parse("string -> {row.replace("T", pointee)} 0"),
-    names.Habits {},
+  found = helpers.analyzed(
+    "function f(out: string): void;",
+    "void F({parameter.replace("T", pointee)} out);",
+    "string -> {row.replace("T", pointee)} 0",
   )
   expected: List<Problem> = if can_write and not row_allows { [:lossy(0)] } else { [] }
   expect findings.of(found.api, found.pairings[0]).keys() == expected

@@ -1,7 +1,7 @@
-import ./helpers
+import ./helpers { usual_rows }
 
-fn told(declarations: Str, listing: Str) -> List<Text> {
-  found = helpers.analyzed(declarations, listing)
+fn told(declarations: Str, listing: Str, rows: Str = usual_rows) -> List<Text> {
+  found = helpers.analyzed(declarations, listing, rows)
   found.pairings.flat_map(paired => of(found.api, paired)).map(message => {
     "{message.category.label}: {message.subject} | {message.example} | {message.details.join(" | ")}"
   })
@@ -73,11 +73,13 @@ test "counts that tie between the same functions share a finding, whatever they 
 }
 
 test "null and a quoted type stand for themselves, even where a row has an example" {
-  expect told(`function f(a: "add", b: null, c: null): void;`, "void F(Letter, Id, Node*&);") == [
-    `lossy: f | f("add", null, null) | picks F(Letter, Id, Node*) at cost 4`
-      + ` | a: "add" -> Letter can't keep "ab" | b: null -> Id can't keep 0`
-      + " | c: null -> Node*& can't keep what the engine writes",
-  ]
+  rows = usual_rows + `string -> Letter 3 lossy "ab"`
+  expect told(`function f(a: "add", b: null, c: null): void;`, "void F(Letter, Id, Node*&);", rows)
+    == [
+      `lossy: f | f("add", null, null) | picks F(Letter, Id, Node*) at cost 4`
+        + ` | a: "add" -> Letter can't keep "ab" | b: null -> Id can't keep 0`
+        + " | c: null -> Node*& can't keep what the engine writes",
+    ]
 }
 
 test "members are named in the order that they're written, and only if some are passed" {
@@ -178,6 +180,7 @@ test "a buffer loses a quoted type as it does a string, but not null or an objec
   expect told(
     `class Node {} function f(a: "x", b: null, c: Node, d: string): void;`,
     `class Node {} void F(char* const&, char*, Node*, char*&);`,
+    "string -> const char* 4\nnull -> const char* 4\nNode -> const Node* 0",
   )
     == [
       `lossy: f | f("x", null, c, "text") | picks F(char*, char*, Node*, char*) at cost 12`
@@ -191,7 +194,14 @@ test "overloads that differ only in what they point to give the same finding in 
     "void F(char*, double); void F(const char*, double);",
     "void F(const char*, double); void F(char*, double);",
   )
-  expect told("function f(a: string | null, b: number): void;", "void F(Label, int); {rivals}")[0]
+  rows = usual_rows + `
+    string -> Label 0
+    null -> Label 0
+    string -> const char* 4
+    null -> const char* 4
+    `
+  declaration = "function f(a: string | null, b: number): void;"
+  expect told(declaration, "void F(Label, int); {rivals}", rows)[0]
     == `wrong overload: f | f("text", 2.5) | picks F(Label, int) at cost 2`
       + " | over F(char*, double) at cost 4, which loses nothing"
 }

@@ -1,3 +1,5 @@
+import ./helpers
+
 const rows = `
   number <-> double 0
   number -> float 1
@@ -7,7 +9,7 @@ const rows = `
 
 // Calls the listing's functions with some numbers, as if they all had the same name.
 fn outcome(listing: Str, count: Size, returns: Str = "void") -> Text {
-  api = Api(engine.parse(listing), conversions.parse(rows), Set(), Map())
+  api = helpers.analyzed("", listing, rows).api
   var candidates = Set<Size>()
   for function in 0..api.functions.size { candidates.add(function) }
   call = Call {

@@ -120,13 +120,7 @@ fn read_result(text: Str) -> script_types.ScriptType {
 }
 
 fn read_row(text: Str, script_type: Str, engine_type: Str) -> conversions.Conversion? {
-  rules = conversions.Conversions {
-    listed: conversions.parse(text) catch _ { return none },
-    script_classes: Set(),
-    engine_classes: (engine.parse("") catch _ { panic("an empty listing is good") }).classes,
-    class_pairs: Map(),
-  }
-
+  rules = (helpers.analyzed("", "", text) catch _ { return none }).api.conversions
   rules.find(:to_engine, script_type, engine_type) else conversions.Conversion { cost: 0 }
 }
 

@@ -1,12 +1,8 @@
 // Small random inputs for the model's tests. Their few names and types collide often.
 import random { Rng }
-import ./analysis
-import ./conversions
 import ./engine { Kind }
 import ./helpers { pick }
-import ./names
 import ./report { Report }
-import ./script
 
 pub data Using { base: Text, method: Text }
 pub data Class { name: Text, bases: List<Text>, usings: List<Using> = [] }
@@ -465,11 +461,11 @@ fn write_row(row: Row) -> Text {
 // Writes the three files, and runs the real code on them.
 // `star` is written for each `*` in the listing and the table.
 pub fn World.report(self, engine_separator: Str = "\n", star: Str = "*") -> Report {
-  found = analysis.analyze(
-    script.parse(@script.write("extends", "\n", write_declaration)),
-    engine.parse(@engine.write(":", engine_separator, write_function).replace("*", star)),
-    conversions.parse(@rows.map(write_row).join("\n").replace("*", star)),
-    names.Habits { prefixes: if @strips_prefixes { ["U", "K2_"] } else { [] } },
+  found = helpers.analyzed(
+    @script.write("extends", "\n", write_declaration),
+    @engine.write(":", engine_separator, write_function).replace("*", star),
+    @rows.map(write_row).join("\n").replace("*", star),
+    if @strips_prefixes { ["U", "K2_"] } else { [] },
   )
   Report.of(found, "script", "engine")
 }

@@ -1,6 +1,6 @@
 import random { Rng }
 import ./findings { problems }
-import ./helpers { pick }
+import ./helpers { pick, usual_rows }
 
 test "a lossy overload is wrong if another would lose nothing" {
   expect problems("f(a: number): void", "void F(int); void F(Variant);")
@@ -57,6 +57,7 @@ test "members that are moved at different counts have different findings" {
   expect problems(
     `f(a: "x" | "y", b?: number, c?: boolean): void`,
     "void F(String); void F(string_view, double = 0, bool = true); void F(Key, double, bool);",
+    usual_rows + `"y" -> Key 0`,
   )
     == [
       "F(String) but F(string_view, [double], [bool]) takes_longer_call(3) [1]",
