@@ -1,5 +1,5 @@
-// Compares the printed report with a slow model of the README's rules, on small random worlds.
-import random
+// A slow model of the README's rules, which says what the report of a random world should have. It
+// calls none of the program's functions. comparison.tests holds the real report against it.
 import ./script { Use }
 import ./worlds { Marks, Member, Name, Row, Side, World }
 
@@ -62,7 +62,7 @@ fn result_row(world: World, script_type: Str, engine_type: Str) -> Row? {
 }
 
 // `at` is the argument's position, or none for the result.
-data Loss { at: Int?, row: Row, lost: Text }
+pub data Loss { at: Int?, row: Row, lost: Text }
 
 fn row_loss(at: Int?, row: Row) -> Loss { Loss { at, row, lost: row.example else "every value" } }
 
@@ -176,9 +176,9 @@ fn signature(world: World, function: Member) -> Text {
 fn Fit.text(self) -> Text { "{@signature} at cost {@cost}" }
 
 // One way to use a declaration, on one script class. A setter's `declared` takes the value.
-data Usage { line: Int, use: Use, receiver: Text, declared: Member }
+pub data Usage { line: Int, use: Use, receiver: Text, declared: Member }
 
-fn Usage.subject(self) -> Text {
+pub fn Usage.subject(self) -> Text {
   name = @declared.script_name()
   if @declared.kind == :free { return name }
   if @declared.kind == :constructor { return "new {@receiver}" }
@@ -279,7 +279,7 @@ fn inherited_usages(world: World, base: Usage) -> List<Usage> {
   found
 }
 
-fn usages(world: World) -> List<Usage> {
+pub fn usages(world: World) -> List<Usage> {
   var own = List<Usage>()
   for at, declared in world.script.members {
     use: Use = if declared.form == :function { :call } else { :get }
@@ -323,7 +323,7 @@ fn Usage.calls(self, world: World) -> List<List<Text>> {
   found.sorted_by(call => call.size)
 }
 
-fn Usage.counts(self, world: World) -> List<Int> {
+pub fn Usage.counts(self, world: World) -> List<Int> {
   Set.of(@calls(world).map(call => Int(call.size))).keys()
 }
 
@@ -355,7 +355,7 @@ fn target(world: World, usage: Usage, arguments: [Text]) -> Int? {
 
 // What's wrong with one call. `losses` are those that its example has to show, and `ids` are the
 // functions that it picks and that it should.
-data Problem {
+pub data Problem {
   arguments: List<Text> = [],
   category: Text,
   details: List<Text>,
@@ -486,7 +486,7 @@ fn passed_over(picked: Fit, better: Fit, why: Str) -> Problem {
 }
 
 // The finding for each subclass that the engine would refuse in place of its base.
-fn missing_bases(world: World) -> List<Text> {
+pub fn missing_bases(world: World) -> List<Text> {
   var found = List<Text>(), line = 1 + world.script.members.count(member => member.kind == :free)
   for class in world.script.classes {
     if class.bases is [base]
@@ -507,12 +507,12 @@ fn missing_bases(world: World) -> List<Text> {
 }
 
 // What the lists say of a function, from the nearest to being bound to the farthest.
-table Standing | words: Str {
-  bound        | ""
-  picked       | "picked by a declaration that doesn't work: "
-  tied         | "ambiguous for "
-  outranked    | "another overload is cheaper for "
-  unfit        | "can't take the arguments of "
+pub table Standing | words: Str {
+  bound            | ""
+  picked           | "picked by a declaration that doesn't work: "
+  tied             | "ambiguous for "
+  outranked        | "another overload is cheaper for "
+  unfit            | "can't take the arguments of "
 }
 
 data Mention { id: Int, standing: Standing, subject: Text }
@@ -544,7 +544,7 @@ table standing_of(fits: Bool, is_cheapest: Bool, cheapest_count: Int, is_paired:
 }
 
 // A function as it's listed: under which title, and with which words and script names after it.
-data Entry {
+pub data Entry {
   place: Text,
   title: Text,
   signature: Text,
@@ -552,7 +552,7 @@ data Entry {
   subjects: Set<Text> = Set(),
 }
 
-fn entries(world: World) -> List<Entry> {
+pub fn entries(world: World) -> List<Entry> {
   all = usages(world).flat_map(usage => mentions(world, usage))
   List.filled_by(world.engine.members.size, id => {
     function = world.engine.members[id]
@@ -581,57 +581,8 @@ fn entries(world: World) -> List<Entry> {
   })
 }
 
-fn paragraphs(report: Str) -> List<Text> {
-  report.split_text("\n\n").filter(text => text.starts_with("script:")).map(text => copy text)
-}
-
-fn is_about_call(paragraph: Str) -> Bool { not paragraph.contains(" extends ") }
-
-// A call's finding as it's printed.
-data Finding { usage: Usage, category: Text, counts: List<Int>, example: Text, details: List<Text> }
-
-// Reads the paragraphs with a heading such as "script:2: lossy: Mesh.doIt with 1 or 2 arguments".
-fn read_findings(world: World, report: Str) -> List<Finding> {
-  known = usages(world)
-  paragraphs(report).filter(paragraph => is_about_call(paragraph)).map(paragraph => {
-    lines = paragraph.lines().map(line => copy line.trim())
-    [_, line, category, rest] = lines[0].split(':').list() else panic("a heading has four parts")
-    (subject, counts) = rest.trim().cut_text(" with ")
-    usage = known.first_where(usage => usage.line == line.to_int() and usage.subject() == subject)
-      else panic("nothing is to be checked as {lines[0]}")
-    Finding {
-      usage,
-      category: category.trim(),
-      counts: counts.map(words => words.words().filter_map(word => word.to_int()))
-        else usage.counts(world),
-      example: lines[1].strip_prefix("example: ") else panic("the example comes first"),
-      details: lines[2..],
-    }
-  })
-}
-
-// The values that an example passes. It has to be a call of the right name, in the right form.
-fn read_example(usage: Usage, example: Str) -> List<Text>? {
-  name = usage.declared.script_name()
-  callee: Text = match usage.declared.kind {
-    :free => name
-    :constructor => "new {usage.receiver}"
-    :static_method => "{usage.receiver}.{name}"
-    :method => "{usage.receiver.lower_ascii()}.{name}"
-  }
-
-  rest = try example.strip_prefix(callee)
-  values = match usage.use {
-    :call => try (try rest.strip_prefix("(")).strip_suffix(")")
-    :get => rest
-    :set => try rest.strip_prefix(" = ")
-  }
-
-  values.words().map(value => copy value.trim_suffix(","))
-}
-
 // A value of the parameter's type. If the problem is a loss, it's one that would be lost.
-fn telling_value(usage: Usage, problem: Problem, at: Int) -> Text {
+pub fn telling_value(usage: Usage, problem: Problem, at: Int) -> Text {
   passed = problem.arguments[at]
   if passed == "null" or is_quoted(passed) { return passed }
   if problem.losses.first_where(loss => loss.at == at)?.row.example is some(value) { return value }
@@ -643,66 +594,8 @@ fn telling_value(usage: Usage, problem: Problem, at: Int) -> Text {
   }
 }
 
-fn read_entries(report: Str) -> List<Entry> {
-  var found = List<Entry>(), title = ""
-  for line in report.lines() {
-    first = line.words().first() else continue
-    if first is "Bound" | "Hidden" | "Unreachable" { title = first }
-    if not first.starts_with("engine:") { continue }
-    cells = line.split_text("  ").map(cell => copy cell.trim()).filter(cell => not cell.is_empty())
-    var entry = Entry { place: first, title, signature: cells[1] }
-    if cells.get(2) is some(note) {
-      entry.words = note
-      if note is not "no declaration leads to it" | "calls go to its non-const twin" {
-        entry.words =
-          Standing.all.last_where(standing => note.starts_with(standing.words))?.words else ""
-        entry.subjects = Set.of(note[entry.words.size..].split_text(", ").map(name => copy name))
-      }
-    }
-
-    found.push(entry)
-  }
-
-  found
-}
-
-fn Usage.label(self, category: Str, count: Int) -> Text {
-  "{@line}: {category}: {@subject()} with {count}"
-}
-
-test "each problem of each call is reported once, and nothing else is" (seed: u64) {
-  var rng = random.new(seed)
-  world = World.random(edit rng)
-  findings = read_findings(world, world.report().text)
-  reported = findings.flat_map(finding => {
-    finding.counts.map(count => finding.usage.label(finding.category, count))
-  })
-
-  expected = usages(world).flat_map(usage => groups(world, usage).flat_map(group => {
-    counts_of(group).map(count => usage.label(group[0].category, count))
-  }))
-
-  expect reported.sorted() == expected.sorted()
-  expect findings.map(finding => finding.usage.line).is_sorted()
-}
-
-test "each `extends` that the engine lacks is reported once, first on its class's line" (
-  seed: u64,
-) {
-  var rng = random.new(seed)
-  world = World.random(edit rng)
-  printed = paragraphs(world.report().text)
-  expect printed.filter(paragraph => not is_about_call(paragraph)) == missing_bases(world)
-  places = printed.map(paragraph => {
-    line = paragraph.split(':').get(1)?.to_int() else panic("a heading has a line")
-    (line, is_about_call(paragraph))
-  })
-
-  expect places.is_sorted()
-}
-
 // The finding's own details follow these.
-fn member_lines(world: World, usage: Usage, group: [Problem]) -> List<Text> {
+pub fn member_lines(world: World, usage: Usage, group: [Problem]) -> List<Text> {
   var lines = List<Text>()
   for at in 0..usage.declared.types.size {
     var all = usage.choices(world, at)
@@ -719,7 +612,7 @@ fn member_lines(world: World, usage: Usage, group: [Problem]) -> List<Text> {
   lines
 }
 
-fn loss_lines(world: World, usage: Usage, group: [Problem]) -> List<Text> {
+pub fn loss_lines(world: World, usage: Usage, group: [Problem]) -> List<Text> {
   all = group.flat_map(problem => copy problem.losses)
   var ordered = List<Loss>()
   for at in 0..usage.declared.types.size {
@@ -734,29 +627,6 @@ fn loss_lines(world: World, usage: Usage, group: [Problem]) -> List<Text> {
   }
 
   lines
-}
-
-test "a finding shows its first longest call, its members, and all its calls' losses" (seed: u64) {
-  var rng = random.new(seed)
-  world = World.random(edit rng)
-  findings = read_findings(world, world.report().text)
-  for usage in usages(world) {
-    printed = findings.filter(finding => finding.usage == usage)
-    for at, group in groups(world, usage) {
-      finding = printed[at]
-      shown = group.first_where(problem => problem.arguments.size == counts_of(group).max())
-        else panic("a group has a call")
-      expect read_example(usage, finding.example)
-        == List.filled_by(shown.arguments.size, place => telling_value(usage, shown, place))
-      details: List<Text> = if shown.category == "lossy" {
-        [shown.details[0]] + loss_lines(world, usage, group)
-      } else {
-        shown.details
-      }
-
-      expect finding.details == member_lines(world, usage, group) + details
-    }
-  }
 }
 
 // What a problem says, without the costs, counts, members and losses that differ between calls.
@@ -777,53 +647,10 @@ fn gist(problem: Problem) -> List<Text> {
 }
 
 // The problems of a declaration's calls, grouped by the finding that they should share.
-fn groups(world: World, usage: Usage) -> List<List<Problem>> {
+pub fn groups(world: World, usage: Usage) -> List<List<Problem>> {
   usage.calls(world).flat_map(call => problems(world, usage, call)).group_by(gist).values()
 }
 
-fn counts_of(group: [Problem]) -> List<Int> {
+pub fn counts_of(group: [Problem]) -> List<Int> {
   Set.of(group.map(problem => Int(problem.arguments.size))).keys()
-}
-
-test "calls share a finding just when they have the same problem, in the order of the first" (
-  seed: u64,
-) {
-  var rng = random.new(seed)
-  world = World.random(edit rng)
-  findings = read_findings(world, world.report().text)
-  for usage in usages(world) {
-    printed = findings.filter(finding => finding.usage == usage)
-    expect printed.map(finding => (copy finding.category, copy finding.counts))
-      == groups(world, usage).map(group => (copy group[0].category, counts_of(group)))
-  }
-}
-
-test "each function is listed once, under the title and with the reason that the model gives" (
-  seed: u64,
-) {
-  var rng = random.new(seed)
-  world = World.random(edit rng)
-  listed = read_entries(world.report().text)
-  expect listed.sorted_by(entry => entry.place[..])
-    == entries(world).sorted_by(entry => entry.place[..])
-}
-
-test "the totals and the verdict agree with what's printed above them" (seed: u64) {
-  var rng = random.new(seed)
-  world = World.random(edit rng)
-  report = world.report()
-  categories = read_findings(world, report.text).map(finding => copy finding.category)
-    + missing_bases(world).map(_ => copy "missing")
-  listed = read_entries(report.text)
-  for title in ["Bound", "Hidden", "Unreachable"] {
-    expect report.text.lines().has("{title} ({listed.count(entry => entry.title == title)})")
-  }
-
-  totals = ["missing", "ambiguous", "wrong overload", "lossy"].map(category => {
-    "{categories.count(other => other == category)} {category}"
-  })
-
-  unreachable = listed.count(entry => entry.title == "Unreachable")
-  expect report.text.ends_with("\n{totals.join(", ")}, {unreachable} unreachable\n")
-  expect report.is_clean == (categories.is_empty() and unreachable == 0)
 }
