@@ -327,18 +327,24 @@ pub fn Usage.counts(self, world: World) -> List<Int> {
   Set.of(@calls(world).map(call => Int(call.size))).keys()
 }
 
+// How a parameter gets its argument, in the order that the report has functions that read alike.
+type Handover = copied | for_reading | for_writing
+
+fn handover(function: Member, at: Int) -> Handover {
+  match function.marks[at] {
+    :bare | :constant | :const_behind => :copied
+    :const_before if function.types[at].ends_with("*") => :for_writing
+    :const_before | :const_after | :rvalue => :for_reading
+    :reference => :for_writing
+  }
+}
+
 // By signature, as the report has them, and then by whatever else a call could tell apart.
 fn sorted_candidates(world: World, usage: Usage) -> List<Int> {
   candidates(world, usage).sorted_by(id => {
     function = world.engine.members[id]
-    passing = List.filled_by(function.types.size, at => match function.marks[at] {
-      :bare | :constant | :const_behind => 0
-      :const_before if function.types[at].ends_with("*") => 2
-      :const_before | :const_after | :rvalue => 1
-      :reference => 2
-    })
-
-    (signature(world, function), function.returns[..], function.is_hidden, passing)
+    handovers = List.filled_by(function.types.size, at => Int(handover(function, at)))
+    (signature(world, function), function.returns[..], function.is_hidden, handovers)
   })
 }
 
