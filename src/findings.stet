@@ -53,6 +53,8 @@ pub fn of(api: Api, paired: Pairing) -> Findings {
   var found = Findings()
   for at, resolution in paired.calls {
     invariant are_true(api, paired, found)
+
+    // Each call so far has all the findings that it deserves.
     invariant every done in 0..at {
       every category: Category {
         if deserves(api, paired, paired.calls[done], category) {
@@ -70,9 +72,6 @@ pub fn of(api: Api, paired: Pairing) -> Findings {
 
   prove every problem, calls in found {
     deserves(api, paired, paired.calls[calls[0]], problem.category())
-  } by {
-    prove calls.has(calls[0])
-    prove is_true(api, paired, paired.calls[calls[0]], problem)
   }
 
   found

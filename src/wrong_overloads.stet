@@ -202,6 +202,8 @@ pub proof fn more_parameters_hide_nothing(
   claim any same in after.calls { same.call == call.call and has_better(api, after, same) }
 
   pairing.keeps_calls(api, before, after)
+
+  // At the counts that there were before, the longer calls go where they did.
   prove every count: Size {
     every function: Size {
       if count <= before.binding.declaration.parameters.size {
