@@ -130,7 +130,7 @@ pub fn parse(text: Str) -> Engine {
 // They can lose different things, so `lossless_rival` in wrong_overloads.stet breaks that tie.
 data SortKey {
   signature: Text,
-  returns: Str,        // Rows that read alike follow their results, and not their lines.
+  returns: Str,        // Functions that read alike are listed by result, and not by line.
   kind: Int,           // A method and a static method are listed for different reasons.
   is_hidden: Bool,     // A missing call gives a different reason for a hidden function.
   passing: List<Int>,  // Naming `F(T)` or `F(T&)` as better decides which calls share a finding.
